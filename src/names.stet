@@ -1,0 +1,48 @@
+// Domain names, in one spelling, and the choice of the zone that owns a name.
+
+const max_label_bytes = 63  // Both limits are from RFC 1035.
+const max_name_bytes = 253
+
+// The labels run from the top down, so www.example.edu is ["edu", "example", "www"].
+pub data Name { labels: List<Text> }
+
+pub Name is Shown {
+  fn text(self) -> Text { @labels.reversed().join(".") }
+}
+
+fn is_label(label: Str) -> Bool {
+  1 <= label.size <= max_label_bytes
+    and label.bytes.all(byte => byte.is_letter() or byte.is_digit() or byte == '-')
+    and not label.starts_with("-")
+    and not label.ends_with("-")
+}
+
+// Reads a full host name, in either case and with or without a final dot. The last label can't be a
+// number, so an address is never mistaken for a name.
+pub fn parse(text: Str) -> Name? {
+  plain = text.trim_suffix(".").lower_ascii()
+  if plain.size > max_name_bytes { return none }
+  labels = plain.split('.').map(label => copy label).reversed()
+  if not labels.all(label => is_label(label)) { return none }
+  if labels[0].bytes.all(byte => byte.is_digit()) { return none }
+  Name { labels }
+}
+
+// Whether this name is `domain` or lies below it.
+pub fn Name.is_within(self, domain: Name) -> Bool {
+  domain.labels.size <= @labels.size and @labels[..domain.labels.size] == domain.labels
+}
+
+// Returns the most specific of the domains that contains `name`.
+pub fn closest<V>(domains: Map<Name, V>, name: Name) -> Name? {
+  claim if result is some(found) { domains.has(found) and name.is_within(found) }
+  claim every domain, _ in domains {
+    if name.is_within(domain) {
+      result is some(found) and found.labels.size >= domain.labels.size
+    }
+  }
+
+  var candidate = copy name
+  while not domains.has(candidate) { _ = try candidate.labels.pop() }
+  candidate
+}
