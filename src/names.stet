@@ -1,7 +1,7 @@
 // Domain names, in one spelling, and the choice of the zone that owns a name.
 
 const max_label_bytes = 63  // Both limits are from RFC 1035.
-const max_name_bytes = 253
+pub const max_name_bytes = 253
 
 // The labels run from the top down, so www.example.edu is ["edu", "example", "www"].
 pub data Name { labels: List<Text> }

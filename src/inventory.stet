@@ -1,0 +1,132 @@
+// Reads the inventory's text. Each line is checked by itself here, and not against the others.
+import addr { Addr }
+import ./names { Name }
+import ./problems { Problem, Rejected }
+
+const default_ttl = 3600
+
+pub type Ttl = Int where 0 <= it <= 2_147_483_647  // RFC 2181, section 8
+pub type Visibility = public | private
+
+pub data Contact { line: Int, mailbox: Text, domain: Name }
+pub data Zone { line: Int, name: Name, visibility: Visibility, servers: List<Name> }
+pub data Host { line: Int, name: Name, visibility: Visibility, addresses: List<Addr> }
+pub data Inventory { contact: Contact, ttl: Ttl, zones: List<Zone>, hosts: List<Host> }
+
+type Entry = contact(Contact) | ttl(Ttl) | zone(Zone) | host(Host)
+type BadLine { message: Text }
+
+fn expected(what: Str, word: Str) -> BadLine {
+  BadLine { message: "expected {what}, but found '{word}'" }
+}
+
+fn usage(form: Str) -> BadLine { BadLine { message: "write this line as: {form}" } }
+
+fn parse_name(word: Str) -> Name {
+  names.parse(word) else fail expected("a name such as www.example.edu", word)
+}
+
+// There's no default, so that nothing is published because a word was forgotten.
+fn parse_visibility(word: Str) -> Visibility {
+  Visibility.from_name(word) else fail expected("public or private", word)
+}
+
+fn parse_address(word: Str) -> Addr {
+  address = addr.parse(word) else fail expected("an IP address", word)
+
+  // ::ffff:192.0.2.1 would be a second spelling of 192.0.2.1.
+  if address.unmapped() != address or address.scope() is :unspecified | :multicast {
+    fail BadLine { message: "{word} can't be a host's address" }
+  }
+
+  address
+}
+
+const mailbox_marks = ascii_set(".-_+")
+
+fn is_mailbox(text: Str) -> Bool {
+  1 <= text.size <= 63
+    and text.bytes.all(byte => byte.is_letter() or byte.is_digit() or mailbox_marks.has(byte))
+}
+
+// The address is published as a domain name, whose first label is the mailbox.
+fn parse_contact(line: Int, words: [Str]) -> Contact {
+  [word] = words else fail usage("contact MAILBOX@DOMAIN")
+  (mailbox, rest) = word.cut('@')
+  domain = names.parse(rest else "")
+  if domain is some(name)
+      and is_mailbox(mailbox)
+      and "{mailbox}.{name}".size <= names.max_name_bytes {
+    return Contact { line, mailbox, domain: name }
+  }
+
+  fail expected("an e-mail address", word)
+}
+
+fn parse_ttl(words: [Str]) -> Ttl {
+  [word] = words else fail usage("ttl SECONDS")
+  if word.to_int() is some(number) and Ttl.of(number) is some(ttl) { return ttl }
+  fail expected("a number of seconds from 0 to 2147483647", word)
+}
+
+fn parse_zone(line: Int, words: [Str]) -> Zone {
+  if words.size < 3 { fail usage("zone NAME public|private SERVER...") }
+  name = parse_name(words[0])
+  visibility = parse_visibility(words[1])
+  servers = words[2..].map(word => parse_name(word))
+  if Set.of(servers).size < servers.size { fail BadLine { message: "a server is listed twice" } }
+  Zone { line, name, visibility, servers }
+}
+
+fn parse_host(line: Int, words: [Str]) -> Host {
+  if words.size < 3 { fail usage("host NAME public|private ADDRESS...") }
+  name = parse_name(words[0])
+  visibility = parse_visibility(words[1])
+  Host { line, name, visibility, addresses: words[2..].map(word => parse_address(word)) }
+}
+
+// Returns none for a line that's blank or only a comment. A comment may be in any encoding.
+fn parse_line(line: Int, bytes: [u8]) -> Entry? {
+  (content, _) = bytes.cut('#')
+  text = content.utf8() else fail BadLine { message: "the line isn't UTF-8" }
+  words = text.words().list()
+  match try words.first() {
+    "contact" => :contact(parse_contact(line, words[1..]))
+    "ttl" => :ttl(parse_ttl(words[1..]))
+    "zone" => :zone(parse_zone(line, words[1..]))
+    "host" => :host(parse_host(line, words[1..]))
+    else => fail expected("contact, ttl, zone or host", words[0])
+  }
+}
+
+const byte_order_mark = "\u{feff}"
+
+// Fails with every line that can't be read.
+pub fn parse(input: [u8]) -> Inventory {
+  var contact: Contact? = none, ttl: Ttl? = none
+  var zones = List<Zone>(), hosts = List<Host>(), found = List<Problem>()
+  for index, bytes in (input.strip_prefix(byte_order_mark) else input).split('\n').list() {
+    line = index + 1
+    entry = parse_line(line, bytes) catch bad {
+      found.push(Problem { line, message: bad.message })
+      continue
+    }
+
+    match take entry else continue {
+      :contact(given) if contact is none => contact = given
+      :ttl(given) if ttl is none => ttl = given
+      :contact(_) | :ttl(_) =>
+        found.push(Problem { line, message: "this setting is already given" })
+      :zone(zone) => zones.push(zone)
+      :host(host) => hosts.push(host)
+    }
+  }
+
+  if not found.is_empty() { fail Rejected { problems: found } }
+  if zones.is_empty() { fail lacks("zone") }
+  Inventory { contact: contact else fail lacks("contact"), ttl: ttl else default_ttl, zones, hosts }
+}
+
+fn lacks(keyword: Str) -> Rejected {
+  Rejected { problems: [Problem { line: none, message: "there's no {keyword} line" }] }
+}

@@ -1,0 +1,52 @@
+const heading = "contact dns@example.edu\nzone example.edu public ns.example.net\n"
+
+fn errors(input: [u8]) -> List<Text> {
+  _ = parse(input) catch rejected { return problems.describe("in", "error", rejected.problems) }
+  []
+}
+
+// Returns what's wrong with one line that follows a valid heading.
+fn error_in(line: Str) -> Text {
+  errors(heading + line).join("\n").trim_prefix("in:3: error: ")
+}
+
+test "reads each kind of line" {
+  parsed = parse(heading + "ttl 60\nhost WWW.example.edu. private 192.0.2.1 2001:DB8:0::1")
+  expect parsed.ttl == 60 and parsed.contact.mailbox == "dns"
+  expect "{parsed.zones[0].name} {parsed.zones[0].servers[0]}" == "example.edu ns.example.net"
+  [host] = parsed.hosts else panic("expected one host")
+  expect host.line == 4 and host.visibility == :private and "{host.name}" == "www.example.edu"
+  expect host.addresses.map(address => "{address}") == ["192.0.2.1", "2001:db8::1"]
+}
+
+test "comments, tabs and a Windows editor's marks are ignored" {
+  text = "\u{feff}contact a@b.edu\r\n\r\n\tzone\tb.edu public ns.c.edu # caf"
+  expect parse(concat([text, [0xe9]])).ttl == 3600
+}
+
+test "a bad line says what was expected" {
+  expect error_in("host a.edu 10.0.0.1 10.0.0.2")
+    == "expected public or private, but found '10.0.0.1'"
+  expect error_in("host a.edu public") == "write this line as: host NAME public|private ADDRESS..."
+  expect error_in("host a.edu public 10.0.0.01") == "expected an IP address, but found '10.0.0.01'"
+  expect error_in("zone a.edu public b.edu B.edu") == "a server is listed twice"
+  expect error_in("contact a@b.edu") == "this setting is already given"
+  expect error_in("contact a;b@c.edu") == "expected an e-mail address, but found 'a;b@c.edu'"
+  expect error_in("ttl {each("-1", "2147483648", "1h")}")
+    .starts_with("expected a number of seconds")
+}
+
+test "an address that no host can have is refused" {
+  address = each("0.0.0.0", "::", "224.0.0.1", "ff02::1", "::ffff:192.0.2.1")
+  expect error_in("host a.edu public {address}") == "{address} can't be a host's address"
+}
+
+test "every bad line is reported" {
+  expect errors(concat(["ttl\n\n", [0xff]]))
+    == ["in:1: error: write this line as: ttl SECONDS", "in:3: error: the line isn't UTF-8"]
+}
+
+test "an inventory needs a zone and a contact" {
+  expect errors("") == ["in: error: there's no zone line"]
+  expect errors("zone a.edu public b.net") == ["in: error: there's no contact line"]
+}

@@ -1,0 +1,15 @@
+// What the command has to tell the person who keeps the inventory.
+
+// Lines count from 1. A problem with the file as a whole has none.
+pub data Problem { line: Int?, message: Text }
+
+// The failure of an inventory that can't be used.
+pub data Rejected { problems: List<Problem> }
+
+// Returns a line for each problem, in the order of the file and in the form that editors jump to.
+pub fn describe(file: Str, severity: Str, problems: [Problem]) -> List<Text> {
+  problems.sorted_by(problem => problem.line else 0).map(problem => {
+    place = if problem.line is some(line) { "{file}:{line}" } else { "{file}" }
+    "{place}: {severity}: {problem.message}"
+  })
+}
