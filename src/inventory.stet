@@ -22,6 +22,8 @@ fn expected(what: Str, word: Str) -> BadLine {
 
 fn usage(form: Str) -> BadLine { BadLine { message: "write this line as: {form}" } }
 
+fn has_repeats<T: Key + Copy>(items: [T]) -> Bool { Set.of(items).size < items.size }
+
 fn parse_name(word: Str) -> Name {
   names.parse(word) else fail expected("a name such as www.example.edu", word)
 }
@@ -74,7 +76,7 @@ fn parse_zone(line: Int, words: [Str]) -> Zone {
   name = parse_name(words[0])
   visibility = parse_visibility(words[1])
   servers = words[2..].map(word => parse_name(word))
-  if Set.of(servers).size < servers.size { fail BadLine { message: "a server is listed twice" } }
+  if has_repeats(servers) { fail BadLine { message: "a server is listed twice" } }
   Zone { line, name, visibility, servers }
 }
 
@@ -82,7 +84,9 @@ fn parse_host(line: Int, words: [Str]) -> Host {
   if words.size < 3 { fail usage("host NAME public|private ADDRESS...") }
   name = parse_name(words[0])
   visibility = parse_visibility(words[1])
-  Host { line, name, visibility, addresses: words[2..].map(word => parse_address(word)) }
+  addresses = words[2..].map(word => parse_address(word))
+  if has_repeats(addresses) { fail BadLine { message: "an address is listed twice" } }
+  Host { line, name, visibility, addresses }
 }
 
 // Returns none for a line that's blank or only a comment. A comment may be in any encoding.

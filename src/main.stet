@@ -2,6 +2,7 @@
 import cli
 import io
 import printf
+import ./campus
 import ./inventory
 import ./problems { Problem, Rejected }
 
@@ -20,9 +21,9 @@ fn print_problems(file: cli.File, severity: Str, found: [Problem]) {
 }
 
 fn check(file: cli.File) {
-  parsed = inventory.parse(io.read(file.path()))
+  inside = campus.assemble(inventory.parse(io.read(file.path()))).inside
   Console.print(
-    "ok: {parsed.zones.size.with_noun("zone", "zones")}, {parsed.hosts.size.with_noun("host", "hosts")}"
+    "ok: {inside.zones.size.with_noun("zone", "zones")}, {inside.hosts.size.with_noun("host", "hosts")}"
   )
 }
 

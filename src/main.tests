@@ -1,7 +1,7 @@
 // These tests run the real main on a simulated machine.
 import server/scenarios { CommandResult, run_command, write_file }
 
-const campus = """
+const small_campus = """
   contact dns@example.edu
   zone example.edu public ns.example.edu
   host ns.example.edu public 192.0.2.1
@@ -10,7 +10,7 @@ const campus = """
 
 // Runs a test's commands on a machine whose file `in` holds the inventory above.
 fn with_tool(scene: fn()) {
-  scenarios.run(main, autostart: false, files: [("in", campus)], scene)
+  scenarios.run(main, autostart: false, files: [("in", small_campus)], scene)
 }
 
 test "check counts what a good inventory holds" with scenarios {
@@ -21,7 +21,7 @@ test "check counts what a good inventory holds" with scenarios {
 
 test "a bad inventory exits with 1, and can't send codes to the terminal" with scenarios {
   with_tool(() => {
-    write_file("in", campus + "host a.example.edu \u{1b}[31m 192.0.2.2")
+    write_file("in", small_campus + "host a.example.edu \u{1b}[31m 192.0.2.2")
     stderr = "in:4: error: expected public or private, but found '\u{fffd}[31m'\n"
     expect run_command("check in") == CommandResult { exit_code: 1, stderr }
   })

@@ -1,0 +1,68 @@
+// Checks an inventory's lines against each other, and makes the views from them.
+import ./inventory { Inventory, Zone }
+import ./names { Name }
+import ./problems { Problem, Rejected }
+import ./view { Refusal, View }
+
+pub data Campus { inside: View }
+
+fn refused(line: Int, name: Name, refusal: Refusal) -> Problem {
+  message = match refusal {
+    :no_zone => "{name} isn't in any zone"
+    :no_address => "{name} has no address"
+    :name_taken(first) => "{name} is already on line {first}"
+    :address_taken(address, holder) => "{address} already belongs to {holder}"
+  }
+
+  Problem { line, message }
+}
+
+// Each stage ends with this, so that one mistake isn't reported again by all that depends on it.
+fn reject_any(take found: List<Problem>) {
+  if not found.is_empty() { fail Rejected { problems: found } }
+}
+
+fn zones_by_name(listed: [Zone]) -> Map<Name, Zone> {
+  var zones = Map<Name, Zone>(), found = List<Problem>()
+  for zone in listed {
+    if zones.get(zone.name) is some(first) {
+      found.push(refused(zone.line, zone.name, :name_taken(first.line)))
+    } else {
+      zones[zone.name] = zone
+    }
+  }
+
+  reject_any(found)
+  zones
+}
+
+fn inside_view(listed: Inventory) -> View {
+  var inside = View.new(zones_by_name(listed.zones)), found = List<Problem>()
+  for host in listed.hosts {
+    inside.add_host(host) catch refusal { found.push(refused(host.line, host.name, refusal)) }
+  }
+
+  reject_any(found)
+  inside
+}
+
+// A server elsewhere is taken on trust. One in our own zones would be unreachable with no address.
+fn unknown_servers(inside: View) -> List<Problem> {
+  var found = List<Problem>()
+  for _, zone in inside.zones {
+    for server in zone.servers {
+      if names.closest(inside.zones, server) is not none and not inside.hosts.has(server) {
+        found.push(Problem { line: zone.line, message: "the server {server} needs a host line" })
+      }
+    }
+  }
+
+  found
+}
+
+// Fails with the problems that keep the inventory from being used.
+pub fn assemble(listed: Inventory) -> Campus {
+  inside = inside_view(listed)
+  reject_any(unknown_servers(inside))
+  Campus { inside }
+}
