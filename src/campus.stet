@@ -1,10 +1,10 @@
 // Checks an inventory's lines against each other, and makes the views from them.
-import ./inventory { Inventory, Zone }
+import ./inventory { Contact, Inventory, Ttl, Zone }
 import ./names { Name }
 import ./problems { Problem, Rejected }
 import ./view { Refusal, View }
 
-pub data Campus { inside: View }
+pub data Campus { contact: Contact, ttl: Ttl, inside: View }
 
 fn refused(line: Int, name: Name, refusal: Refusal) -> Problem {
   message = match refusal {
@@ -64,5 +64,5 @@ fn unknown_servers(inside: View) -> List<Problem> {
 pub fn assemble(listed: Inventory) -> Campus {
   inside = inside_view(listed)
   reject_any(unknown_servers(inside))
-  Campus { inside }
+  Campus { contact: listed.contact, ttl: listed.ttl, inside }
 }

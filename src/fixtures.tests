@@ -3,6 +3,8 @@ import ./campus { Campus }
 import ./inventory
 import ./names { Name }
 import ./problems
+import ./view { View }
+import ./zone_file
 
 // A test's own lines come first, so that they count from 1.
 const ending = "\ncontact dns@example.edu\nzone example.edu public ns.example.net\n"
@@ -17,4 +19,13 @@ pub fn campus_of(lines: [Str]) -> Campus {
 pub fn errors_in(lines: [Str]) -> List<Text> {
   _ = campus_of(lines) catch rejected { return problems.describe("in", "error", rejected.problems) }
   []
+}
+
+// Returns the records that follow the SOA in a zone's file, each as "OWNER TYPE VALUE".
+pub fn records_in(source: View, zone: Str) -> List<Text> {
+  drafts = zone_file.drafts(source, campus_of([]).contact, 3600)
+  draft = drafts.first_where(draft => draft.file_name == "{zone}.zone") else panic("no such zone")
+  draft.after_serial.lines()
+    .filter(line => line.contains(" IN "))
+    .map(line => line.words().filter(word => word != "IN").join(" "))
 }

@@ -1,0 +1,76 @@
+// Writes records as the master files of RFC 1035.
+import ./inventory { Contact, Ttl, Zone }
+import ./names { Name }
+import ./records { Data, Record }
+import ./view { View }
+
+pub const banner = "Written by campus-zones. Edit the inventory, and not this file."
+
+const name_column_width = 23
+
+// A zone's file, but for its serial number.
+pub data Draft { file_name: Text, before_serial: Text, after_serial: Text }
+
+pub fn Draft.with_serial(self, serial: u32) -> Text { "{@before_serial}{serial}{@after_serial}" }
+
+fn type_and_value(data: Data) -> (Str, Text) {
+  match data {
+    :server(name) => ("NS", "{name}.")
+    :address(address) => (if address is :v4(_) { "A" } else { "AAAA" }, "{address}")
+  }
+}
+
+fn record_line(record: Record) -> Text {
+  below_zone = Name { labels: copy record.name.labels[record.zone.labels.size..] }
+  owner = if below_zone.labels.is_empty() { "@" } else { "{below_zone}" }
+  (kind, value) = type_and_value(record.data)
+  "{owner.pad_end(name_column_width)} IN {kind.pad_end(5)} {value}\n"
+}
+
+// Numbers sort by their value, ahead of other labels.
+fn label_order(label: Str) -> (u64, Str) { (label.to_u64() else u64.max_value(), label) }
+
+// Sorts by name, so that moving a line in the inventory doesn't change the file.
+fn record_lines(listed: [Record]) -> Text {
+  listed
+    .sorted_by(
+      record => record.name.labels[record.zone.labels.size..].map(label => label_order(label))
+    )
+    .map(record => record_line(record))
+    .join("")
+}
+
+fn draft(zone: Zone, listed: [Record], contact: Contact, ttl: Ttl) -> Draft {
+  mailbox = contact.mailbox.replace(".", `\.`)
+  before_serial = """
+    ; {banner}
+    $ORIGIN {zone.name}.
+    $TTL {ttl}
+    @ IN SOA {zone.servers[0]}. {mailbox}.{contact.domain}. (
+
+    """
+  timers = """
+     ; serial
+      3600 ; refresh
+      900 ; retry
+      1209600 ; expire
+      3600 ; how long a missing name is remembered
+    )
+
+    """
+  Draft {
+    file_name: "{zone.name}.zone",
+    before_serial: before_serial + "  ",
+    after_serial: timers + record_lines(listed),
+  }
+}
+
+// Returns a draft for each of the view's zones.
+pub fn drafts(source: View, contact: Contact, ttl: Ttl) -> List<Draft> {
+  var by_zone = Map<Name, List<Record>>()
+  for record in take records.of_view(source) {
+    by_zone.get_or_insert(copy record.zone, []).push(record)
+  }
+
+  source.zones.map((name, zone) => draft(zone, by_zone[name], contact, ttl))
+}
