@@ -7,4 +7,17 @@ contact dns@example.edu
 zone example.edu public ns.example.edu
 host ns.example.edu public 192.0.2.1
 END
-"$PROGRAM" check hosts | grep -q '^ok: '
+"$PROGRAM" check hosts | grep -q '^inside: '
+
+# The second build replaces the first, and a name server's user can read it.
+umask 022
+"$PROGRAM" build hosts zones
+"$PROGRAM" build hosts zones/
+test "$(stat -c %a zones zones/inside zones/inside/example.edu.zone | xargs)" = "755 755 644"
+
+# A folder that holds the inventory, or a link, isn't ours to replace.
+if "$PROGRAM" build hosts .; then exit 1; fi
+test -f hosts
+ln -s inside zones/link
+if "$PROGRAM" build hosts zones; then exit 1; fi
+test -L zones/link
