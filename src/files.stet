@@ -1,6 +1,7 @@
 // Decides which files a build writes, and what they hold.
 import ./campus { Campus }
-import ./zone_file
+import ./serials
+import ./zone_file { Draft }
 
 // The text of each file, by its path in the output folder.
 pub type Files = Map<Text, Text>
@@ -8,13 +9,25 @@ pub type Files = Map<Text, Text>
 // The output folder holds a file that no build wrote, which a build would delete.
 pub data Foreign { path: Text }
 
+// A zone's last file has been damaged, so there's no telling which serial would be later.
+pub data LostSerial { path: Text }
+
 // Whether a build wrote this file. Each kind begins with the banner, after its own comment mark.
 pub fn is_ours(text: Str) -> Bool { text.starts_with("; {zone_file.banner}\n") }
 
-pub fn of_campus(whole: Campus, serial: u32) -> Files {
+// A zone keeps its serial until its file changes. Then secondary servers fetch only what's new.
+fn zone_text(draft: Draft, path: Str, last_build: Files, wanted_serial: u32) -> Text {
+  last = last_build.get(path) else return draft.with_serial(wanted_serial)
+  serial = zone_file.serial_in(last) else fail LostSerial { path }
+  if draft.with_serial(serial) == last { return last }
+  draft.with_serial(serials.next(serial, wanted_serial))
+}
+
+pub fn of_campus(whole: Campus, last_build: Files, wanted_serial: u32) -> Files {
   var all = Files()
   for draft in zone_file.drafts(whole.inside, whole.contact, whole.ttl) {
-    all["inside/{draft.file_name}"] = draft.with_serial(serial)
+    path = "inside/{draft.file_name}"
+    all[path] = zone_text(draft, path, last_build, wanted_serial)
   }
 
   all

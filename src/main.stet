@@ -4,10 +4,11 @@ import error
 import io
 import printf
 import ./campus { Campus }
-import ./files { Foreign }
+import ./files { Foreign, LostSerial }
 import ./inventory
 import ./output
 import ./problems { Problem, Rejected }
+import ./serials
 import ./view { View }
 
 // Writes matching forward and reverse DNS zones from one host inventory.
@@ -16,9 +17,14 @@ data Options { command: Command }
 type Command =
   | check(inventory: cli.File)  // report the inventory's problems, and write nothing
   // write the zone files, in place of the last build
-  | build(inventory: cli.File, folder: cli.File)
+  | build(inventory: cli.File, folder: cli.File, Build)
+
+data Build {
+  serial: u32?,  // the serial for new and changed zones, in place of the time
+}
 
 Options is cli.Cli { command as "COMMAND" }
+Build is cli.Cli { serial as "--serial N" }
 
 fn print_problems(file: cli.File, severity: Str, found: [Problem]) {
   for line in problems.describe("{file}", severity, found) {
@@ -38,10 +44,9 @@ fn summary(title: Str, shown: View) -> Text {
 
 fn run(file: cli.File, command: Command) {
   whole = load(file)
-  if command is :build(_, folder) {
-    // Serial numbers are compared modulo 2^32 (RFC 1982), so the time may wrap.
-    serial = u32.wrap(Clock.now().seconds())
-    output.replace(folder.path(), _ => files.of_campus(whole, serial))
+  if command is :build(_, folder, build) {
+    serial = build.serial else serials.of_time(Clock.now())
+    output.replace(folder.path(), last_build => files.of_campus(whole, last_build, serial))
   }
 
   Console.print(summary("inside", whole.inside))
@@ -50,7 +55,7 @@ fn run(file: cli.File, command: Command) {
 fn main() -> u8 {
   options = cli.read<Options>("campus-zones") catch e { return cli.report(e) }
   file = match options.command {
-    :check(named) | :build(named, _) => named
+    :check(named) | :build(named, _, _) => named
   }
 
   run(file, options.command) catch failure {
@@ -63,6 +68,7 @@ fn main() -> u8 {
         2,
         "campus-zones: the folder holds {foreign.path}, which no build wrote, so it was left alone",
       )
+      LostSerial(lost) => io.report(2, "campus-zones: can't read the serial in {lost.path}")
       io.Error(e) => io.report(2, "campus-zones: {e}")
       error.Error(e) => io.report(2, "campus-zones: {e}")
     }

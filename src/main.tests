@@ -1,5 +1,8 @@
 // These tests run the real main on a simulated machine.
-import server/scenarios { CommandResult, read_file, run_command, write_file }
+import server/scenarios {
+  CommandResult, check_all_or_nothing, check_concurrent, read_file, run_command, write_file,
+}
+import ./zone_file
 
 const small_campus = """
   contact dns@example.edu
@@ -64,5 +67,57 @@ test "a build never deletes someone else's file" with scenarios {
     refusal = run_command("build in out")
     expect refusal.exit_code == 2 and refusal.stderr.contains(path)
     expect read_file("out/{path}") == "mine"
+  })
+}
+
+fn serial_of(path: Str) -> u32? { zone_file.serial_in(try read_file("out/{path}.zone")) }
+
+const second_zone = "zone example.org public ns.example.edu\n"
+const second_host = "host a.example.edu public 192.0.2.2\n"
+
+test "only a zone that has changed gets a later serial" with scenarios {
+  with_tool(() => {
+    write_file("in", small_campus + second_zone)
+    expect run_command("build in out --serial 50").exit_code == 0
+    write_file("in", small_campus + second_zone + second_host)
+    expect run_command("build in out --serial 60").exit_code == 0
+    expect serial_of("inside/example.edu") == 60 and serial_of("inside/example.org") == 50
+
+    // This is like a clock that has been set back.
+    write_file("in", small_campus + second_zone)
+    expect run_command("build in out --serial 10").exit_code == 0
+    expect serial_of("inside/example.edu") == 61 and serial_of("inside/example.org") == 50
+  })
+}
+
+test "the serial is the time unless one is given" with scenarios {
+  with_tool(() => {
+    started = Clock.now().seconds()
+    expect run_command("build in out").exit_code == 0
+    expect serial_of("inside/example.edu") is some(serial)
+      and started <= serial <= Clock.now().seconds()
+  })
+}
+
+test "a serial that can't be read isn't guessed" with scenarios {
+  with_tool(() => {
+    write_file("out/inside/example.edu.zone", "; {zone_file.banner}\n")
+    stderr = "campus-zones: can't read the serial in inside/example.edu.zone\n"
+    expect run_command("build in out") == CommandResult { exit_code: 2, stderr }
+  })
+}
+
+test "whatever fails, the folder holds the last build or the new one" with scenarios {
+  with_tool(() => {
+    expect run_command("build in out --serial 1").exit_code == 0
+    write_file("in", small_campus + second_zone + second_host)
+    check_all_or_nothing("build in out --serial 2")
+  })
+}
+
+test "two builds at once never give different zones the same serial" with scenarios {
+  with_tool(() => {
+    write_file("more", small_campus + second_host)
+    check_concurrent("build in out --serial 1", "build more out --serial 1", busy: ["busy"])
   })
 }

@@ -13,6 +13,13 @@ pub data Draft { file_name: Text, before_serial: Text, after_serial: Text }
 
 pub fn Draft.with_serial(self, serial: u32) -> Text { "{@before_serial}{serial}{@after_serial}" }
 
+// Reads the serial number from a file that `with_serial` made.
+pub fn serial_in(text: Str) -> u32? {
+  (before, some(_)) = text.cut_text(" ; serial\n") else return none
+  (_, some(digits)) = before.cut_last(' ') else return none
+  u32.of(try digits.to_u64())
+}
+
 fn type_and_value(data: Data) -> (Str, Text) {
   match data {
     :server(name) => ("NS", "{name}.")
