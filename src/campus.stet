@@ -4,7 +4,7 @@ import ./names { Name }
 import ./problems { Problem, Rejected }
 import ./view { Refusal, View }
 
-pub data Campus { contact: Contact, ttl: Ttl, inside: View }
+pub data Campus { contact: Contact, ttl: Ttl, inside: View, warnings: List<Problem> }
 
 fn refused(line: Int, name: Name, refusal: Refusal) -> Problem {
   message = match refusal {
@@ -60,9 +60,26 @@ fn unknown_servers(inside: View) -> List<Problem> {
   found
 }
 
+// Such an address may be rented elsewhere, or it may be a slip of the finger.
+fn unmapped_addresses(inside: View) -> List<Problem> {
+  var found = List<Problem>()
+  for _, host in inside.hosts {
+    for address in host.addresses {
+      if inside.reverse_zone(address) is none {
+        found.push(Problem {
+          line: host.line,
+          message: "{address} isn't in any reverse zone, so it gets no reverse record",
+        })
+      }
+    }
+  }
+
+  found
+}
+
 // Fails with the problems that keep the inventory from being used.
 pub fn assemble(listed: Inventory) -> Campus {
   inside = inside_view(listed)
   reject_any(unknown_servers(inside))
-  Campus { contact: listed.contact, ttl: listed.ttl, inside }
+  Campus { contact: listed.contact, ttl: listed.ttl, inside, warnings: unmapped_addresses(inside) }
 }

@@ -2,6 +2,7 @@
 import addr { Addr }
 import ./names { Name }
 import ./problems { Problem, Rejected }
+import ./reverse
 
 const default_ttl = 3600
 
@@ -13,7 +14,7 @@ pub data Zone { line: Int, name: Name, visibility: Visibility, servers: List<Nam
 pub data Host { line: Int, name: Name, visibility: Visibility, addresses: List<Addr> }
 pub data Inventory { contact: Contact, ttl: Ttl, zones: List<Zone>, hosts: List<Host> }
 
-type Entry = contact(Contact) | ttl(Ttl) | zone(Zone) | host(Host)
+type Entry = contact(Contact) | ttl(Ttl) | zones(List<Zone>) | host(Host)
 type BadLine { message: Text }
 
 fn expected(what: Str, word: Str) -> BadLine {
@@ -25,7 +26,19 @@ fn usage(form: Str) -> BadLine { BadLine { message: "write this line as: {form}"
 fn has_repeats<T: Key + Copy>(items: [T]) -> Bool { Set.of(items).size < items.size }
 
 fn parse_name(word: Str) -> Name {
-  names.parse(word) else fail expected("a name such as www.example.edu", word)
+  name = names.parse(word) else fail expected("a name such as www.example.edu", word)
+  if reverse.is_reserved(name) {
+    fail BadLine { message: "{name} is a reverse name. Write a reverse zone as its network" }
+  }
+
+  name
+}
+
+fn parse_zone_names(word: Str) -> List<Name> {
+  if not word.has('/') { return [parse_name(word)] }
+  network =
+    addr.parse_net(word) else fail expected("a network's first address and prefix length", word)
+  reverse.zone_names(network)
 }
 
 // There's no default, so that nothing is published because a word was forgotten.
@@ -71,13 +84,13 @@ fn parse_ttl(words: [Str]) -> Ttl {
   fail expected("a number of seconds from 0 to 2147483647", word)
 }
 
-fn parse_zone(line: Int, words: [Str]) -> Zone {
-  if words.size < 3 { fail usage("zone NAME public|private SERVER...") }
-  name = parse_name(words[0])
+fn parse_zones(line: Int, words: [Str]) -> List<Zone> {
+  if words.size < 3 { fail usage("zone NAME|NETWORK public|private SERVER...") }
+  zone_names = parse_zone_names(words[0])
   visibility = parse_visibility(words[1])
   servers = words[2..].map(word => parse_name(word))
   if has_repeats(servers) { fail BadLine { message: "a server is listed twice" } }
-  Zone { line, name, visibility, servers }
+  zone_names.map(name => Zone { line, name, visibility, servers })
 }
 
 fn parse_host(line: Int, words: [Str]) -> Host {
@@ -97,7 +110,7 @@ fn parse_line(line: Int, bytes: [u8]) -> Entry? {
   match try words.first() {
     "contact" => :contact(parse_contact(line, words[1..]))
     "ttl" => :ttl(parse_ttl(words[1..]))
-    "zone" => :zone(parse_zone(line, words[1..]))
+    "zone" => :zones(parse_zones(line, words[1..]))
     "host" => :host(parse_host(line, words[1..]))
     else => fail expected("contact, ttl, zone or host", words[0])
   }
@@ -121,7 +134,7 @@ pub fn parse(input: [u8]) -> Inventory {
       :ttl(given) if ttl is none => ttl = given
       :contact(_) | :ttl(_) =>
         found.push(Problem { line, message: "this setting is already given" })
-      :zone(zone) => zones.push(zone)
+      :zones(covering) => zones.append(covering)
       :host(host) => hosts.push(host)
     }
   }

@@ -50,3 +50,13 @@ test "an inventory needs a zone and a contact" {
   expect errors("") == ["in: error: there's no zone line"]
   expect errors("zone a.edu public b.net") == ["in: error: there's no contact line"]
 }
+
+test "a reverse zone is written as a network, with no host bits" {
+  expect parse(heading + "zone 10.0.0.0/22 public a.net").zones.size == 5
+  expect error_in("zone 10.0.1.0/22 public a.net")
+    == "expected a network's first address and prefix length, but found '10.0.1.0/22'"
+  name = each("arpa", "10.in-addr.arpa", "ip6.arpa")
+  expect error_in("{each("zone", "host")} {name} public 10.0.0.1")
+    == "{name} is a reverse name. Write a reverse zone as its network"
+  expect error_in("zone home.arpa public a.net") == ""
+}

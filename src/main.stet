@@ -44,6 +44,7 @@ fn summary(title: Str, shown: View) -> Text {
 
 fn run(file: cli.File, command: Command) {
   whole = load(file)
+  print_problems(file, "warning", whole.warnings)
   if command is :build(_, folder, build) {
     serial = build.serial else serials.of_time(Clock.now())
     output.replace(folder.path(), last_build => files.of_campus(whole, last_build, serial))

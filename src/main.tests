@@ -7,6 +7,7 @@ import ./zone_file
 const small_campus = """
   contact dns@example.edu
   zone example.edu public ns.example.edu
+  zone 192.0.2.0/24 public ns.example.edu
   host ns.example.edu public 192.0.2.1
 
   """
@@ -18,14 +19,24 @@ fn with_tool(scene: fn()) {
 
 test "check counts what a good inventory holds" with scenarios {
   with_tool(() => {
-    expect run_command("check in") == CommandResult { stdout: "inside: 1 zone, 1 host\n" }
+    expect run_command("check in") == CommandResult { stdout: "inside: 2 zones, 1 host\n" }
+  })
+}
+
+test "a warning doesn't stop a build" with scenarios {
+  with_tool(() => {
+    write_file("in", small_campus + "host a.example.edu public 192.0.3.1")
+    built = run_command("build in out")
+    expect built.exit_code == 0
+    expect built.stderr
+      == "in:5: warning: 192.0.3.1 isn't in any reverse zone, so it gets no reverse record\n"
   })
 }
 
 test "a bad inventory exits with 1, and can't send codes to the terminal" with scenarios {
   with_tool(() => {
     write_file("in", small_campus + "host a.example.edu \u{1b}[31m 192.0.2.2")
-    stderr = "in:4: error: expected public or private, but found '\u{fffd}[31m'\n"
+    stderr = "in:5: error: expected public or private, but found '\u{fffd}[31m'\n"
     expect run_command("check in") == CommandResult { exit_code: 1, stderr }
   })
 }

@@ -28,6 +28,8 @@ pub fn parse(text: Str) -> Name? {
   Name { labels }
 }
 
+pub fn Name.child(self, label: Str) -> Name { Name { labels: @labels + [label] } }
+
 // Whether this name is `domain` or lies below it.
 pub fn Name.is_within(self, domain: Name) -> Bool {
   domain.labels.size <= @labels.size and @labels[..domain.labels.size] == domain.labels

@@ -3,6 +3,7 @@
 import addr { Addr }
 import ./inventory { Host, Zone }
 import ./names { Name }
+import ./reverse
 
 pub type View {
   pub readonly zones: Map<Name, Zone>,
@@ -38,4 +39,8 @@ pub fn View.add_host(edit self, host: Host) {
 
   for address in host.addresses { @holders[address] = host.name }
   @hosts[host.name] = host
+}
+
+pub fn View.reverse_zone(self, address: Addr) -> read Zone? {
+  @zones.get(try names.closest(@zones, reverse.name_of(address)))
 }
