@@ -60,6 +60,13 @@ fn unknown_servers(inside: View) -> List<Problem> {
   found
 }
 
+fn stranded_departments(inside: View) -> List<Problem> {
+  inside.zones.filter_map((name, zone) => {
+    if zone.operator is :office or inside.zone_above(zone) is not none { return none }
+    Problem { line: zone.line, message: "there's no zone above {name} to delegate it from" }
+  })
+}
+
 // Such an address may be rented elsewhere, or it may be a slip of the finger.
 fn unmapped_addresses(inside: View) -> List<Problem> {
   var found = List<Problem>()
@@ -80,6 +87,6 @@ fn unmapped_addresses(inside: View) -> List<Problem> {
 // Fails with the problems that keep the inventory from being used.
 pub fn assemble(listed: Inventory) -> Campus {
   inside = inside_view(listed)
-  reject_any(unknown_servers(inside))
+  reject_any(unknown_servers(inside) + stranded_departments(inside))
   Campus { contact: listed.contact, ttl: listed.ttl, inside, warnings: unmapped_addresses(inside) }
 }

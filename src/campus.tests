@@ -27,3 +27,8 @@ test "a server in one of our zones has to be a host" {
   expect errors_in([zone]) == ["in:1: error: the server ns.example.edu needs a host line"]
   expect errors_in([zone, "host ns.example.edu public 192.0.2.1"]) == []
 }
+
+test "a department needs a zone above it" {
+  expect errors_in(["department example.org public ns.example.net"])
+    == ["in:1: error: there's no zone above example.org to delegate it from"]
+}

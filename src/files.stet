@@ -1,5 +1,6 @@
 // Decides which files a build writes, and what they hold.
 import ./campus { Campus }
+import ./inventory { Operator }
 import ./serials
 import ./zone_file { Draft }
 
@@ -15,9 +16,20 @@ pub data LostSerial { path: Text }
 // Whether a build wrote this file. Each kind begins with the banner, after its own comment mark.
 pub fn is_ours(text: Str) -> Bool { text.starts_with("; {zone_file.banner}\n") }
 
+fn zone_path(view_folder: Str, operator: Operator, file_name: Str) -> Text {
+  match operator {
+    :office => "{view_folder}/{file_name}"
+    :department => "{view_folder}/departments/{file_name}"
+  }
+}
+
 // A zone keeps its serial until its file changes. Then secondary servers fetch only what's new.
-fn zone_text(draft: Draft, path: Str, last_build: Files, wanted_serial: u32) -> Text {
-  last = last_build.get(path) else return draft.with_serial(wanted_serial)
+fn zone_text(draft: Draft, view_folder: Str, last_build: Files, wanted_serial: u32) -> Text {
+  // The zone may have changed hands since the last build.
+  paths = Operator.all.map(operator => zone_path(view_folder, operator, draft.file_name))
+  path = paths.first_where(each_path => last_build.has(each_path))
+    else return draft.with_serial(wanted_serial)
+  last = last_build[path]
   serial = zone_file.serial_in(last) else fail LostSerial { path }
   if draft.with_serial(serial) == last { return last }
   draft.with_serial(serials.next(serial, wanted_serial))
@@ -26,8 +38,8 @@ fn zone_text(draft: Draft, path: Str, last_build: Files, wanted_serial: u32) -> 
 pub fn of_campus(whole: Campus, last_build: Files, wanted_serial: u32) -> Files {
   var all = Files()
   for draft in zone_file.drafts(whole.inside, whole.contact, whole.ttl) {
-    path = "inside/{draft.file_name}"
-    all[path] = zone_text(draft, path, last_build, wanted_serial)
+    path = zone_path("inside", draft.operator, draft.file_name)
+    all[path] = zone_text(draft, "inside", last_build, wanted_serial)
   }
 
   all

@@ -9,8 +9,22 @@ const default_ttl = 3600
 pub type Ttl = Int where 0 <= it <= 2_147_483_647  // RFC 2181, section 8
 pub type Visibility = public | private
 
+// Who runs a zone's servers.
+pub table Operator | keyword: Str {
+  office           | "zone"
+  department       | "department"
+}
+
 pub data Contact { line: Int, mailbox: Text, domain: Name }
-pub data Zone { line: Int, name: Name, visibility: Visibility, servers: List<Name> }
+
+pub data Zone {
+  line: Int,
+  name: Name,
+  visibility: Visibility,
+  operator: Operator,
+  servers: List<Name>,
+}
+
 pub data Host { line: Int, name: Name, visibility: Visibility, addresses: List<Addr> }
 pub data Inventory { contact: Contact, ttl: Ttl, zones: List<Zone>, hosts: List<Host> }
 
@@ -84,13 +98,16 @@ fn parse_ttl(words: [Str]) -> Ttl {
   fail expected("a number of seconds from 0 to 2147483647", word)
 }
 
-fn parse_zones(line: Int, words: [Str]) -> List<Zone> {
-  if words.size < 3 { fail usage("zone NAME|NETWORK public|private SERVER...") }
+fn parse_zones(line: Int, operator: Operator, words: [Str]) -> List<Zone> {
+  if words.size < 3 {
+    fail usage("{operator.keyword} NAME|NETWORK public|private SERVER...")
+  }
+
   zone_names = parse_zone_names(words[0])
   visibility = parse_visibility(words[1])
   servers = words[2..].map(word => parse_name(word))
   if has_repeats(servers) { fail BadLine { message: "a server is listed twice" } }
-  zone_names.map(name => Zone { line, name, visibility, servers })
+  zone_names.map(name => Zone { line, name, visibility, operator, servers })
 }
 
 fn parse_host(line: Int, words: [Str]) -> Host {
@@ -110,9 +127,10 @@ fn parse_line(line: Int, bytes: [u8]) -> Entry? {
   match try words.first() {
     "contact" => :contact(parse_contact(line, words[1..]))
     "ttl" => :ttl(parse_ttl(words[1..]))
-    "zone" => :zones(parse_zones(line, words[1..]))
+    "zone" => :zones(parse_zones(line, :office, words[1..]))
+    "department" => :zones(parse_zones(line, :department, words[1..]))
     "host" => :host(parse_host(line, words[1..]))
-    else => fail expected("contact, ttl, zone or host", words[0])
+    else => fail expected("contact, ttl, zone, department or host", words[0])
   }
 }
 

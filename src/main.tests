@@ -132,3 +132,14 @@ test "two builds at once never give different zones the same serial" with scenar
     check_concurrent("build in out --serial 1", "build more out --serial 1", busy: ["busy"])
   })
 }
+
+test "a zone that's handed to a department keeps counting from its serial" with scenarios {
+  with_tool(() => {
+    write_file("in", small_campus + "zone cs.example.edu public ns.example.edu")
+    expect run_command("build in out --serial 50").exit_code == 0
+    write_file("in", small_campus + "department cs.example.edu public ns.example.net")
+    expect run_command("build in out --serial 10").exit_code == 0
+    expect serial_of("inside/departments/cs.example.edu") == 51
+    expect serial_of("inside/cs.example.edu") is none
+  })
+}

@@ -30,6 +30,11 @@ pub fn parse(text: Str) -> Name? {
 
 pub fn Name.child(self, label: Str) -> Name { Name { labels: @labels + [label] } }
 
+// The root is its own parent.
+pub fn Name.parent(self) -> Name {
+  Name { labels: copy @labels.first_items(max(@labels.size - 1, 0)) }
+}
+
 // Whether this name is `domain` or lies below it.
 pub fn Name.is_within(self, domain: Name) -> Bool {
   domain.labels.size <= @labels.size and @labels[..domain.labels.size] == domain.labels

@@ -6,9 +6,11 @@ import ./reverse
 import ./view { View }
 
 pub type Data =
-  | server(Name)   // NS, at the top of the zone that it serves
-  | address(Addr)  // A or AAAA
-  | pointer(Name)  // PTR
+  | server(Name)      // NS, at the top of the zone that it serves
+  | delegation(Name)  // NS, in the zone above that one
+  | glue(Addr)        // a copy of a server's A or AAAA, in a zone above its own
+  | address(Addr)     // A or AAAA
+  | pointer(Name)     // PTR
 
 pub data Record { zone: Name, name: Name, data: Data }
 
@@ -20,6 +22,24 @@ fn placed(zones: Map<Name, Zone>, name: Name, data: Data) -> Record {
 
 fn server_records(source: View, zone: Zone) -> List<Record> {
   zone.servers.map(server => placed(source.zones, zone.name, :server(server)))
+}
+
+fn delegation_records(source: View, zone: Zone) -> List<Record> {
+  above = source.zone_above(zone) else return []
+  zone.servers.map(server => Record {
+    zone: copy above,
+    name: copy zone.name,
+    data: :delegation(server),
+  })
+}
+
+// If a zone names a server that lies in a zone below it, a resolver can't ask for that server's
+// address without going through a delegation, which may need the same address. So the zone gets a
+// copy.
+fn glue_records(source: View, zone: Name, server: Name) -> List<Record> {
+  host = source.hosts.get(server) else return []
+  if not server.is_within(zone) or names.closest(source.zones, server) == zone { return [] }
+  host.addresses.map(address => Record { zone: copy zone, name: copy server, data: :glue(address) })
 }
 
 fn address_records(source: View, host: Host) -> List<Record> {
@@ -35,7 +55,20 @@ fn pointer_records(source: View, host: Host) -> List<Record> {
 
 pub fn of_view(source: View) -> List<Record> {
   var all = List<Record>()
-  for _, zone in source.zones { all.append(server_records(source, zone)) }
+  for _, zone in source.zones {
+    all.append(server_records(source, zone))
+    all.append(delegation_records(source, zone))
+  }
+
+  // Several zones may share a server, whose address is only needed once.
+  var glue = Set<Record>()
+  for record in all {
+    if record.data is :server(server) | :delegation(server) {
+      glue.extend(glue_records(source, record.zone, server))
+    }
+  }
+
+  all.append(glue.keys())
   for _, host in source.hosts {
     all.append(address_records(source, host))
     all.append(pointer_records(source, host))

@@ -9,7 +9,8 @@ test "a host goes in the most specific zone" {
   ]).inside
   expect records_in(inside, "cs.example.edu")
     == ["@ NS ns.example.net.", "@ A 192.0.2.2", "a A 192.0.2.1"]
-  expect records_in(inside, "example.edu") == ["@ NS ns.example.net.", "physics A 192.0.2.3"]
+  expect records_in(inside, "example.edu")
+    == ["@ NS ns.example.net.", "cs NS ns.example.net.", "physics A 192.0.2.3"]
 }
 
 test "an address's reverse record goes in the most specific network" {
@@ -27,4 +28,50 @@ test "an address's reverse record goes in the most specific network" {
   expect records_in(inside, "0.".repeat(20) + "8.b.d.0.1.0.0.2.ip6.arpa")[1]
     == "b.a.0.0 PTR a.example.edu."
   expect records_in(inside, "example.edu").has("a A 192.0.2.1")
+}
+
+test "the zone above a department gets pointers, and just the helper addresses that it needs" {
+  inside = campus_of([
+    "department cs.example.edu public ns.cs.example.edu ns.example.edu ns.example.net",
+    "department math.example.edu public ns.cs.example.edu",
+    "department ai.cs.example.edu public ai.cs.example.edu",
+    "host ns.example.edu public 192.0.2.1",
+    "host ns.cs.example.edu public 192.0.2.2 2001:db8::2",
+    "host www.cs.example.edu public 192.0.2.3",
+    "host ai.cs.example.edu public 192.0.2.4",
+  ]).inside
+  expect records_in(inside, "example.edu") == [
+    "@ NS ns.example.net.",
+    "cs NS ns.cs.example.edu.",
+    "cs NS ns.example.edu.",
+    "cs NS ns.example.net.",
+    "ns.cs A 192.0.2.2",
+    "ns.cs AAAA 2001:db8::2",
+    "math NS ns.cs.example.edu.",
+    "ns A 192.0.2.1",
+  ]
+  expect records_in(inside, "cs.example.edu")[3..5]
+    == ["ai NS ai.cs.example.edu.", "ai A 192.0.2.4"]
+  expect records_in(inside, "math.example.edu") == ["@ NS ns.cs.example.edu."]
+}
+
+test "departments that serve each other can both be reached" {
+  inside = campus_of([
+    "department a.example.edu public ns.b.example.edu",
+    "department b.example.edu public ns.a.example.edu",
+    "host ns.a.example.edu public 192.0.2.1",
+    "host ns.b.example.edu public 192.0.2.2",
+  ]).inside
+  expect records_in(inside, "example.edu").filter(record => record.contains(" A "))
+    == ["ns.a A 192.0.2.1", "ns.b A 192.0.2.2"]
+}
+
+test "a department's network is delegated with no helper addresses" {
+  inside = campus_of([
+    "zone 10.0.0.0/8 public ns.example.net",
+    "department 10.1.2.0/23 public ns.example.edu",
+    "host ns.example.edu public 10.1.2.1",
+  ]).inside
+  expect records_in(inside, "10.in-addr.arpa")
+    == ["@ NS ns.example.net.", "2.1 NS ns.example.edu.", "3.1 NS ns.example.edu."]
 }

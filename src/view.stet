@@ -44,3 +44,6 @@ pub fn View.add_host(edit self, host: Host) {
 pub fn View.reverse_zone(self, address: Addr) -> read Zone? {
   @zones.get(try names.closest(@zones, reverse.name_of(address)))
 }
+
+// Returns the zone that delegates this one, if it's one of ours.
+pub fn View.zone_above(self, zone: Zone) -> Name? { names.closest(@zones, zone.name.parent()) }

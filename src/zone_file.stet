@@ -1,5 +1,5 @@
 // Writes records as the master files of RFC 1035.
-import ./inventory { Contact, Ttl, Zone }
+import ./inventory { Contact, Operator, Ttl, Zone }
 import ./names { Name }
 import ./records { Data, Record }
 import ./view { View }
@@ -9,7 +9,7 @@ pub const banner = "Written by campus-zones. Edit the inventory, and not this fi
 const name_column_width = 23
 
 // A zone's file, but for its serial number.
-pub data Draft { file_name: Text, before_serial: Text, after_serial: Text }
+pub data Draft { file_name: Text, operator: Operator, before_serial: Text, after_serial: Text }
 
 pub fn Draft.with_serial(self, serial: u32) -> Text { "{@before_serial}{serial}{@after_serial}" }
 
@@ -22,9 +22,10 @@ pub fn serial_in(text: Str) -> u32? {
 
 fn type_and_value(data: Data) -> (Str, Text) {
   match data {
-    :server(name) => ("NS", "{name}.")
+    :server(name) | :delegation(name) => ("NS", "{name}.")
     :pointer(name) => ("PTR", "{name}.")
-    :address(address) => (if address is :v4(_) { "A" } else { "AAAA" }, "{address}")
+    :address(address) | :glue(address) =>
+      (if address is :v4(_) { "A" } else { "AAAA" }, "{address}")
   }
 }
 
@@ -68,6 +69,7 @@ fn draft(zone: Zone, listed: [Record], contact: Contact, ttl: Ttl) -> Draft {
     """
   Draft {
     file_name: "{zone.name}.zone",
+    operator: zone.operator,
     before_serial: before_serial + "  ",
     after_serial: timers + record_lines(listed),
   }
