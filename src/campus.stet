@@ -1,5 +1,6 @@
 // Checks an inventory's lines against each other, and makes the views from them.
-import ./inventory { Contact, Inventory, Ttl, Zone }
+import ./aliases { End }
+import ./inventory { Alias, Contact, Inventory, Ttl, Zone }
 import ./names { Name }
 import ./problems { Problem, Rejected }
 import ./view { Refusal, View }
@@ -10,7 +11,9 @@ fn refused(line: Int, name: Name, refusal: Refusal) -> Problem {
   message = match refusal {
     :no_zone => "{name} isn't in any zone"
     :no_address => "{name} has no address"
-    :name_taken(first) => "{name} is already on line {first}"
+    :top_of_zone => "{name} is a zone's own name, so it can be a host but not an alias"
+    :no_host(end) => "the alias {name} leads to {end}, which isn't a host in the inventory"
+    :name_taken(other) => "{name} is also on line {other}"
     :address_taken(address, holder) => "{address} already belongs to {holder}"
   }
 
@@ -36,6 +39,33 @@ fn zones_by_name(listed: [Zone]) -> Map<Name, Zone> {
   zones
 }
 
+// Each alias is pointed at the host where its chain ends. So a resolver never has a long chain to
+// follow, and an alias doesn't give away the ones that it goes through.
+fn add_aliases(edit inside: View, listed: [Alias]) {
+  // A name that's listed twice is refused below. Here it counts as its first use.
+  var by_name = Map<Name, Alias>(), found = List<Problem>()
+  for alias in listed {
+    if not inside.hosts.has(alias.name) and not by_name.has(alias.name) {
+      by_name[alias.name] = alias
+    }
+  }
+
+  ends = aliases.ends(by_name)
+  for alias in listed {
+    end = ends.get(alias.target) else End.at(alias.target)
+    :at(target) = end else {
+      found.push(Problem { line: alias.line, message: "the alias {alias.name} leads into a loop" })
+      continue
+    }
+
+    inside.add_alias(Alias { ..alias, target }) catch refusal {
+      found.push(refused(alias.line, alias.name, refusal))
+    }
+  }
+
+  reject_any(found)
+}
+
 fn inside_view(listed: Inventory) -> View {
   var inside = View.new(zones_by_name(listed.zones)), found = List<Problem>()
   for host in listed.hosts {
@@ -43,6 +73,7 @@ fn inside_view(listed: Inventory) -> View {
   }
 
   reject_any(found)
+  add_aliases(edit inside, listed.aliases)
   inside
 }
 
@@ -51,7 +82,10 @@ fn unknown_servers(inside: View) -> List<Problem> {
   var found = List<Problem>()
   for _, zone in inside.zones {
     for server in zone.servers {
-      if names.closest(inside.zones, server) is not none and not inside.hosts.has(server) {
+      if inside.aliases.get(server) is some(alias) {
+        message = "a server can't be an alias, so write {alias.target} for {server}"
+        found.push(Problem { line: zone.line, message })
+      } else if names.closest(inside.zones, server) is not none and not inside.hosts.has(server) {
         found.push(Problem { line: zone.line, message: "the server {server} needs a host line" })
       }
     }

@@ -26,9 +26,17 @@ pub data Zone {
 }
 
 pub data Host { line: Int, name: Name, visibility: Visibility, addresses: List<Addr> }
-pub data Inventory { contact: Contact, ttl: Ttl, zones: List<Zone>, hosts: List<Host> }
+pub data Alias { line: Int, name: Name, visibility: Visibility, target: Name }
 
-type Entry = contact(Contact) | ttl(Ttl) | zones(List<Zone>) | host(Host)
+pub data Inventory {
+  contact: Contact,
+  ttl: Ttl,
+  zones: List<Zone>,
+  hosts: List<Host>,
+  aliases: List<Alias>,
+}
+
+type Entry = contact(Contact) | ttl(Ttl) | zones(List<Zone>) | host(Host) | alias(Alias)
 type BadLine { message: Text }
 
 fn expected(what: Str, word: Str) -> BadLine {
@@ -119,6 +127,16 @@ fn parse_host(line: Int, words: [Str]) -> Host {
   Host { line, name, visibility, addresses }
 }
 
+fn parse_alias(line: Int, words: [Str]) -> Alias {
+  [name, visibility, target] = words else fail usage("alias NAME public|private TARGET")
+  Alias {
+    line,
+    name: parse_name(name),
+    visibility: parse_visibility(visibility),
+    target: parse_name(target),
+  }
+}
+
 // Returns none for a line that's blank or only a comment. A comment may be in any encoding.
 fn parse_line(line: Int, bytes: [u8]) -> Entry? {
   (content, _) = bytes.cut('#')
@@ -130,7 +148,8 @@ fn parse_line(line: Int, bytes: [u8]) -> Entry? {
     "zone" => :zones(parse_zones(line, :office, words[1..]))
     "department" => :zones(parse_zones(line, :department, words[1..]))
     "host" => :host(parse_host(line, words[1..]))
-    else => fail expected("contact, ttl, zone, department or host", words[0])
+    "alias" => :alias(parse_alias(line, words[1..]))
+    else => fail expected("contact, ttl, zone, department, host or alias", words[0])
   }
 }
 
@@ -139,7 +158,7 @@ const byte_order_mark = "\u{feff}"
 // Fails with every line that can't be read.
 pub fn parse(input: [u8]) -> Inventory {
   var contact: Contact? = none, ttl: Ttl? = none
-  var zones = List<Zone>(), hosts = List<Host>(), found = List<Problem>()
+  var zones = List<Zone>(), hosts = List<Host>(), aliases = List<Alias>(), found = List<Problem>()
   for index, bytes in (input.strip_prefix(byte_order_mark) else input).split('\n').list() {
     line = index + 1
     entry = parse_line(line, bytes) catch bad {
@@ -154,12 +173,19 @@ pub fn parse(input: [u8]) -> Inventory {
         found.push(Problem { line, message: "this setting is already given" })
       :zones(covering) => zones.append(covering)
       :host(host) => hosts.push(host)
+      :alias(alias) => aliases.push(alias)
     }
   }
 
   if not found.is_empty() { fail Rejected { problems: found } }
   if zones.is_empty() { fail lacks("zone") }
-  Inventory { contact: contact else fail lacks("contact"), ttl: ttl else default_ttl, zones, hosts }
+  Inventory {
+    contact: contact else fail lacks("contact"),
+    ttl: ttl else default_ttl,
+    zones,
+    hosts,
+    aliases,
+  }
 }
 
 fn lacks(keyword: Str) -> Rejected {

@@ -38,6 +38,7 @@ fn summary(title: Str, shown: View) -> Text {
   counts = [
     shown.zones.size.with_noun("zone", "zones"),
     shown.hosts.size.with_noun("host", "hosts"),
+    shown.aliases.size.with_noun("alias", "aliases"),
   ]
   "{title}: {counts.join(", ")}"
 }

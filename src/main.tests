@@ -19,7 +19,8 @@ fn with_tool(scene: fn()) {
 
 test "check counts what a good inventory holds" with scenarios {
   with_tool(() => {
-    expect run_command("check in") == CommandResult { stdout: "inside: 2 zones, 1 host\n" }
+    expect run_command("check in")
+      == CommandResult { stdout: "inside: 2 zones, 1 host, 0 aliases\n" }
   })
 }
 

@@ -11,6 +11,7 @@ pub type Data =
   | glue(Addr)        // a copy of a server's A or AAAA, in a zone above its own
   | address(Addr)     // A or AAAA
   | pointer(Name)     // PTR
+  | alias(Name)       // CNAME
 
 pub data Record { zone: Name, name: Name, data: Data }
 
@@ -72,6 +73,10 @@ pub fn of_view(source: View) -> List<Record> {
   for _, host in source.hosts {
     all.append(address_records(source, host))
     all.append(pointer_records(source, host))
+  }
+
+  for name, alias in source.aliases {
+    all.push(placed(source.zones, name, :alias(copy alias.target)))
   }
 
   all

@@ -75,3 +75,16 @@ test "a department's network is delegated with no helper addresses" {
   expect records_in(inside, "10.in-addr.arpa")
     == ["@ NS ns.example.net.", "2.1 NS ns.example.edu.", "3.1 NS ns.example.edu."]
 }
+
+test "an alias names the host at the end of its chain, in any order and across zones" {
+  inside = campus_of([
+    "alias a.example.edu public b.example.org",
+    "alias b.example.org public c.example.edu",
+    "alias d.example.edu public a.example.edu",
+    "host c.example.edu public 192.0.2.1",
+    "zone example.org public ns.example.net",
+  ]).inside
+  expect records_in(inside, "example.edu")[1..]
+    == ["a CNAME c.example.edu.", "c A 192.0.2.1", "d CNAME c.example.edu."]
+  expect records_in(inside, "example.org")[1..] == ["b CNAME c.example.edu."]
+}

@@ -1,13 +1,14 @@
-// The zones and hosts that one audience sees. Only this module can change a View, so whatever is
-// made from one can rely on its claims.
+// The zones, hosts and aliases that one audience sees. Only this module can change a View, so
+// whatever is made from one can rely on its claims.
 import addr { Addr }
-import ./inventory { Host, Zone }
+import ./inventory { Alias, Host, Zone }
 import ./names { Name }
 import ./reverse
 
 pub type View {
   pub readonly zones: Map<Name, Zone>,
   pub readonly hosts: Map<Name, Host> = Map(),
+  pub readonly aliases: Map<Name, Alias> = Map(),
   holders: Map<Addr, Name> = Map(),
 }
   // Every host has a zone and an address.
@@ -20,18 +21,36 @@ pub type View {
     every address in host.addresses { @holders.get(address) == name }
   }
 
-// Why a View can't take an entry. A clash has the line of the entry that was there first.
+  // An alias leads straight to a host and is never a host itself, so none can loop or dangle.
+  claim every name, alias in @aliases {
+    alias.name == name and @hosts.has(alias.target) and not @hosts.has(name)
+  }
+
+  // Every alias has a zone, and isn't at the top of it, where DNS allows none.
+  claim every name, _ in @aliases {
+    names.closest(@zones, name) is not none and not @zones.has(name)
+  }
+
+// Why a View can't take an entry. A clash has the line of the other entry.
 pub type Refusal =
   | no_zone
   | no_address
+  | top_of_zone
+  | no_host(Name)
   | name_taken(line: Int)
   | address_taken(address: Addr, holder: Name)
 
 pub fn View.new(take zones: Map<Name, Zone>) -> View { View { zones } }
 
+fn View.name_refusal(self, name: Name) -> Refusal? {
+  if @hosts.get(name) is some(host) { return :name_taken(host.line) }
+  if @aliases.get(name) is some(alias) { return :name_taken(alias.line) }
+  if names.closest(@zones, name) is none { return :no_zone }
+  none
+}
+
 pub fn View.add_host(edit self, host: Host) {
-  if @hosts.get(host.name) is some(first) { fail Refusal.name_taken(first.line) }
-  if names.closest(@zones, host.name) is none { fail Refusal.no_zone }
+  if @name_refusal(host.name) is some(refusal) { fail refusal }
   if host.addresses.is_empty() { fail Refusal.no_address }
   for address in host.addresses {
     if @holders.get(address) is some(holder) { fail Refusal.address_taken(address, holder) }
@@ -39,6 +58,13 @@ pub fn View.add_host(edit self, host: Host) {
 
   for address in host.addresses { @holders[address] = host.name }
   @hosts[host.name] = host
+}
+
+pub fn View.add_alias(edit self, alias: Alias) {
+  if @name_refusal(alias.name) is some(refusal) { fail refusal }
+  if @zones.has(alias.name) { fail Refusal.top_of_zone }
+  if not @hosts.has(alias.target) { fail Refusal.no_host(alias.target) }
+  @aliases[alias.name] = alias
 }
 
 pub fn View.reverse_zone(self, address: Addr) -> read Zone? {
