@@ -2,10 +2,20 @@
 import ./aliases { End }
 import ./inventory { Alias, Contact, Inventory, Ttl, Zone }
 import ./names { Name }
+import ./privacy
 import ./problems { Problem, Rejected }
 import ./view { Refusal, View }
 
-pub data Campus { contact: Contact, ttl: Ttl, inside: View, warnings: List<Problem> }
+pub data Campus { contact: Contact, ttl: Ttl, inside: View, outside: View, warnings: List<Problem> }
+
+pub type Audience = inside | outside
+
+pub fn Campus.seen_from(self, audience: Audience) -> read View {
+  match audience {
+    :inside => @inside
+    :outside => @outside
+  }
+}
 
 fn refused(line: Int, name: Name, refusal: Refusal) -> Problem {
   message = match refusal {
@@ -122,5 +132,9 @@ fn unmapped_addresses(inside: View) -> List<Problem> {
 pub fn assemble(listed: Inventory) -> Campus {
   inside = inside_view(listed)
   reject_any(unknown_servers(inside) + stranded_departments(inside))
-  Campus { contact: listed.contact, ttl: listed.ttl, inside, warnings: unmapped_addresses(inside) }
+  reject_any(privacy.exposures(inside, listed.contact))
+  outside = privacy.outside_view(inside)
+  reject_any(privacy.unserved_zones(outside))
+  warnings = unmapped_addresses(inside) + privacy.withheld(inside, outside)
+  Campus { contact: listed.contact, ttl: listed.ttl, inside, outside, warnings }
 }

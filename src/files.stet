@@ -1,5 +1,5 @@
 // Decides which files a build writes, and what they hold.
-import ./campus { Campus }
+import ./campus { Audience, Campus }
 import ./inventory { Operator }
 import ./serials
 import ./zone_file { Draft }
@@ -16,17 +16,18 @@ pub data LostSerial { path: Text }
 // Whether a build wrote this file. Each kind begins with the banner, after its own comment mark.
 pub fn is_ours(text: Str) -> Bool { text.starts_with("; {zone_file.banner}\n") }
 
-fn zone_path(view_folder: Str, operator: Operator, file_name: Str) -> Text {
+fn zone_path(audience: Audience, operator: Operator, file_name: Str) -> Text {
   match operator {
-    :office => "{view_folder}/{file_name}"
-    :department => "{view_folder}/departments/{file_name}"
+    :office => "{audience.name}/{file_name}"
+    :department => "{audience.name}/departments/{file_name}"
   }
 }
 
-// A zone keeps its serial until its file changes. Then secondary servers fetch only what's new.
-fn zone_text(draft: Draft, view_folder: Str, last_build: Files, wanted_serial: u32) -> Text {
+// A zone keeps its serial until its file changes. Then secondary servers fetch only what's new, and
+// the outside can't tell when a private host was edited.
+fn zone_text(draft: Draft, audience: Audience, last_build: Files, wanted_serial: u32) -> Text {
   // The zone may have changed hands since the last build.
-  paths = Operator.all.map(operator => zone_path(view_folder, operator, draft.file_name))
+  paths = Operator.all.map(operator => zone_path(audience, operator, draft.file_name))
   path = paths.first_where(each_path => last_build.has(each_path))
     else return draft.with_serial(wanted_serial)
   last = last_build[path]
@@ -37,9 +38,11 @@ fn zone_text(draft: Draft, view_folder: Str, last_build: Files, wanted_serial: u
 
 pub fn of_campus(whole: Campus, last_build: Files, wanted_serial: u32) -> Files {
   var all = Files()
-  for draft in zone_file.drafts(whole.inside, whole.contact, whole.ttl) {
-    path = zone_path("inside", draft.operator, draft.file_name)
-    all[path] = zone_text(draft, "inside", last_build, wanted_serial)
+  for audience in Audience.all {
+    for draft in zone_file.drafts(whole.seen_from(audience), whole.contact, whole.ttl) {
+      path = zone_path(audience, draft.operator, draft.file_name)
+      all[path] = zone_text(draft, audience, last_build, wanted_serial)
+    }
   }
 
   all

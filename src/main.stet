@@ -3,7 +3,7 @@ import cli
 import error
 import io
 import printf
-import ./campus { Campus }
+import ./campus { Audience, Campus }
 import ./files { Foreign, LostSerial }
 import ./inventory
 import ./output
@@ -51,7 +51,9 @@ fn run(file: cli.File, command: Command) {
     output.replace(folder.path(), last_build => files.of_campus(whole, last_build, serial))
   }
 
-  Console.print(summary("inside", whole.inside))
+  for audience in Audience.all {
+    Console.print(summary(audience.name, whole.seen_from(audience)))
+  }
 }
 
 fn main() -> u8 {

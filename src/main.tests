@@ -19,8 +19,9 @@ fn with_tool(scene: fn()) {
 
 test "check counts what a good inventory holds" with scenarios {
   with_tool(() => {
-    expect run_command("check in")
-      == CommandResult { stdout: "inside: 2 zones, 1 host, 0 aliases\n" }
+    write_file("in", small_campus + "alias a.example.edu private ns.example.edu")
+    stdout = "inside: 2 zones, 1 host, 1 alias\noutside: 2 zones, 1 host, 0 aliases\n"
+    expect run_command("check in") == CommandResult { stdout }
   })
 }
 
@@ -142,5 +143,18 @@ test "a zone that's handed to a department keeps counting from its serial" with 
     expect run_command("build in out --serial 10").exit_code == 0
     expect serial_of("inside/departments/cs.example.edu") == 51
     expect serial_of("inside/cs.example.edu") is none
+  })
+}
+
+test "a private host changes nothing outside, not even a serial" with scenarios {
+  with_tool(() => {
+    expect run_command("build in out --serial 50").exit_code == 0
+    before = read_file("out/outside/example.edu.zone")
+    write_file("in", small_campus + "host vault.example.edu private 192.0.2.2")
+    expect run_command("build in out --serial 60").exit_code == 0
+    expect serial_of("inside/example.edu") == 60 and serial_of("inside/2.0.192.in-addr.arpa") == 60
+    expect serial_of("outside/example.edu") == 50
+      and serial_of("outside/2.0.192.in-addr.arpa") == 50
+    expect read_file("out/outside/example.edu.zone") == before
   })
 }

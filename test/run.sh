@@ -7,7 +7,8 @@ contact dns@example.edu
 zone example.edu public ns.example.edu
 host ns.example.edu public 192.0.2.1
 END
-"$PROGRAM" check hosts | grep -q '^inside: '
+"$PROGRAM" check hosts > summary
+grep -q '^inside: ' summary
 
 # The second build replaces the first, and a name server's user can read it.
 umask 022
