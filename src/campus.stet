@@ -4,6 +4,7 @@ import ./inventory { Alias, Contact, Inventory, Ttl, Zone }
 import ./names { Name }
 import ./privacy
 import ./problems { Problem, Rejected }
+import ./reverse
 import ./view { Refusal, View }
 
 pub data Campus { contact: Contact, ttl: Ttl, inside: View, outside: View, warnings: List<Problem> }
@@ -104,9 +105,10 @@ fn unknown_servers(inside: View) -> List<Problem> {
   found
 }
 
-fn stranded_departments(inside: View) -> List<Problem> {
+fn stranded_zones(inside: View) -> List<Problem> {
   inside.zones.filter_map((name, zone) => {
-    if zone.operator is :office or inside.zone_above(zone) is not none { return none }
+    needs_parent = zone.operator is :department or reverse.is_block(name)
+    if not needs_parent or inside.zone_above(zone) is not none { return none }
     Problem { line: zone.line, message: "there's no zone above {name} to delegate it from" }
   })
 }
@@ -131,7 +133,7 @@ fn unmapped_addresses(inside: View) -> List<Problem> {
 // Fails with the problems that keep the inventory from being used.
 pub fn assemble(listed: Inventory) -> Campus {
   inside = inside_view(listed)
-  reject_any(unknown_servers(inside) + stranded_departments(inside))
+  reject_any(unknown_servers(inside) + stranded_zones(inside))
   reject_any(privacy.exposures(inside, listed.contact))
   outside = privacy.outside_view(inside)
   reject_any(privacy.unserved_zones(outside))

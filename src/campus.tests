@@ -64,3 +64,8 @@ test "an alias has its name to itself" {
   expect errors_in([web_host, alias, "zone example.org public www.example.edu"])
     == ["in:3: error: a server can't be an alias, so write web.example.edu for www.example.edu"]
 }
+
+test "a block needs a zone above it, whoever runs it" {
+  expect errors_in(["zone 192.0.2.0/25 public ns.example.net"])
+    == ["in:1: error: there's no zone above 0-25.2.0.192.in-addr.arpa to delegate it from"]
+}

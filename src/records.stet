@@ -12,6 +12,7 @@ pub type Data =
   | address(Addr)     // A or AAAA
   | pointer(Name)     // PTR
   | alias(Name)       // CNAME
+  | redirect(Name)    // CNAME, from an address's usual reverse name into its block
 
 pub data Record { zone: Name, name: Name, data: Data }
 
@@ -51,7 +52,22 @@ fn address_records(source: View, host: Host) -> List<Record> {
 fn pointer_records(source: View, host: Host) -> List<Record> {
   host.addresses
     .filter(address => source.reverse_zone(address) is not none)
-    .map(address => placed(source.zones, reverse.name_of(address), :pointer(copy host.name)))
+    .map(
+      address => placed(
+        source.zones,
+        reverse.pointer_name(source.zones, address),
+        :pointer(copy host.name),
+      )
+    )
+}
+
+// Only addresses that are in use are redirected, as the others would dangle.
+fn redirect_records(source: View, host: Host) -> List<Record> {
+  host.addresses.filter_map(address => {
+    usual = reverse.name_of(address)
+    actual = reverse.pointer_name(source.zones, address)
+    if actual == usual { none } else { placed(source.zones, usual, :redirect(actual)) }
+  })
 }
 
 pub fn of_view(source: View) -> List<Record> {
@@ -73,6 +89,7 @@ pub fn of_view(source: View) -> List<Record> {
   for _, host in source.hosts {
     all.append(address_records(source, host))
     all.append(pointer_records(source, host))
+    all.append(redirect_records(source, host))
   }
 
   for name, alias in source.aliases {

@@ -88,3 +88,24 @@ test "an alias names the host at the end of its chain, in any order and across z
     == ["a CNAME c.example.edu.", "c A 192.0.2.1", "d CNAME c.example.edu."]
   expect records_in(inside, "example.org")[1..] == ["b CNAME c.example.edu."]
 }
+
+test "an address in use is redirected to the smallest block that has it" {
+  whole = campus_of([
+    "zone 192.0.2.0/24 public ns.example.net",
+    "department 192.0.2.64/26 public ns.example.org",
+    "department 192.0.2.96/28 private ns.example.org",
+    "host a.example.edu public 192.0.2.63 192.0.2.64 192.0.2.111 192.0.2.127",
+    "host b.example.edu private 192.0.2.65",
+  ])
+  expect records_in(whole.inside, "96-28.2.0.192.in-addr.arpa")[1..] == ["111 PTR a.example.edu."]
+  expect records_in(whole.inside, "2.0.192.in-addr.arpa")
+    .has("111 CNAME 111.96-28.2.0.192.in-addr.arpa.")
+  expect records_in(whole.outside, "2.0.192.in-addr.arpa")[1..] == [
+    "63 PTR a.example.edu.",
+    "64 CNAME 64.64-26.2.0.192.in-addr.arpa.",
+    "127 CNAME 127.64-26.2.0.192.in-addr.arpa.",
+    "64-26 NS ns.example.org.",
+  ]
+  expect records_in(whole.outside, "64-26.2.0.192.in-addr.arpa")[1..]
+    == ["64 PTR a.example.edu.", "127 PTR a.example.edu."]
+}

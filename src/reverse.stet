@@ -13,9 +13,39 @@ pub fn is_reserved(name: Name) -> Bool {
   name.labels[..] is ["arpa"] | ["arpa", "in-addr" | "ip6", ..]
 }
 
+// An IPv4 network smaller than a /24 is a block. No reverse name stands for one, so its zone gets a
+// made-up label, as in 64-26.2.0.192.in-addr.arpa, and the zone above redirects to it (RFC 2317).
+const shortest_block_prefix = 25
+
+fn block_label(address: u32, prefix_length: Int) -> Text {
+  last_byte = Int(address) % 256
+  "{last_byte - last_byte % (1 << (32 - prefix_length))}-{prefix_length}"
+}
+
+pub fn is_block(zone: Name) -> Bool { zone.labels[..] is ["arpa", "in-addr", _, _, _, _] }
+
+// Returns the name of an address's reverse record, which is in the smallest block that has the
+// address, if there is one.
+pub fn pointer_name<V>(zones: Map<Name, V>, address: Addr) -> Name {
+  plain = name_of(address)
+  :v4(number) = address else return plain
+  var block = copy plain
+  last = plain.labels.size - 1
+  for prefix_length in reverse shortest_block_prefix..=32 {
+    block.labels[last] = block_label(number, prefix_length)
+    if zones.has(block) { return block.child(plain.labels[last]) }
+  }
+
+  plain
+}
+
 // Returns the zones that cover a network. A label stands for 8 bits of an IPv4 address or 4 of an
 // IPv6 one, so a prefix that ends inside a label takes several zones, as a /22 takes four /24s.
 pub fn zone_names(network: Net) -> List<Name> {
+  if network.first is :v4(number) and network.prefix_length >= shortest_block_prefix {
+    return [name_of(network.first).parent().child(block_label(number, network.prefix_length))]
+  }
+
   (label_bits, radix) = if network.first is :v4(_) { (8, 10) } else { (4, 16) }
   labels = name_of(network.first).labels
   whole = tree_labels + network.prefix_length / label_bits

@@ -14,3 +14,8 @@ test "a network that ends inside a label has several" {
   expect zones_of("fc00::/7") == ["c.f.ip6.arpa", "d.f.ip6.arpa"]
   expect zones_of("172.16.0.0/12").size == 16
 }
+
+test "a network smaller than a /24 is a block" {
+  expect zones_of("192.0.2.128/25") == ["128-25.2.0.192.in-addr.arpa"]
+  expect zones_of("192.0.2.7/32") == ["7-32.2.0.192.in-addr.arpa"]
+}

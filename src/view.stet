@@ -68,7 +68,7 @@ pub fn View.add_alias(edit self, alias: Alias) {
 }
 
 pub fn View.reverse_zone(self, address: Addr) -> read Zone? {
-  @zones.get(try names.closest(@zones, reverse.name_of(address)))
+  @zones.get(try names.closest(@zones, reverse.pointer_name(@zones, address)))
 }
 
 // Returns the zone that delegates this one, if it's one of ours.

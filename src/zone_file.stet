@@ -23,7 +23,7 @@ pub fn serial_in(text: Str) -> u32? {
 fn type_and_value(data: Data) -> (Str, Text) {
   match data {
     :server(name) | :delegation(name) => ("NS", "{name}.")
-    :alias(name) => ("CNAME", "{name}.")
+    :alias(name) | :redirect(name) => ("CNAME", "{name}.")
     :pointer(name) => ("PTR", "{name}.")
     :address(address) | :glue(address) =>
       (if address is :v4(_) { "A" } else { "AAAA" }, "{address}")
