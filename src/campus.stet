@@ -1,5 +1,6 @@
 // Checks an inventory's lines against each other, and makes the views from them.
 import ./aliases { End }
+import ./dhcp { Reservations }
 import ./inventory { Alias, Contact, Inventory, Ttl, Zone }
 import ./names { Name }
 import ./privacy
@@ -7,7 +8,14 @@ import ./problems { Problem, Rejected }
 import ./reverse
 import ./view { Refusal, View }
 
-pub data Campus { contact: Contact, ttl: Ttl, inside: View, outside: View, warnings: List<Problem> }
+pub data Campus {
+  contact: Contact,
+  ttl: Ttl,
+  inside: View,
+  outside: View,
+  reservations: Reservations,
+  warnings: List<Problem>,
+}
 
 pub type Audience = inside | outside
 
@@ -133,10 +141,11 @@ fn unmapped_addresses(inside: View) -> List<Problem> {
 // Fails with the problems that keep the inventory from being used.
 pub fn assemble(listed: Inventory) -> Campus {
   inside = inside_view(listed)
+  reservations = dhcp.reservations(listed.hosts)
   reject_any(unknown_servers(inside) + stranded_zones(inside))
   reject_any(privacy.exposures(inside, listed.contact))
   outside = privacy.outside_view(inside)
   reject_any(privacy.unserved_zones(outside))
   warnings = unmapped_addresses(inside) + privacy.withheld(inside, outside)
-  Campus { contact: listed.contact, ttl: listed.ttl, inside, outside, warnings }
+  Campus { contact: listed.contact, ttl: listed.ttl, inside, outside, reservations, warnings }
 }

@@ -1,5 +1,6 @@
 // Decides which files a build writes, and what they hold.
 import ./campus { Audience, Campus }
+import ./dhcp
 import ./inventory { Operator }
 import ./serials
 import ./zone_file { Draft }
@@ -14,7 +15,9 @@ pub data Foreign { path: Text }
 pub data LostSerial { path: Text }
 
 // Whether a build wrote this file. Each kind begins with the banner, after its own comment mark.
-pub fn is_ours(text: Str) -> Bool { text.starts_with("; {zone_file.banner}\n") }
+pub fn is_ours(text: Str) -> Bool {
+  [";", "#"].any(mark => text.starts_with("{mark} {zone_file.banner}\n"))
+}
 
 fn zone_path(audience: Audience, operator: Operator, file_name: Str) -> Text {
   match operator {
@@ -38,6 +41,7 @@ fn zone_text(draft: Draft, audience: Audience, last_build: Files, wanted_serial:
 
 pub fn of_campus(whole: Campus, last_build: Files, wanted_serial: u32) -> Files {
   var all = Files()
+  all["dhcpd-hosts.conf"] = dhcp.file_text(whole.reservations)
   for audience in Audience.all {
     for draft in zone_file.drafts(whole.seen_from(audience), whole.contact, whole.ttl) {
       path = zone_path(audience, draft.operator, draft.file_name)

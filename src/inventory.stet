@@ -1,5 +1,6 @@
 // Reads the inventory's text. Each line is checked by itself here, and not against the others.
 import addr { Addr }
+import ./mac { Mac }
 import ./names { Name }
 import ./problems { Problem, Rejected }
 import ./reverse
@@ -25,7 +26,17 @@ pub data Zone {
   servers: List<Name>,
 }
 
-pub data Host { line: Int, name: Name, visibility: Visibility, addresses: List<Addr> }
+// A registered network card, and the one of its host's addresses that it's given.
+pub data Device { card: Mac, address: Addr }
+
+pub data Host {
+  line: Int,
+  name: Name,
+  visibility: Visibility,
+  addresses: List<Addr>,
+  devices: List<Device>,
+}
+
 pub data Alias { line: Int, name: Name, visibility: Visibility, target: Name }
 
 pub data Inventory {
@@ -118,13 +129,29 @@ fn parse_zones(line: Int, operator: Operator, words: [Str]) -> List<Zone> {
   zone_names.map(name => Zone { line, name, visibility, operator, servers })
 }
 
+fn parse_device(address: Addr, word: Str) -> Device {
+  if address is :v6(_, _) {
+    fail BadLine { message: "only an IPv4 address can be fixed to a card" }
+  }
+
+  card = mac.parse(word) else fail expected("a card's hardware address", word)
+  Device { card, address }
+}
+
 fn parse_host(line: Int, words: [Str]) -> Host {
-  if words.size < 3 { fail usage("host NAME public|private ADDRESS...") }
+  if words.size < 3 { fail usage("host NAME public|private ADDRESS[=MAC]...") }
   name = parse_name(words[0])
   visibility = parse_visibility(words[1])
-  addresses = words[2..].map(word => parse_address(word))
+  var addresses = List<Addr>(), devices = List<Device>()
+  for word in words[2..] {
+    (before, after) = word.cut('=')
+    address = parse_address(before)
+    addresses.push(address)
+    if after is some(card) { devices.push(parse_device(address, card)) }
+  }
+
   if has_repeats(addresses) { fail BadLine { message: "an address is listed twice" } }
-  Host { line, name, visibility, addresses }
+  Host { line, name, visibility, addresses, devices }
 }
 
 fn parse_alias(line: Int, words: [Str]) -> Alias {

@@ -27,7 +27,8 @@ test "comments, tabs and a Windows editor's marks are ignored" {
 test "a bad line says what was expected" {
   expect error_in("host a.edu 10.0.0.1 10.0.0.2")
     == "expected public or private, but found '10.0.0.1'"
-  expect error_in("host a.edu public") == "write this line as: host NAME public|private ADDRESS..."
+  expect error_in("host a.edu public")
+    == "write this line as: host NAME public|private ADDRESS[=MAC]..."
   expect error_in("host a.edu public 10.0.0.01") == "expected an IP address, but found '10.0.0.01'"
   expect error_in("zone a.edu public b.edu B.edu") == "a server is listed twice"
   expect error_in("contact a@b.edu") == "this setting is already given"

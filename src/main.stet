@@ -16,7 +16,7 @@ data Options { command: Command }
 
 type Command =
   | check(inventory: cli.File)  // report the inventory's problems, and write nothing
-  // write the zone files, in place of the last build
+  // replace the folder with the zones and the DHCP list
   | build(inventory: cli.File, folder: cli.File, Build)
 
 data Build {
@@ -54,6 +54,8 @@ fn run(file: cli.File, command: Command) {
   for audience in Audience.all {
     Console.print(summary(audience.name, whole.seen_from(audience)))
   }
+
+  Console.print("dhcp: {whole.reservations.size.with_noun("fixed address", "fixed addresses")}")
 }
 
 fn main() -> u8 {

@@ -20,7 +20,7 @@ fn with_tool(scene: fn()) {
 test "check counts what a good inventory holds" with scenarios {
   with_tool(() => {
     write_file("in", small_campus + "alias a.example.edu private ns.example.edu")
-    stdout = "inside: 2 zones, 1 host, 1 alias\noutside: 2 zones, 1 host, 0 aliases\n"
+    stdout = "inside: 2 zones, 1 host, 1 alias\noutside: 2 zones, 1 host, 0 aliases\ndhcp: 0 fixed addresses\n"
     expect run_command("check in") == CommandResult { stdout }
   })
 }
@@ -59,6 +59,7 @@ test "a build drops the file of a zone that's gone" with scenarios {
     expect run_command("build in out").exit_code == 0
     expect read_file("out/inside/example.org.zone") is none
     expect read_file("out/inside/example.edu.zone") is not none
+    expect read_file("out/dhcpd-hosts.conf") is not none
   })
 }
 

@@ -13,7 +13,7 @@ fn is_address_shown(inside: View, address: Addr) -> Bool {
 fn shown_host(inside: View, host: Host) -> Host? {
   if host.visibility is :private { return none }
   addresses = host.addresses.filter(address => is_address_shown(inside, address))
-  if addresses.is_empty() { none } else { Host { ..host, addresses } }
+  if addresses.is_empty() { none } else { Host { ..host, addresses, devices: [] } }
 }
 
 // A server that isn't one of our hosts is someone else's, and no secret.
