@@ -80,6 +80,24 @@ pub fn exposures(inside: View, contact: Contact) -> List<Problem> {
 
 // The inside view has to be free of `exposures`, or a public name could be left with no zone.
 pub fn outside_view(inside: View) -> View {
+  claim every name, host in result.hosts {
+    inside.hosts.get(name) is some(listed)
+      and listed.visibility is :public
+      and every address in host.addresses { listed.addresses.has(address) }
+  }
+
+  claim every name, _ in result.aliases {
+    inside.aliases.get(name) is some(listed) and listed.visibility is :public
+  }
+
+  claim every name, zone in result.zones {
+    inside.zones.get(name) is some(listed)
+      and listed.visibility is :public
+      and every server in zone.servers {
+        if inside.hosts.get(server) is some(host) { host.visibility is :public }
+      }
+  }
+
   var zones = Map<Name, Zone>()
   for name, zone in inside.zones {
     if shown_zone(inside, zone) is some(shown) { zones[name] = shown }

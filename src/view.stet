@@ -11,6 +11,8 @@ pub type View {
   pub readonly aliases: Map<Name, Alias> = Map(),
   holders: Map<Addr, Name> = Map(),
 }
+  claim every name, zone in @zones { zone.name == name }
+
   // Every host has a zone and an address.
   claim every name, host in @hosts {
     host.name == name and names.closest(@zones, name) is not none and host.addresses.size > 0
@@ -40,7 +42,11 @@ pub type Refusal =
   | name_taken(line: Int)
   | address_taken(address: Addr, holder: Name)
 
-pub fn View.new(take zones: Map<Name, Zone>) -> View { View { zones } }
+pub fn View.new(take zones: Map<Name, Zone>) -> View {
+  proved require every name, zone in zones { zone.name == name }
+
+  View { zones }
+}
 
 fn View.name_refusal(self, name: Name) -> Refusal? {
   if @hosts.get(name) is some(host) { return :name_taken(host.line) }
