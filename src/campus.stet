@@ -140,6 +140,8 @@ fn unmapped_addresses(inside: View) -> List<Problem> {
 
 // Fails with the problems that keep the inventory from being used.
 pub fn assemble(listed: Inventory) -> Campus {
+  claim if succeeds { privacy.shows_only_public(result.inside, result.outside) }
+
   inside = inside_view(listed)
   reservations = dhcp.reservations(listed.hosts)
   reject_any(unknown_servers(inside) + stranded_zones(inside))

@@ -3,6 +3,7 @@ import addr { Addr }
 import ./inventory { Contact, Host, Zone }
 import ./names { Name }
 import ./problems { Problem }
+import ./records { Record }
 import ./view { View }
 
 // An address in a private network stays inside, even if its host is public.
@@ -78,24 +79,46 @@ pub fn exposures(inside: View, contact: Contact) -> List<Problem> {
   })
 }
 
-// The inside view has to be free of `exposures`, or a public name could be left with no zone.
-pub fn outside_view(inside: View) -> View {
-  claim every name, host in result.hosts {
+pub spec fn hosts_are_public(inside: View, outside: View) -> Bool {
+  every name, host in outside.hosts {
     inside.hosts.get(name) is some(listed)
       and listed.visibility is :public
       and every address in host.addresses { listed.addresses.has(address) }
   }
+}
 
-  claim every name, _ in result.aliases {
+pub spec fn aliases_are_public(inside: View, outside: View) -> Bool {
+  every name, _ in outside.aliases {
     inside.aliases.get(name) is some(listed) and listed.visibility is :public
   }
+}
 
-  claim every name, zone in result.zones {
+pub spec fn zones_are_public(inside: View, outside: View) -> Bool {
+  every name, zone in outside.zones {
     inside.zones.get(name) is some(listed)
       and listed.visibility is :public
-      and every server in zone.servers {
-        if inside.hosts.get(server) is some(host) { host.visibility is :public }
-      }
+      and every server in zone.servers { not is_private_host(inside, server) }
+  }
+}
+
+pub spec fn shows_only_public(inside: View, outside: View) -> Bool {
+  hosts_are_public(inside, outside)
+    and aliases_are_public(inside, outside)
+    and zones_are_public(inside, outside)
+}
+
+// The inside view has to be free of `exposures`, or a public name could be left with no zone.
+pub fn outside_view(inside: View) -> View {
+  claim hosts_are_public(inside, result)
+  claim aliases_are_public(inside, result)
+  claim zones_are_public(inside, result)
+
+  // A public host is only left out if it has no address that may be shown.
+  claim every name, host in inside.hosts {
+    if host.visibility is :public
+        and host.addresses.any(address => is_address_shown(inside, address)) {
+      result.hosts.has(name)
+    }
   }
 
   var zones = Map<Name, Zone>()
@@ -115,6 +138,33 @@ pub fn outside_view(inside: View) -> View {
   }
 
   outside
+}
+
+spec fn is_private_host(inside: View, name: Name) -> Bool {
+  inside.hosts.get(name) is some(host) and host.visibility is :private
+}
+
+spec fn is_private_address(inside: View, address: Addr) -> Bool {
+  any _, host in inside.hosts { host.visibility is :private and host.addresses.has(address) }
+}
+
+spec fn reveals_private_host(inside: View, record: Record) -> Bool {
+  match record.data {
+    :server(name) | :delegation(name) | :pointer(name) => is_private_host(inside, name)
+    :alias(target) => is_private_host(inside, target) or is_private_host(inside, record.name)
+    :address(address) | :glue(address) =>
+      is_private_host(inside, record.name) or is_private_address(inside, address)
+    // Both of its names are reverse ones, which `is_justified` ties to a host that's shown.
+    :redirect(_) => false
+  }
+}
+
+// No outside record leads to a private host, or gives its address.
+pub proof fn no_private_host_is_revealed(inside: View, outside: View) {
+  require shows_only_public(inside, outside)
+  claim every record in records.of_view(outside) { not reveals_private_host(inside, record) }
+
+  view.no_address_is_shared(inside)
 }
 
 pub fn unserved_zones(outside: View) -> List<Problem> {

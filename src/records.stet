@@ -62,6 +62,13 @@ fn placed(zones: Map<Name, Zone>, name: Name, data: Data) -> Record {
 
 fn server_records(source: View) -> List<Record> {
   claim are_right(source, result)
+  claim every name, zone in source.zones {
+    if source.zone_above(zone) is some(above) {
+      every server in zone.servers {
+        result.has(Record { zone: above, name, data: :delegation(server) })
+      }
+    }
+  }
 
   var all = List<Record>()
   for name, zone in source.zones {
@@ -113,6 +120,13 @@ fn address_records(source: View) -> List<Record> {
 
 fn reverse_records(source: View) -> List<Record> {
   claim are_right(source, result)
+  claim every name, host in source.hosts {
+    every address in host.addresses {
+      if source.reverse_zone(address) is not none {
+        has_record(result, reverse.pointer_name(source.zones, address), :pointer(name))
+      }
+    }
+  }
 
   var all = List<Record>()
   for name, host in source.hosts {
@@ -146,6 +160,22 @@ pub fn of_view(source: View) -> List<Record> {
   claim are_right(source, result)
   claim every name, host in source.hosts {
     every address in host.addresses { has_record(result, name, :address(address)) }
+  }
+
+  claim every name, host in source.hosts {
+    every address in host.addresses {
+      if source.reverse_zone(address) is not none {
+        has_record(result, reverse.pointer_name(source.zones, address), :pointer(name))
+      }
+    }
+  }
+
+  claim every name, zone in source.zones {
+    if source.zone_above(zone) is some(above) {
+      every server in zone.servers {
+        result.has(Record { zone: above, name, data: :delegation(server) })
+      }
+    }
   }
 
   servers = server_records(source)

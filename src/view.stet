@@ -33,6 +33,16 @@ pub type View {
     names.closest(@zones, name) is not none and not @zones.has(name)
   }
 
+pub proof fn no_address_is_shared(source: View) {
+  claim every name, host in source.hosts {
+    every other_name, other in source.hosts {
+      every address in host.addresses {
+        if other.addresses.has(address) { name == other_name }
+      }
+    }
+  }
+}
+
 // Why a View can't take an entry. A clash has the line of the other entry.
 pub type Refusal =
   | no_zone
