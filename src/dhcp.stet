@@ -6,6 +6,8 @@ import ./names { Name }
 import ./problems { Problem, Rejected }
 import ./zone_file
 
+pub const heading = "# {zone_file.banner}\n"
+
 pub data Reservation { host: Name, address: Addr }
 pub type Reservations = Map<Mac, Reservation>
 
@@ -44,5 +46,5 @@ fn declaration(card: Mac, reservation: Reservation) -> Text {
 
 pub fn file_text(all: Reservations) -> Text {
   by_address = all.entry_list().sorted_by(entry => entry.value.address.bytes())
-  "# {zone_file.banner}\n" + by_address.map(entry => declaration(entry.key, entry.value)).join("")
+  heading + by_address.map(entry => declaration(entry.key, entry.value)).join("")
 }

@@ -14,16 +14,24 @@ pub data Foreign { path: Text }
 // A zone's last file has been damaged, so there's no telling which serial would be later.
 pub data LostSerial { path: Text }
 
-// Whether a build wrote this file. Each kind begins with the banner, after its own comment mark.
-pub fn is_ours(text: Str) -> Bool {
-  [";", "#"].any(mark => text.starts_with("{mark} {zone_file.banner}\n"))
-}
+const dhcp_path = "dhcpd-hosts.conf"
 
 fn zone_path(audience: Audience, operator: Operator, file_name: Str) -> Text {
   match operator {
     :office => "{audience.name}/{file_name}"
     :department => "{audience.name}/departments/{file_name}"
   }
+}
+
+// Whether a build wrote this file. A copy that someone has kept under another name is theirs.
+pub fn is_ours(path: Str, text: Str) -> Bool {
+  if path == dhcp_path { return text.starts_with(dhcp.heading) }
+  (_, some(file_name)) = path.cut_last('/') else return false
+  zone = file_name.strip_suffix(".zone") else return false
+  text.starts_with(zone_file.heading(zone))
+    and Audience.all.any(
+      audience => Operator.all.any(operator => path == zone_path(audience, operator, file_name))
+    )
 }
 
 // A zone keeps its serial until its file changes. Then secondary servers fetch only what's new, and
@@ -41,7 +49,7 @@ fn zone_text(draft: Draft, audience: Audience, last_build: Files, wanted_serial:
 
 pub fn of_campus(whole: Campus, last_build: Files, wanted_serial: u32) -> Files {
   var all = Files()
-  all["dhcpd-hosts.conf"] = dhcp.file_text(whole.reservations)
+  all[dhcp_path] = dhcp.file_text(whole.reservations)
   for audience in Audience.all {
     for draft in zone_file.drafts(whole.seen_from(audience), whole.contact, whole.ttl) {
       path = zone_path(audience, draft.operator, draft.file_name)

@@ -84,6 +84,16 @@ test "a build never deletes someone else's file" with scenarios {
   })
 }
 
+test "a build never deletes a backup of its own files" with scenarios {
+  path = each("inside/example.edu.zone.bak", "inside/old.zone", "old/example.edu.zone")
+  with_tool(() => {
+    expect run_command("build in out").exit_code == 0
+    write_file("out/{path}", read_file("out/inside/example.edu.zone") else panic("it was built"))
+    expect run_command("build in out").exit_code == 2
+    expect read_file("out/{path}") is not none
+  })
+}
+
 fn serial_of(path: Str) -> u32? { zone_file.serial_in(try read_file("out/{path}.zone")) }
 
 const second_zone = "zone example.org public ns.example.edu\n"
@@ -115,7 +125,7 @@ test "the serial is the time unless one is given" with scenarios {
 
 test "a serial that can't be read isn't guessed" with scenarios {
   with_tool(() => {
-    write_file("out/inside/example.edu.zone", "; {zone_file.banner}\n")
+    write_file("out/inside/example.edu.zone", zone_file.heading("example.edu"))
     stderr = "campus-zones: can't read the serial in inside/example.edu.zone\n"
     expect run_command("build in out") == CommandResult { exit_code: 2, stderr }
   })

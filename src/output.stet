@@ -7,7 +7,7 @@ import ./files { Files, Foreign }
 // Reads the last build's files. Fails if the folder holds anything else.
 fn read_last_build(folder: Path) -> Files {
   claim if succeeds {
-    every _, text in result { files.is_ours(text) }
+    every path, text in result { files.is_ours(path, text) }
   }
 
   var found = Files()
@@ -17,7 +17,7 @@ fn read_last_build(folder: Path) -> Files {
     if entry.stat.kind is not :file { fail Foreign { path: entry.name } }
     path = folder.inside(entry.name) else panic("a listed name is inside its folder")
     text = io.read(path).into_text() else fail Foreign { path: entry.name }
-    if not files.is_ours(text) { fail Foreign { path: entry.name } }
+    if not files.is_ours(entry.name, text) { fail Foreign { path: entry.name } }
     found[entry.name] = text
   }
 

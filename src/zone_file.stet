@@ -8,6 +8,8 @@ pub const banner = "Written by campus-zones. Edit the inventory, and not this fi
 
 const name_column_width = 23
 
+pub fn heading(zone: Str) -> Text { "; {banner}\n$ORIGIN {zone}." }
+
 // A zone's file, but for its serial number.
 pub data Draft { file_name: Text, operator: Operator, before_serial: Text, after_serial: Text }
 
@@ -53,8 +55,7 @@ fn record_lines(listed: [Record]) -> Text {
 fn draft(zone: Zone, listed: [Record], contact: Contact, ttl: Ttl) -> Draft {
   mailbox = contact.mailbox.replace(".", `\.`)
   before_serial = """
-    ; {banner}
-    $ORIGIN {zone.name}.
+    {heading("{zone.name}")}
     $TTL {ttl}
     @ IN SOA {zone.servers[0]}. {mailbox}.{contact.domain}. (
 
