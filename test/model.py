@@ -1,0 +1,210 @@
+#!/usr/bin/env python3
+"""Builds random inventories with $PROGRAM, and reads the zone files back as a name server would.
+
+The files have to match a slow model, and keep the rules in NOTES.md when a resolver walks them.
+"""
+import os
+import random
+import subprocess
+from collections import namedtuple
+from ipaddress import ip_address, ip_network
+from pathlib import Path
+
+Zone = namedtuple("Zone", "keyword public servers")
+Host = namedtuple("Host", "public addresses")
+Alias = namedtuple("Alias", "public target")
+
+ELSEWHERE = "ns.example.net"
+DOMAINS = ["u.edu", "cs.u.edu", "ai.cs.u.edu", "physics.u.edu", "u.org"]
+NETWORKS = {
+    "10.0.0.0/8": ["10.in-addr.arpa"],
+    "10.1.2.0/23": ["2.1.10.in-addr.arpa", "3.1.10.in-addr.arpa"],
+    "10.1.2.0/25": ["0-25.2.1.10.in-addr.arpa"],
+    "10.1.2.64/26": ["64-26.2.1.10.in-addr.arpa"],
+    "10.1.2.127/32": ["127-32.2.1.10.in-addr.arpa"],
+    "2001:db8::/32": ["8.b.d.0.1.0.0.2.ip6.arpa"],
+    "2001:db8:a000::/35": ["a.8.b.d.0.1.0.0.2.ip6.arpa", "b.8.b.d.0.1.0.0.2.ip6.arpa"],
+}
+TOP_ZONES = ["u.edu", "u.org", "10.0.0.0/8", "2001:db8::/32"]
+ADDRESSES = [f"10.1.{c}.{d}" for c in (2, 3, 4) for d in (0, 63, 64, 127, 128)] + [
+    "192.0.2.1", "2001:db8::1", "2001:db8:a000::1", "2001:db8:bfff::1", "2001:db8:c000::1"]
+
+
+def within(name, domain):
+    return name == domain or name.endswith("." + domain)
+
+
+def closest(domains, name):
+    return max((domain for domain in domains if within(name, domain)), key=len, default=None)
+
+
+def zone_names(key):
+    return NETWORKS.get(key, [key])
+
+
+def network_of(zones, address):
+    holding = [key for key in zones if "/" in key and ip_address(address) in ip_network(key)]
+    return max(holding, key=lambda key: ip_network(key).prefixlen, default=None)
+
+
+def address_type(address):
+    return "AAAA" if ":" in address else "A"
+
+
+def generate(rng):
+    names = DOMAINS + [f"{label}.{domain}" for label in "abc" for domain in DOMAINS]
+    rng.shuffle(names)
+    free = rng.sample(ADDRESSES, len(ADDRESSES))
+    hosts = {name: Host(rng.random() < 0.7, [free.pop() for _ in range(rng.randint(1, 3))])
+             for name in names[:6]}
+    zones = {}
+    for key in DOMAINS + list(NETWORKS):
+        if key in TOP_ZONES or rng.random() < 0.6:
+            keyword = "zone" if key in TOP_ZONES else rng.choice(["zone", "department"])
+            servers = rng.sample(list(hosts) + [ELSEWHERE], rng.randint(3, 4))
+            zones[key] = Zone(keyword, rng.random() < 0.92, servers)
+    aliases = {}
+    for name in [name for name in names[6:11] if name not in zones]:
+        targets = names if rng.random() < 0.04 else list(hosts) + list(aliases)
+        aliases[name] = Alias(rng.random() < 0.8, rng.choice(targets))
+    return zones, hosts, aliases
+
+
+def inventory_text(rng, zones, hosts, aliases):
+    word = {True: "public", False: "private"}
+    lines = ["contact dns@example.net"]
+    lines += [f"{z.keyword} {key} {word[z.public]} {' '.join(z.servers)}" for key, z in zones.items()]
+    lines += [f"host {name} {word[h.public]} {' '.join(h.addresses)}" for name, h in hosts.items()]
+    lines += [f"alias {name} {word[a.public]} {a.target}" for name, a in aliases.items()]
+    rng.shuffle(lines)
+    return "\n".join(lines)
+
+
+def end_of(aliases, name):
+    for _ in aliases:
+        name = aliases[name].target if name in aliases else name
+    return name
+
+
+def outside_of(zones, hosts, aliases):
+    def is_shown(address):
+        network = network_of(zones, address)
+        return network is None or zones[network].public
+
+    shown = {name: Host(True, list(filter(is_shown, host.addresses)))
+             for name, host in hosts.items() if host.public and any(map(is_shown, host.addresses))}
+    return (
+        {key: zone._replace(servers=[s for s in zone.servers if s in shown or s == ELSEWHERE])
+         for key, zone in zones.items() if zone.public},
+        shown,
+        {name: Alias(True, end_of(aliases, name)) for name, alias in aliases.items()
+         if alias.public and end_of(aliases, name) in shown})
+
+
+def is_valid(zones, hosts, aliases):
+    marks = [(name, entry.public) for entries in (zones, hosts, aliases)
+             for key, entry in entries.items() for name in zone_names(key)]
+    secrets = [name for name, public in marks if not public]
+    return (all(end_of(aliases, name) in hosts for name in aliases)
+            and not any(public and closest(secrets, name) for name, public in marks)
+            and all(zone.servers for zone in outside_of(zones, hosts, aliases)[0].values()))
+
+
+def model(zones, hosts, aliases):
+    """Returns a view's records, each as (zone, name, type, value)."""
+    servers = {name: zone.servers for key, zone in zones.items() for name in zone_names(key)}
+    owned = [(name, "NS", server) for name in servers for server in servers[name]]
+    owned += [(name, "CNAME", end_of(aliases, name)) for name in aliases]
+    for name, host in hosts.items():
+        for address in host.addresses:
+            owned.append((name, address_type(address), address))
+            usual, network = ip_address(address).reverse_pointer, network_of(zones, address)
+            if network and "-" in NETWORKS[network][0].split(".")[0]:
+                moved = f"{address.split('.')[-1]}.{NETWORKS[network][0]}"
+                owned += [(usual, "CNAME", moved), (moved, "PTR", name)]
+            elif network:
+                owned.append((usual, "PTR", name))
+    records = {(closest(servers, record[0]), *record) for record in owned}
+    for name in servers:
+        if above := closest(set(servers) - {name}, name):
+            records |= {(above, name, "NS", server) for server in servers[name]}
+    for zone, _, kind, server in list(records):
+        if kind == "NS" and within(server, zone):
+            records |= {(zone, server, address_type(a), a) for a in hosts[server].addresses}
+    return records
+
+
+def read_view(folder):
+    records = []
+    for path in folder.rglob("*.zone"):
+        heading, body = path.read_text().split(")\n")
+        zone = heading.split("$ORIGIN ")[1].split(".\n")[0]
+        primary = heading.split(" SOA ")[1].split(". ")[0]
+        for owner, _, kind, value in map(str.split, body.splitlines()):
+            assert value.endswith(".") == (kind not in ("A", "AAAA"))
+            records.append((zone, zone if owner == "@" else f"{owner}.{zone}", kind, value.rstrip(".")))
+        assert (zone, zone, "NS", primary) in records
+    return records
+
+
+def resolve(records, name):
+    """Follows delegations down from the top zone, and returns the (type, value) pairs at a name."""
+    zone = min((z for z, _, _, _ in records if within(name, z)), key=len)
+    while cuts := [(n, v) for z, n, kind, v in records
+                   if z == zone and kind == "NS" and n != zone and within(name, n)]:
+        assert len({cut for cut, _ in cuts}) == 1, "one delegation hides another"
+        for _, server in cuts:
+            if within(server, zone):
+                assert any(r[:2] == (zone, server) and r[2] in ("A", "AAAA") for r in records)
+        zone = cuts[0][0]
+    return [(kind, value) for z, n, kind, value in records if (z, n) == (zone, name)]
+
+
+def check_rules(records):
+    pointers = 0
+    for address in ADDRESSES:
+        name = ip_address(address).reverse_pointer
+        found = resolve(records, name) if closest([r[0] for r in records], name) else []
+        if found and found[0][0] == "CNAME":
+            found = resolve(records, found[0][1])
+        for kind, host in found:
+            assert kind == "PTR" and (address_type(address), address) in resolve(records, host)
+            pointers += 1
+    assert pointers == sum(kind == "PTR" for _, _, kind, _ in records)
+    for _, name, kind, target in records:
+        if kind == "CNAME":
+            assert resolve(records, name) == [("CNAME", target)]
+            kinds = {kind for kind, _ in resolve(records, target)}
+            assert kinds & {"A", "AAAA", "PTR"} and "CNAME" not in kinds
+
+
+def check_privacy(records, hosts):
+    words = {word for record in records for word in record}
+    for name, host in hosts.items():
+        if not host.public:
+            reverse_names = [ip_address(address).reverse_pointer for address in host.addresses]
+            assert not any(within(word, name) for word in words)
+            assert not words & {*host.addresses, *reverse_names}
+
+
+built = 0
+for seed in range(1000):
+    rng = random.Random(seed)
+    inside = generate(rng)
+    text = inventory_text(rng, *inside)
+    Path("hosts").write_text(text)
+    run = subprocess.run([os.environ["PROGRAM"], "build", "hosts", "zones"], capture_output=True)
+    try:
+        assert run.returncode == (0 if is_valid(*inside) else 1)
+        if run.returncode == 0:
+            built += 1
+            for folder, view in [("inside", inside), ("outside", outside_of(*inside))]:
+                records = read_view(Path("zones", folder))
+                assert sorted(records) == sorted(model(*view))
+                check_rules(records)
+            check_privacy(read_view(Path("zones/outside")), inside[1])
+    except Exception:
+        print(f"seed {seed}:\n{text}\n{run.stderr.decode()}")
+        raise
+print(f"{built} of 1000 inventories were valid")
+assert built >= 200
