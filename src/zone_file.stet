@@ -32,8 +32,11 @@ fn type_and_value(data: Data) -> (Str, Text) {
   }
 }
 
+// The labels that the record's name adds to its zone's.
+fn own_labels(record: Record) -> [Text] { record.name.labels[record.zone.labels.size..] }
+
 fn record_line(record: Record) -> Text {
-  below_zone = Name { labels: copy record.name.labels[record.zone.labels.size..] }
+  below_zone = Name { labels: copy own_labels(record) }
   owner = if below_zone.labels.is_empty() { "@" } else { "{below_zone}" }
   (kind, value) = type_and_value(record.data)
   "{owner.pad_end(name_column_width)} IN {kind.pad_end(5)} {value}\n"
@@ -44,11 +47,11 @@ fn label_order(label: Str) -> (u64, Str) { (label.to_u64() else u64.max_value(),
 
 // Sorts by name, so that moving a line in the inventory doesn't change the file.
 fn record_lines(listed: [Record]) -> Text {
-  listed
-    .sorted_by(
-      record => record.name.labels[record.zone.labels.size..].map(label => label_order(label))
-    )
-    .map(record => record_line(record))
+  // Sorting the positions saves a copy of every record.
+  List
+    .filled_by(listed.size, at => at)
+    .sorted_by(at => own_labels(listed[at]).map(label => label_order(label)))
+    .map(at => record_line(listed[at]))
     .join("")
 }
 
