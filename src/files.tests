@@ -1,0 +1,34 @@
+import ./inventory
+
+const example: [u8] = embed "../example/campus.hosts"
+
+test "the example builds these files" {
+  built = of_campus(campus.assemble(inventory.parse(example)), Files(), 1)
+  expect built.keys().filter(path => not path.starts_with("inside/")).sorted() == [
+    "dhcpd-hosts.conf",
+    "outside/2.0.192.in-addr.arpa.zone",
+    "outside/8.b.d.0.1.0.0.2.ip6.arpa.zone",
+    "outside/departments/64-26.2.0.192.in-addr.arpa.zone",
+    "outside/departments/cs.example.edu.zone",
+    "outside/example.edu.zone",
+  ]
+  expect built.has("inside/10.in-addr.arpa.zone") and built.size == 12
+}
+
+// Changes one byte of the example, or cuts it short there.
+test "a damaged inventory is refused, or builds files that the next build keeps" (
+  position: u16,
+  new_byte: u8?,
+) {
+  var input = copy example
+  index = Int(position) % input.size
+  if new_byte is some(byte) { input[index] = byte } else { input.truncate(index) }
+  whole = campus.assemble(inventory.parse(input)) catch rejected {
+    expect not rejected.problems.is_empty()
+    return
+  }
+
+  built = of_campus(whole, Files(), 1)
+  expect built.all((path, text) => is_ours(path, text))
+  expect of_campus(whole, built, 2) == built
+}
