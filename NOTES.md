@@ -22,3 +22,24 @@ SPEC.md is a brief, so these were decided without the owner.
 6. No address is given to two hosts, and no device is registered twice.
 7. A build replaces all of the last build's files or none, and never deletes anyone else's.
    A zone that has changed gets a later serial number.
+
+## Other rules
+- Names are ASCII letters, digits and hyphens. Case and a final dot don't matter.
+- A host or an alias has to be in a zone, and a name is listed once. A host may have a zone's own
+  name, but an alias may not, and a server can't be an alias.
+- A private host can't have a public zone's own name, or be at or above the contact's domain.
+- Two networks can't make the same zone, as a /22 and one of its /24s would.
+- A department, or a network smaller than a /24, needs a zone above it in the inventory.
+- A public zone needs a server that the outside can see.
+- An address in no reverse zone gets a warning and no reverse record. Only a private `zone` or
+  `department` line makes a network private, so 10.0.0.0/8 isn't unless it's listed.
+- A host can't have an unspecified, multicast or IPv4-mapped address.
+- In a network smaller than a /24, only the addresses in the inventory are redirected.
+- A hardware address is six pairs of hex digits with colons or hyphens, and is registered once, even
+  on one host. The DHCP list has private hosts too.
+- Errors are reported a stage at a time, so mending some may show others.
+- The SOA timers are fixed: refresh 1 hour, retry 15 minutes, expire 2 weeks, negative 1 hour.
+- A build refuses a folder that holds a link, a file that no build wrote, or a zone whose serial it
+  can't read. Other edits to its own files are overwritten. The folder's parent has to exist and be
+  writable, and the folder can't be given as `.` or be a link.
+- Files are created with the usual umask, so a strict one is needed to hide them from local users.
