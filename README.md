@@ -56,12 +56,13 @@ These are proved of the records that are worked out for a view:
 
 It's also proved that the serial chosen to follow another is later than it, by RFC 1982.
 
-The rest is only tested. That includes reading the inventory, spelling an address's reverse name,
-following a chain of aliases to the right host, choosing the glue, that RFC 2317 redirects don't
-dangle, hiding private networks and names below a private name, the DHCP list, telling which zones
-have changed, and the files' text. Replacing the folder is tested under simulated crashes and
-competing builds. test/model.py compares the files for random inventories with a separate model, and
-follows their delegations as a resolver would. No real name server or DHCP server has loaded them.
+The rest is only tested. That includes reading the inventory, spelling an address's reverse name and
+a zone's parent name, following a chain of aliases to the right host, choosing the glue, that RFC
+2317 redirects don't dangle, hiding private networks and names below a private name, the DHCP list,
+telling which zones have changed, and the files' text. Replacing the folder is tested under
+simulated crashes and competing builds. test/model.py compares the files for random inventories with
+a separate model, and follows their delegations as a resolver would. No real name server or DHCP
+server has loaded them.
 
 test/large.py builds 100,000 hosts with IPv4 and IPv6 addresses and as many aliases, which takes
 about 5 seconds and 900 MB.
