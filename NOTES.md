@@ -39,7 +39,8 @@ SPEC.md is a brief, so these were decided without the owner.
   on one host. The DHCP list has private hosts too.
 - Errors are reported a stage at a time, so mending some may show others.
 - The SOA timers are fixed: refresh 1 hour, retry 15 minutes, expire 2 weeks, negative 1 hour.
-- A build refuses a folder that holds a link, a file that no build wrote, or a zone whose serial it
-  can't read. Other edits to its own files are overwritten. The folder's parent has to exist and be
-  writable, and the folder can't be given as `.` or be a link.
+- A build refuses a folder that holds a link, a file that no build wrote, a zone that's both in and
+  beside departments/, or a zone whose serial it can't read. Other edits to its own files are
+  overwritten, and empty folders are dropped. The folder's parent has to exist and be writable, and
+  the folder can't be given as `.` or be a link.
 - Files are created with the usual umask, so a strict one is needed to hide them from local users.

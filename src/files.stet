@@ -14,6 +14,9 @@ pub data Foreign { path: Text }
 // A zone's last file has been damaged, so there's no telling which serial would be later.
 pub data LostSerial { path: Text }
 
+// A zone has a file both as the office's and as a department's.
+pub data Twice { paths: List<Text> }
+
 const dhcp_path = "dhcpd-hosts.conf"
 
 fn zone_path(audience: Audience, operator: Operator, file_name: Str) -> Text {
@@ -39,8 +42,11 @@ pub fn is_ours(path: Str, text: Str) -> Bool {
 fn zone_text(draft: Draft, audience: Audience, last_build: Files, wanted_serial: u32) -> Text {
   // The zone may have changed hands since the last build.
   paths = Operator.all.map(operator => zone_path(audience, operator, draft.file_name))
-  path = paths.first_where(each_path => last_build.has(each_path))
-    else return draft.with_serial(wanted_serial)
+  found = paths.filter(each_path => last_build.has(each_path))
+  path = found.first() else return draft.with_serial(wanted_serial)
+
+  // A build writes a zone once, so one of two files is a copy, and may have an older serial.
+  if found.size > 1 { fail Twice { paths: found } }
   last = last_build[path]
   serial = zone_file.serial_in(last) else fail LostSerial { path }
   if draft.with_serial(serial) == last { return last }

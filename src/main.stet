@@ -4,7 +4,7 @@ import error
 import io
 import printf
 import ./campus { Audience, Campus }
-import ./files { Foreign, LostSerial }
+import ./files { Foreign, LostSerial, Twice }
 import ./inventory
 import ./output
 import ./problems { Problem, Rejected }
@@ -73,6 +73,10 @@ fn main() -> u8 {
       Foreign(foreign) => io.report(
         2,
         "campus-zones: the folder holds {foreign.path}, which no build wrote, so it was left alone",
+      )
+      Twice(twice) => io.report(
+        2,
+        "campus-zones: the folder holds {twice.paths[0]} and {twice.paths[1]}, so one is a copy",
       )
       LostSerial(lost) => io.report(2, "campus-zones: can't read the serial in {lost.path}")
       io.Error(e) => io.report(2, "campus-zones: {e}")

@@ -85,12 +85,26 @@ test "a build never deletes someone else's file" with scenarios {
 }
 
 test "a build never deletes a backup of its own files" with scenarios {
-  path = each("inside/example.edu.zone.bak", "inside/old.zone", "old/example.edu.zone")
+  path = each(
+    "inside/example.edu.zone.bak",
+    "inside/old.zone",
+    "old/example.edu.zone",
+    "inside/example.zone",
+    "inside/departments/example.edu.zone",
+  )
   with_tool(() => {
     expect run_command("build in out").exit_code == 0
     write_file("out/{path}", read_file("out/inside/example.edu.zone") else panic("it was built"))
     expect run_command("build in out").exit_code == 2
     expect read_file("out/{path}") is not none
+  })
+}
+
+test "a build never deletes a file that isn't text" with scenarios {
+  with_tool(() => {
+    write_file("out/inside/example.edu.zone", concat([zone_file.heading("example.edu"), [0xff]]))
+    refusal = run_command("build in out")
+    expect refusal.exit_code == 2 and refusal.stderr.contains("which no build wrote")
   })
 }
 

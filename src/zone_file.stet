@@ -8,7 +8,8 @@ pub const banner = "Written by campus-zones. Edit the inventory, and not this fi
 
 const name_column_width = 23
 
-pub fn heading(zone: Str) -> Text { "; {banner}\n$ORIGIN {zone}." }
+// It ends with its line, so that the heading of example.edu doesn't start with that of example.
+pub fn heading(zone: Str) -> Text { "; {banner}\n$ORIGIN {zone}.\n" }
 
 // A zone's file, but for its serial number.
 pub data Draft { file_name: Text, operator: Operator, before_serial: Text, after_serial: Text }
@@ -57,8 +58,7 @@ fn record_lines(listed: [Record]) -> Text {
 
 fn draft(zone: Zone, listed: [Record], contact: Contact, ttl: Ttl) -> Draft {
   mailbox = contact.mailbox.replace(".", `\.`)
-  before_serial = """
-    {heading("{zone.name}")}
+  start_of_authority = """
     $TTL {ttl}
     @ IN SOA {zone.servers[0]}. {mailbox}.{contact.domain}. (
 
@@ -75,7 +75,7 @@ fn draft(zone: Zone, listed: [Record], contact: Contact, ttl: Ttl) -> Draft {
   Draft {
     file_name: "{zone.name}.zone",
     operator: zone.operator,
-    before_serial: before_serial + "  ",
+    before_serial: heading("{zone.name}") + start_of_authority + "  ",
     after_serial: timers + record_lines(listed),
   }
 }
