@@ -37,7 +37,13 @@ pub fn Name.parent(self) -> Name {
 
 // Whether this name is `domain` or lies below it.
 pub fn Name.is_within(self, domain: Name) -> Bool {
+  claim result == domain.labels.is_prefix_of(@labels)
+
   domain.labels.size <= @labels.size and @labels[..domain.labels.size] == domain.labels
+}
+
+pub spec fn Name.is_below(self, domain: Name) -> Bool {
+  domain.labels.is_prefix_of(@labels) and domain.labels.size < @labels.size
 }
 
 // Returns the most specific of the domains that contains `name`.

@@ -1,6 +1,6 @@
 // Works out a view's DNS records, and the zone that each one goes in.
 import addr { Addr }
-import ./inventory { Zone }
+import ./inventory { Host, Zone }
 import ./names { Name }
 import ./reverse
 import ./view { View }
@@ -36,10 +36,27 @@ pub spec fn is_justified(source: View, record: Record) -> Bool {
   }
 }
 
+// Whether a zone has an NS record for this server, for itself or for a zone that it delegates.
+pub spec fn names_server(source: View, zone: Name, server: Name) -> Bool {
+  any name, served in source.zones {
+    served.servers.has(server) and (name == zone or source.zone_above(served) == zone)
+  }
+}
+
+// Whether the name lies in a zone that this one has delegated, at any depth.
+pub spec fn is_delegated_away(source: View, zone: Name, name: Name) -> Bool {
+  name.is_within(zone) and names.closest(source.zones, name) != zone
+}
+
 // Only the records that lead to a zone below may be anywhere but in the most specific zone.
 pub spec fn is_in_its_zone(source: View, record: Record) -> Bool {
-  record.data is :delegation(_) | :glue(_)
-    or names.closest(source.zones, record.name) == record.zone
+  match record.data {
+    :delegation(_) =>
+      source.zones.get(record.name) is some(zone) and source.zone_above(zone) == record.zone
+    :glue(_) => names_server(source, record.zone, record.name)
+      and is_delegated_away(source, record.zone, record.name)
+    else => names.closest(source.zones, record.name) == record.zone
+  }
 }
 
 pub spec fn are_right(source: View, listed: [Record]) -> Bool {
@@ -52,6 +69,15 @@ pub spec fn has_record(listed: [Record], name: Name, data: Data) -> Bool {
   any record in listed { record.name == name and record.data == data }
 }
 
+// Whether a zone holds each of a host's addresses as glue.
+pub spec fn has_glue(source: View, listed: [Record], zone: Name, server: Name) -> Bool {
+  if source.hosts.get(server) is some(host) {
+    every address in host.addresses {
+      listed.has(Record { zone, name: server, data: :glue(address) })
+    }
+  }
+}
+
 // Puts a record in the most specific zone that contains its name.
 fn placed(zones: Map<Name, Zone>, name: Name, data: Data) -> Record {
   claim result.name == name and result.data == data and names.closest(zones, name) == result.zone
@@ -62,6 +88,12 @@ fn placed(zones: Map<Name, Zone>, name: Name, data: Data) -> Record {
 
 fn server_records(source: View) -> List<Record> {
   claim are_right(source, result)
+  claim every name, zone in source.zones {
+    every server in zone.servers {
+      result.has(Record { zone: name, name, data: :server(server) })
+    }
+  }
+
   claim every name, zone in source.zones {
     if source.zone_above(zone) is some(above) {
       every server in zone.servers {
@@ -83,22 +115,44 @@ fn server_records(source: View) -> List<Record> {
   all
 }
 
+fn glue_for(zone: Name, server: Host) -> List<Record> {
+  claim every record in result {
+    record.zone == zone
+      and record.name == server.name
+      and record.data is :glue(address)
+      and server.addresses.has(address)
+  }
+
+  claim every address in server.addresses {
+    result.has(Record { zone, name: server.name, data: :glue(address) })
+  }
+
+  server.addresses.map(address => Record { zone, name: server.name, data: :glue(address) })
+}
+
 // If a zone names a server that lies in a zone below it, a resolver can't ask for that server's
 // address without going through a delegation, which may need the same address. So the zone gets a
 // copy, and just one however often it names the server.
 fn glue_records(source: View, servers: [Record]) -> List<Record> {
+  proved require are_right(source, servers)
   claim are_right(source, result)
+  claim every record in servers {
+    if record.data is :server(server) | :delegation(server)
+        and is_delegated_away(source, record.zone, server) {
+      has_glue(source, result, record.zone, server)
+    }
+  }
 
   var all = List<Record>(), done = Set<(Name, Name)>()
   for record in servers {
+    invariant every (zone, server) in done { has_glue(source, all, zone, server) }
+
     :server(server) | :delegation(server) = record.data else continue
     host = source.hosts.get(server) else continue
     is_below = server.is_within(record.zone) and names.closest(source.zones, server) != record.zone
     if not is_below or done.has((record.zone, server)) { continue }
     done.add((record.zone, server))
-    for address in host.addresses {
-      all.push(Record { zone: copy record.zone, name: copy server, data: :glue(address) })
-    }
+    all.append(glue_for(record.zone, host))
   }
 
   all
@@ -178,9 +232,38 @@ pub fn of_view(source: View) -> List<Record> {
     }
   }
 
+  claim every name, zone in source.zones {
+    every server in zone.servers {
+      result.has(Record { zone: name, name, data: :server(server) })
+    }
+  }
+
+  claim every _, zone in source.zones {
+    every server in zone.servers {
+      if source.zone_above(zone) is some(above) and is_delegated_away(source, above, server) {
+        has_glue(source, result, above, server)
+      }
+    }
+  }
+
   servers = server_records(source)
   glue = glue_records(source, servers)
   servers + glue + address_records(source) + reverse_records(source) + alias_records(source)
+}
+
+// If a delegated zone's server lies anywhere in the zone above, that zone gives all its addresses.
+pub proof fn delegations_have_their_addresses(source: View) {
+  spec all = of_view(source)
+  claim every record in all {
+    if record.data is :delegation(server)
+        and server.is_within(record.zone)
+        and source.hosts.get(server) is some(host) {
+      every address in host.addresses {
+        all.has(Record { zone: record.zone, name: server, data: :glue(address) })
+          or all.has(Record { zone: record.zone, name: server, data: :address(address) })
+      }
+    }
+  }
 }
 
 // Every reverse record names a host that points back to the same address.

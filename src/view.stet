@@ -88,4 +88,14 @@ pub fn View.reverse_zone(self, address: Addr) -> read Zone? {
 }
 
 // Returns the zone that delegates this one, if it's one of ours.
-pub fn View.zone_above(self, zone: Zone) -> Name? { names.closest(@zones, zone.name.parent()) }
+pub fn View.zone_above(self, zone: Zone) -> Name? {
+  claim if result is some(above) { @zones.has(above) and zone.name.is_below(above) }
+  claim every other, _ in @zones {
+    if zone.name.is_below(other) {
+      result is some(above) and above.labels.size >= other.labels.size
+    }
+  }
+
+  if zone.name.labels.is_empty() { return none }
+  names.closest(@zones, zone.name.parent())
+}
