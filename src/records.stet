@@ -29,7 +29,9 @@ pub spec fn is_justified(source: View, record: Record) -> Bool {
     :alias(target) => source.aliases.get(record.name) is some(alias) and alias.target == target
     :redirect(target) => any _, host in source.hosts {
       any address in host.addresses {
-        record.name == reverse.name_of(address)
+        source.reverse_zone(address) is not none
+          and record.name == reverse.name_of(address)
+          and target != record.name
           and target == reverse.pointer_name(source.zones, address)
       }
     }
@@ -76,6 +78,13 @@ pub spec fn has_glue(source: View, listed: [Record], zone: Name, server: Name) -
       listed.has(Record { zone, name: server, data: :glue(address) })
     }
   }
+}
+
+// Whether a resolver that asks for an address's usual reverse name is led to its reverse record.
+pub spec fn is_redirected(source: View, listed: [Record], address: Addr) -> Bool {
+  actual = reverse.pointer_name(source.zones, address)
+  actual == reverse.name_of(address)
+    or has_record(listed, reverse.name_of(address), :redirect(actual))
 }
 
 // Puts a record in the most specific zone that contains its name.
@@ -182,6 +191,12 @@ fn reverse_records(source: View) -> List<Record> {
     }
   }
 
+  claim every _, host in source.hosts {
+    every address in host.addresses {
+      if source.reverse_zone(address) is not none { is_redirected(source, result, address) }
+    }
+  }
+
   var all = List<Record>()
   for name, host in source.hosts {
     for address in host.addresses {
@@ -201,6 +216,7 @@ fn reverse_records(source: View) -> List<Record> {
 
 fn alias_records(source: View) -> List<Record> {
   claim are_right(source, result)
+  claim every name, alias in source.aliases { has_record(result, name, :alias(alias.target)) }
 
   var all = List<Record>()
   for name, alias in source.aliases {
@@ -246,6 +262,14 @@ pub fn of_view(source: View) -> List<Record> {
     }
   }
 
+  claim every _, host in source.hosts {
+    every address in host.addresses {
+      if source.reverse_zone(address) is not none { is_redirected(source, result, address) }
+    }
+  }
+
+  claim every name, alias in source.aliases { has_record(result, name, :alias(alias.target)) }
+
   servers = server_records(source)
   glue = glue_records(source, servers)
   servers + glue + address_records(source) + reverse_records(source) + alias_records(source)
@@ -289,6 +313,19 @@ pub proof fn aliases_never_loop_or_dangle(source: View) {
         and every other in all {
           if other.data is :alias(_) { other.name != target }
         }
+    }
+  }
+}
+
+// A redirect into a block (RFC 2317) leads to a reverse record, for a host that has the address.
+pub proof fn redirects_never_dangle(source: View) {
+  spec all = of_view(source)
+  claim every record in all {
+    if record.data is :redirect(target) {
+      any name, host in source.hosts {
+        has_record(all, target, :pointer(name))
+          and any address in host.addresses { record.name == reverse.name_of(address) }
+      }
     }
   }
 }
