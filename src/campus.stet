@@ -1,7 +1,7 @@
 // Checks an inventory's lines against each other, and makes the views from them.
 import ./aliases { End }
 import ./dhcp { Reservations }
-import ./inventory { Alias, Contact, Inventory, Ttl, Zone }
+import ./inventory { Alias, Contact, Host, Inventory, Ttl, Zone }
 import ./names { Name }
 import ./privacy
 import ./problems { Problem, Rejected }
@@ -44,7 +44,35 @@ fn reject_any(take found: List<Problem>) {
   if not found.is_empty() { fail Rejected { problems: found } }
 }
 
+spec fn has_just_the_zones(zones: Map<Name, Zone>, listed: [Zone]) -> Bool {
+  (every zone in listed { zones.get(zone.name) == zone })
+    and every name, zone in zones { zone.name == name and listed.has(zone) }
+}
+
+spec fn has_just_the_hosts(inside: View, listed: [Host]) -> Bool {
+  (every host in listed { inside.hosts.get(host.name) == host })
+    and every _, host in inside.hosts { listed.has(host) }
+}
+
+// A name is listed once, so it has one chain, and a View's alias can only name a host, which ends
+// it.
+spec fn has_just_the_aliases(inside: View, listed: [Alias]) -> Bool {
+  (every alias in listed {
+    inside.aliases.get(alias.name) is some(held)
+      and held.visibility == alias.visibility
+      and aliases.leads_to(listed, alias.target, held.target)
+  })
+    and (every name, _ in inside.aliases {
+      any alias in listed { alias.name == name }
+    })
+    and every at, alias in listed {
+      every earlier in listed[..at] { earlier.name != alias.name }
+    }
+}
+
 fn zones_by_name(listed: [Zone]) -> Map<Name, Zone> {
+  claim if succeeds { has_just_the_zones(result, listed) }
+
   var zones = Map<Name, Zone>(), found = List<Problem>()
   for zone in listed {
     if zones.get(zone.name) is some(first) {
@@ -61,6 +89,10 @@ fn zones_by_name(listed: [Zone]) -> Map<Name, Zone> {
 // Each alias is pointed at the host where its chain ends. So a resolver never has a long chain to
 // follow, and an alias doesn't give away the ones that it goes through.
 fn add_aliases(edit inside: View, listed: [Alias]) {
+  proved require inside.aliases.is_empty()
+  claim if succeeds { has_just_the_aliases(inside, listed) }
+  claim identical(inside.zones, old inside.zones) and identical(inside.hosts, old inside.hosts)
+
   // A name that's listed twice is refused below. Here it counts as its first use.
   var by_name = Map<Name, Alias>(), found = List<Problem>()
   for alias in listed {
@@ -69,8 +101,29 @@ fn add_aliases(edit inside: View, listed: [Alias]) {
     }
   }
 
-  ends = aliases.ends(by_name)
-  for alias in listed {
+  ends = aliases.ends(by_name, proof_only(listed))
+  for at, alias in listed {
+    invariant identical(inside.zones, old inside.zones)
+      and identical(inside.hosts, old inside.hosts)
+    invariant every name, _ in inside.aliases {
+      any done in listed { done.name == name }
+    }
+
+    invariant if found.is_empty() {
+      every done in listed[..at] {
+        inside.aliases.get(done.name) is some(held)
+          and held.visibility == done.visibility
+          and aliases.leads_to(listed, done.target, held.target)
+      }
+    }
+
+    invariant if found.is_empty() {
+      every i in 0..at {
+        every earlier in listed[..i] { earlier.name != listed[i].name }
+      }
+    }
+
+    proof aliases.no_link(listed, alias.target)
     end = ends.get(alias.target) else End.at(alias.target)
     :at(target) = end else {
       found.push(Problem { line: alias.line, message: "the alias {alias.name} leads into a loop" })
@@ -86,8 +139,18 @@ fn add_aliases(edit inside: View, listed: [Alias]) {
 }
 
 fn inside_view(listed: Inventory) -> View {
+  claim if succeeds { has_just_the_zones(result.zones, listed.zones) }
+  claim if succeeds { has_just_the_hosts(result, listed.hosts) }
+  claim if succeeds { has_just_the_aliases(result, listed.aliases) }
+
   var inside = View.new(zones_by_name(listed.zones)), found = List<Problem>()
-  for host in listed.hosts {
+  for at, host in listed.hosts {
+    invariant if found.is_empty() {
+      every done in listed.hosts[..at] { inside.hosts.get(done.name) == done }
+    }
+
+    invariant every _, held in inside.hosts { listed.hosts.has(held) }
+
     inside.add_host(host) catch refusal { found.push(refused(host.line, host.name, refusal)) }
   }
 
@@ -141,6 +204,11 @@ fn unmapped_addresses(inside: View) -> List<Problem> {
 // Fails with the problems that keep the inventory from being used.
 pub fn assemble(listed: Inventory) -> Campus {
   claim if succeeds { privacy.shows_only_public(result.inside, result.outside) }
+
+  // The inside view holds what the inventory lists, each as public or private as it's marked there.
+  claim if succeeds { has_just_the_zones(result.inside.zones, listed.zones) }
+  claim if succeeds { has_just_the_hosts(result.inside, listed.hosts) }
+  claim if succeeds { has_just_the_aliases(result.inside, listed.aliases) }
 
   inside = inside_view(listed)
   reservations = dhcp.reservations(listed.hosts)

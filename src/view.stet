@@ -66,6 +66,15 @@ fn View.name_refusal(self, name: Name) -> Refusal? {
 }
 
 pub fn View.add_host(edit self, host: Host) {
+  claim identical(@zones, old @zones) and identical(@aliases, old @aliases)
+  claim if succeeds {
+    not (old @hosts).has(host.name) and @hosts.get(host.name) == host
+  }
+
+  claim every other: Name {
+    if fails or other != host.name { @hosts.get(other) == (old @hosts).get(other) }
+  }
+
   if @name_refusal(host.name) is some(refusal) { fail refusal }
   if host.addresses.is_empty() { fail Refusal.no_address }
   for address in host.addresses {
