@@ -33,6 +33,7 @@ SPEC.md is a brief, so these were decided without the owner.
 - A public zone needs a server that the outside can see.
 - An address in no reverse zone gets a warning and no reverse record. Only a private `zone` or
   `department` line makes a network private, so 10.0.0.0/8 isn't unless it's listed.
+- A public network smaller than a /24 may lie in a private one, but its addresses stay inside.
 - A host can't have an unspecified, multicast or IPv4-mapped address.
 - In a network smaller than a /24, only the addresses in the inventory are redirected.
 - A hardware address is six pairs of hex digits with colons or hyphens, and is registered once, even

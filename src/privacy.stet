@@ -4,37 +4,108 @@ import ./inventory { Contact, Host, Zone }
 import ./names { Name }
 import ./problems { Problem }
 import ./records { Record }
+import ./reverse
 import ./view { View }
 
-// An address in a private network stays inside, even if its host is public.
-fn is_address_shown(inside: View, address: Addr) -> Bool {
-  inside.reverse_zone(address)?.visibility != :private
+spec fn is_in_private_network(inside: View, address: Addr) -> Bool {
+  opaque
+  any name, zone in inside.zones {
+    zone.visibility is :private and reverse.covers(name, address)
+  }
 }
 
-fn shown_host(inside: View, host: Host) -> Host? {
-  if host.visibility is :private { return none }
-  addresses = host.addresses.filter(address => is_address_shown(inside, address))
-  if addresses.is_empty() { none } else { Host { ..host, addresses, devices: [] } }
+// Whether the outside is meant to see this host.
+spec fn is_host_shown(inside: View, name: Name) -> Bool {
+  opaque
+  inside.hosts.get(name) is some(host)
+    and host.visibility is :public
+    and any address in host.addresses { not is_in_private_network(inside, address) }
+}
+
+// Whether this host has just those of its listed addresses that the outside may see.
+spec fn has_shown_addresses(inside: View, host: Host) -> Bool {
+  opaque
+  inside.hosts.get(host.name) is some(listed)
+    and (every address in host.addresses {
+      listed.addresses.has(address) and not is_in_private_network(inside, address)
+    })
+    and every address in listed.addresses {
+      host.addresses.has(address) or is_in_private_network(inside, address)
+    }
 }
 
 // A server that isn't one of our hosts is someone else's, and no secret.
-fn is_server_shown(inside: View, server: Name) -> Bool {
-  host = inside.hosts.get(server) else return true
-  shown_host(inside, host) is not none
+spec fn may_serve_outside(inside: View, server: Name) -> Bool {
+  not inside.hosts.has(server) or is_host_shown(inside, server)
 }
 
-fn shown_zone(inside: View, zone: Zone) -> Zone? {
-  if zone.visibility is :private { return none }
-  Zone { ..zone, servers: zone.servers.filter(server => is_server_shown(inside, server)) }
+// The line that makes each name private.
+type Secrets = Map<Name, Int>
+
+spec fn lists_private_zones(inside: View, secrets: Secrets) -> Bool {
+  every name: Name { secrets.has(name) == is_private_zone(inside, name) }
 }
 
-// Returns the line that makes each name private.
-fn private_names(inside: View) -> Map<Name, Int> {
-  var lines = Map<Name, Int>()
+fn private_zones(inside: View) -> Secrets {
+  claim lists_private_zones(inside, result)
+
+  var lines = Secrets()
   for name, zone in inside.zones {
     if zone.visibility is :private { lines[name] = zone.line }
   }
 
+  lines
+}
+
+// An address in a private network stays inside, even if its host is public or a public block has
+// it.
+fn is_address_shown(inside: View, hidden_zones: Secrets, address: Addr) -> Bool {
+  proved require lists_private_zones(inside, hidden_zones)
+  claim result == not is_in_private_network(inside, address)
+
+  not reverse.is_covered(hidden_zones, address)
+}
+
+fn shown_host(inside: View, hidden_zones: Secrets, name: Name) -> Host? {
+  proved require lists_private_zones(inside, hidden_zones) and inside.hosts.has(name)
+  claim (result is not none) == is_host_shown(inside, name)
+  claim if result is some(shown) { shown.name == name and has_shown_addresses(inside, shown) }
+
+  host = inside.hosts[name]
+  if host.visibility is :private { return none }
+  var addresses = List<Addr>()
+  for address in host.addresses {
+    if is_address_shown(inside, hidden_zones, address) { addresses.push(address) }
+  }
+
+  if addresses.is_empty() { none } else { Host { ..host, addresses, devices: [] } }
+}
+
+fn is_server_shown(inside: View, hidden_zones: Secrets, server: Name) -> Bool {
+  proved require lists_private_zones(inside, hidden_zones)
+  claim result == may_serve_outside(inside, server)
+
+  not inside.hosts.has(server) or shown_host(inside, hidden_zones, server) is not none
+}
+
+fn shown_zone(inside: View, hidden_zones: Secrets, zone: Zone) -> Zone? {
+  proved require lists_private_zones(inside, hidden_zones)
+  claim (result is not none) == (zone.visibility is :public)
+  claim if result is some(shown) {
+    shown.name == zone.name and every server: Name {
+      shown.servers.has(server) == (zone.servers.has(server) and may_serve_outside(inside, server))
+    }
+  }
+
+  if zone.visibility is :private { return none }
+  Zone {
+    ..zone,
+    servers: zone.servers.filter(server => is_server_shown(inside, hidden_zones, server)),
+  }
+}
+
+fn private_names(inside: View) -> Secrets {
+  var lines = private_zones(inside)
   for name, host in inside.hosts {
     if host.visibility is :private { lines[name] = host.line }
   }
@@ -81,9 +152,7 @@ pub fn exposures(inside: View, contact: Contact) -> List<Problem> {
 
 pub spec fn hosts_are_public(inside: View, outside: View) -> Bool {
   every name, host in outside.hosts {
-    inside.hosts.get(name) is some(listed)
-      and listed.visibility is :public
-      and every address in host.addresses { listed.addresses.has(address) }
+    is_host_shown(inside, name) and has_shown_addresses(inside, host)
   }
 }
 
@@ -94,17 +163,57 @@ pub spec fn aliases_are_public(inside: View, outside: View) -> Bool {
 }
 
 pub spec fn zones_are_public(inside: View, outside: View) -> Bool {
-  every name, zone in outside.zones {
-    inside.zones.get(name) is some(listed)
-      and listed.visibility is :public
-      and every server in zone.servers { not is_private_host(inside, server) }
-  }
+  every _, zone in outside.zones { is_public_part(inside, zone) }
+}
+
+// Whether this is a public zone, with just those of its servers that the outside may see.
+spec fn is_public_part(inside: View, zone: Zone) -> Bool {
+  inside.zones.get(zone.name) is some(listed)
+    and listed.visibility is :public
+    and every server in zone.servers {
+      listed.servers.has(server) and may_serve_outside(inside, server)
+    }
 }
 
 pub spec fn shows_only_public(inside: View, outside: View) -> Bool {
   hosts_are_public(inside, outside)
     and aliases_are_public(inside, outside)
     and zones_are_public(inside, outside)
+}
+
+fn shown_zones(inside: View, hidden_zones: Secrets) -> Map<Name, Zone> {
+  proved require lists_private_zones(inside, hidden_zones)
+  claim every name, zone in result { zone.name == name and is_public_part(inside, zone) }
+
+  var zones = Map<Name, Zone>()
+  for name, zone in inside.zones {
+    if shown_zone(inside, hidden_zones, zone) is some(shown) { zones[name] = shown }
+  }
+
+  zones
+}
+
+fn add_shown_hosts(edit outside: View, inside: View, hidden_zones: Secrets) {
+  proved require lists_private_zones(inside, hidden_zones) and outside.hosts.is_empty()
+  claim identical(outside.zones, old outside.zones)
+    and identical(outside.aliases, old outside.aliases)
+  claim hosts_are_public(inside, outside)
+  claim every name, _ in inside.hosts {
+    if is_host_shown(inside, name) { outside.hosts.has(name) }
+  }
+
+  for listed, _ in inside.hosts {
+    invariant hosts_are_public(inside, outside)
+    invariant every name, _ in inside.hosts {
+      if not _rest.has(name) and is_host_shown(inside, name) { outside.hosts.has(name) }
+    }
+
+    shown = shown_host(inside, hidden_zones, listed) else continue
+    outside.add_host(shown) catch _ { panic("a public host fits outside as it did inside") }
+    prove every name, host in outside.hosts {
+      if name == listed { identical(host, shown) }
+    }
+  }
 }
 
 // The inside view has to be free of `exposures`, or a public name could be left with no zone.
@@ -114,24 +223,13 @@ pub fn outside_view(inside: View) -> View {
   claim zones_are_public(inside, result)
 
   // A public host is only left out if it has no address that may be shown.
-  claim every name, host in inside.hosts {
-    if host.visibility is :public
-        and host.addresses.any(address => is_address_shown(inside, address)) {
-      result.hosts.has(name)
-    }
+  claim every name, _ in inside.hosts {
+    if is_host_shown(inside, name) { result.hosts.has(name) }
   }
 
-  var zones = Map<Name, Zone>()
-  for name, zone in inside.zones {
-    if shown_zone(inside, zone) is some(shown) { zones[name] = shown }
-  }
-
-  var outside = View.new(zones)
-  for _, host in inside.hosts {
-    shown = shown_host(inside, host) else continue
-    outside.add_host(shown) catch _ { panic("a public host fits outside as it did inside") }
-  }
-
+  hidden_zones = private_zones(inside)
+  var outside = View.new(shown_zones(inside, hidden_zones))
+  add_shown_hosts(edit outside, inside, hidden_zones)
   for _, alias in inside.aliases {
     if alias.visibility is :private or not outside.hosts.has(alias.target) { continue }
     outside.add_alias(alias) catch _ { panic("a public alias fits outside as it did inside") }
@@ -140,12 +238,17 @@ pub fn outside_view(inside: View) -> View {
   outside
 }
 
+spec fn is_private_zone(inside: View, name: Name) -> Bool {
+  inside.zones.get(name) is some(zone) and zone.visibility is :private
+}
+
 spec fn is_private_host(inside: View, name: Name) -> Bool {
   inside.hosts.get(name) is some(host) and host.visibility is :private
 }
 
 spec fn is_private_address(inside: View, address: Addr) -> Bool {
-  any _, host in inside.hosts { host.visibility is :private and host.addresses.has(address) }
+  is_in_private_network(inside, address)
+    or any _, host in inside.hosts { host.visibility is :private and host.addresses.has(address) }
 }
 
 spec fn reveals_private_host(inside: View, record: Record) -> Bool {
@@ -159,7 +262,7 @@ spec fn reveals_private_host(inside: View, record: Record) -> Bool {
   }
 }
 
-// No outside record leads to a private host, or gives its address.
+// No outside record leads to a private host, or gives its address or one in a private network.
 pub proof fn no_private_host_is_revealed(inside: View, outside: View) {
   require shows_only_public(inside, outside)
   claim every record in records.of_view(outside) { not reveals_private_host(inside, record) }

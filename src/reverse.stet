@@ -24,9 +24,30 @@ fn block_label(address: u32, prefix_length: Int) -> Text {
 
 pub fn is_block(zone: Name) -> Bool { zone.labels[..] is ["arpa", "in-addr", _, _, _, _] }
 
+spec fn is_block_of(zone: Name, address: Addr, prefix_length: Int) -> Bool {
+  plain = name_of(address).labels
+  address is :v4(number)
+    and shortest_block_prefix <= prefix_length <= 32
+    and plain.size > 0
+    and zone.labels == plain.with_item_at(plain.size - 1, block_label(number, prefix_length))
+}
+
+// Whether the zone's network has this address, even if a smaller one has it too.
+pub spec fn covers(zone: Name, address: Addr) -> Bool {
+  name_of(address).is_within(zone) or any length in 0..=32 { is_block_of(zone, address, length) }
+}
+
 // Returns the name of an address's reverse record, which is in the smallest block that has the
 // address, if there is one.
 pub fn pointer_name<V>(zones: Map<Name, V>, address: Addr) -> Name {
+  claim result == name_of(address)
+    or any zone, _ in zones { covers(zone, address) and result.is_within(zone) }
+  claim every zone, _ in zones {
+    if covers(zone, address) {
+      any owner, _ in zones { result.is_within(owner) }
+    }
+  }
+
   plain = name_of(address)
   :v4(number) = address else return plain
   var block = copy plain
@@ -37,6 +58,12 @@ pub fn pointer_name<V>(zones: Map<Name, V>, address: Addr) -> Name {
   }
 
   plain
+}
+
+pub fn is_covered<V>(zones: Map<Name, V>, address: Addr) -> Bool {
+  claim result == any zone, _ in zones { covers(zone, address) }
+
+  names.closest(zones, pointer_name(zones, address)) is not none
 }
 
 // Returns the zones that cover a network. A label stands for 8 bits of an IPv4 address or 4 of an

@@ -19,3 +19,43 @@ test "a network smaller than a /24 is a block" {
   expect zones_of("192.0.2.128/25") == ["128-25.2.0.192.in-addr.arpa"]
   expect zones_of("192.0.2.7/32") == ["7-32.2.0.192.in-addr.arpa"]
 }
+
+// The proofs take the spelling of reverse names as given, so the tests below check it by
+// arithmetic.
+
+fn flipped(address: Addr, bit: Int) -> Addr {
+  var bytes = address.bytes()
+  bytes[bit / 8] ^= u8(128 >> (bit % 8))
+  addr.from_bytes(bytes) else panic("it has the same length")
+}
+
+test "a network's zones cover its addresses, and no others" (address: Addr, pick: u8) {
+  bits = address.bytes().size * 8
+  for length in 0..=bits {
+    network = Net.new(address, length) else panic("the length fits")
+    zones = Map.of(zone_names(network), name => (name, length))
+    expect [network.first, address, network.last()].all(member => is_covered(zones, member))
+    for bit in [0, max(length - 1, 0), min(length, bits - 1), Int(pick) % bits] {
+      expect is_covered(zones, flipped(address, bit)) == (bit >= length)
+    }
+  }
+}
+
+test "an IPv4 address's reverse name spells it, in a block or not" (number: u32) {
+  address = Addr.v4(number)
+  [a, b, c, d] = number.be_bytes()
+  expect "{pointer_name(Map<Name, Int>(), address)}" == "{d}.{c}.{b}.{a}.in-addr.arpa"
+  var zones = Map<Name, Int>()
+  for length in 25..=32 {
+    network = Net.new(address, length) else panic("the length fits")
+    zones[zone_names(network)[0]] = length
+    expect "{pointer_name(zones, address)}"
+      == "{d}.{network.first.bytes()[3]}-{length}.{c}.{b}.{a}.in-addr.arpa"
+  }
+}
+
+test "an IPv6 address's reverse name spells it" (high: u64, low: u64) {
+  labels = name_of(:v6(high, low)).labels
+  expect labels.size == 34 and labels[..2] == ["arpa", "ip6"]
+  expect labels[2..].join("") == high.hex(16) + low.hex(16)
+}

@@ -42,9 +42,12 @@ def zone_names(key):
     return NETWORKS.get(key, [key])
 
 
+def networks_of(zones, address):
+    return [key for key in zones if "/" in key and ip_address(address) in ip_network(key)]
+
+
 def network_of(zones, address):
-    holding = [key for key in zones if "/" in key and ip_address(address) in ip_network(key)]
-    return max(holding, key=lambda key: ip_network(key).prefixlen, default=None)
+    return max(networks_of(zones, address), key=lambda key: ip_network(key).prefixlen, default=None)
 
 
 def address_type(address):
@@ -88,8 +91,7 @@ def end_of(aliases, name):
 
 def outside_of(zones, hosts, aliases):
     def is_shown(address):
-        network = network_of(zones, address)
-        return network is None or zones[network].public
+        return all(zones[network].public for network in networks_of(zones, address))
 
     shown = {name: Host(True, list(filter(is_shown, host.addresses)))
              for name, host in hosts.items() if host.public and any(map(is_shown, host.addresses))}
