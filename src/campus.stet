@@ -204,6 +204,7 @@ fn unmapped_addresses(inside: View) -> List<Problem> {
 // Fails with the problems that keep the inventory from being used.
 pub fn assemble(listed: Inventory) -> Campus {
   claim if succeeds { privacy.shows_only_public(result.inside, result.outside) }
+  claim if succeeds { privacy.shows_all_public(result.inside, result.outside) }
 
   // The inside view holds what the inventory lists, each as public or private as it's marked there.
   claim if succeeds { has_just_the_zones(result.inside.zones, listed.zones) }

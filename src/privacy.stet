@@ -157,8 +157,8 @@ pub spec fn hosts_are_public(inside: View, outside: View) -> Bool {
 }
 
 pub spec fn aliases_are_public(inside: View, outside: View) -> Bool {
-  every name, _ in outside.aliases {
-    inside.aliases.get(name) is some(listed) and listed.visibility is :public
+  every name, alias in outside.aliases {
+    inside.aliases.get(name) == alias and alias.visibility is :public
   }
 }
 
@@ -168,10 +168,14 @@ pub spec fn zones_are_public(inside: View, outside: View) -> Bool {
 
 // Whether this is a public zone, with just those of its servers that the outside may see.
 spec fn is_public_part(inside: View, zone: Zone) -> Bool {
+  opaque
   inside.zones.get(zone.name) is some(listed)
     and listed.visibility is :public
-    and every server in zone.servers {
+    and (every server in zone.servers {
       listed.servers.has(server) and may_serve_outside(inside, server)
+    })
+    and every server in listed.servers {
+      zone.servers.has(server) or not may_serve_outside(inside, server)
     }
 }
 
@@ -181,9 +185,28 @@ pub spec fn shows_only_public(inside: View, outside: View) -> Bool {
     and zones_are_public(inside, outside)
 }
 
+// A public host is only left out if all its addresses are private, and a public alias if its host
+// is.
+pub spec fn shows_all_public(inside: View, outside: View) -> Bool {
+  (every name, zone in inside.zones {
+    if zone.visibility is :public { outside.zones.has(name) }
+  })
+    and (every name, _ in inside.hosts {
+      if is_host_shown(inside, name) { outside.hosts.has(name) }
+    })
+    and every name, alias in inside.aliases {
+      if alias.visibility is :public and is_host_shown(inside, alias.target) {
+        outside.aliases.has(name)
+      }
+    }
+}
+
 fn shown_zones(inside: View, hidden_zones: Secrets) -> Map<Name, Zone> {
   proved require lists_private_zones(inside, hidden_zones)
   claim every name, zone in result { zone.name == name and is_public_part(inside, zone) }
+  claim every name, zone in inside.zones {
+    if zone.visibility is :public { result.has(name) }
+  }
 
   var zones = Map<Name, Zone>()
   for name, zone in inside.zones {
@@ -216,25 +239,29 @@ fn add_shown_hosts(edit outside: View, inside: View, hidden_zones: Secrets) {
   }
 }
 
-// The inside view has to be free of `exposures`, or a public name could be left with no zone.
-pub fn outside_view(inside: View) -> View {
-  claim hosts_are_public(inside, result)
-  claim aliases_are_public(inside, result)
-  claim zones_are_public(inside, result)
-
-  // A public host is only left out if it has no address that may be shown.
-  claim every name, _ in inside.hosts {
-    if is_host_shown(inside, name) { result.hosts.has(name) }
+fn add_shown_aliases(edit outside: View, inside: View) {
+  proved require outside.aliases.is_empty()
+  claim identical(outside.zones, old outside.zones) and identical(outside.hosts, old outside.hosts)
+  claim aliases_are_public(inside, outside)
+  claim every name, alias in inside.aliases {
+    if alias.visibility is :public and outside.hosts.has(alias.target) { outside.aliases.has(name) }
   }
 
-  hidden_zones = private_zones(inside)
-  var outside = View.new(shown_zones(inside, hidden_zones))
-  add_shown_hosts(edit outside, inside, hidden_zones)
   for _, alias in inside.aliases {
     if alias.visibility is :private or not outside.hosts.has(alias.target) { continue }
     outside.add_alias(alias) catch _ { panic("a public alias fits outside as it did inside") }
   }
+}
 
+// The inside view has to be free of `exposures`, or a public name could be left with no zone.
+pub fn outside_view(inside: View) -> View {
+  claim shows_only_public(inside, result)
+  claim shows_all_public(inside, result)
+
+  hidden_zones = private_zones(inside)
+  var outside = View.new(shown_zones(inside, hidden_zones))
+  add_shown_hosts(edit outside, inside, hidden_zones)
+  add_shown_aliases(edit outside, inside)
   outside
 }
 
