@@ -10,6 +10,8 @@ SPEC.md is a brief, so these were decided without the owner.
   dangles, so an alias has to end at a host in the inventory.
 - **Is a public alias of a private host a mistake?** It is a warning, and the alias is left out of
   the outside view. That way, making a host private takes one edit.
+- **May the contact be dns@example.edu, if dns.example.edu is a private host?** No. The SOA record
+  gives the contact as that very name. It's only a mailbox there, but refusing is the safer choice.
 - **Which DHCP server reads the fixed-address list?** It is written for ISC dhcpd, and IPv4 only.
 
 ## Rules that must always hold
@@ -27,7 +29,7 @@ SPEC.md is a brief, so these were decided without the owner.
 - Names are ASCII letters, digits and hyphens. Case and a final dot don't matter.
 - A host or an alias has to be in a zone, and a name is listed once. A host may have a zone's own
   name, but an alias may not, and a server can't be an alias.
-- A private host can't have a public zone's own name, or be at or above the contact's domain.
+- A private host can't have a public zone's own name, or be at or above the contact's name.
 - Two networks can't make the same zone, as a /22 and one of its /24s would.
 - A department, or a network smaller than a /24, needs a zone above it in the inventory.
 - A public zone needs a server that the outside can see.

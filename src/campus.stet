@@ -8,14 +8,19 @@ import ./problems { Problem, Rejected }
 import ./reverse
 import ./view { Refusal, View }
 
-pub data Campus {
-  contact: Contact,
-  ttl: Ttl,
-  inside: View,
-  outside: View,
-  reservations: Reservations,
-  warnings: List<Problem>,
+// Only `assemble` makes one, so whatever is written from a Campus can rely on its claims.
+pub type Campus {
+  pub readonly contact: Contact,
+  pub readonly ttl: Ttl,
+  pub readonly inside: View,
+  pub readonly outside: View,
+  pub readonly reservations: Reservations,
+  pub readonly warnings: List<Problem>,
 }
+  claim privacy.shows_only_public(@inside, @outside)
+  claim privacy.shows_all_public(@inside, @outside)
+  claim privacy.has_no_exposure(@inside, @contact)
+  claim @inside.knows_its_servers()
 
 pub type Audience = inside | outside
 
@@ -161,6 +166,8 @@ fn inside_view(listed: Inventory) -> View {
 
 // A server elsewhere is taken on trust. One in our own zones would be unreachable with no address.
 fn unknown_servers(inside: View) -> List<Problem> {
+  claim if result.is_empty() { inside.knows_its_servers() }
+
   var found = List<Problem>()
   for _, zone in inside.zones {
     for server in zone.servers {
@@ -203,8 +210,9 @@ fn unmapped_addresses(inside: View) -> List<Problem> {
 
 // Fails with the problems that keep the inventory from being used.
 pub fn assemble(listed: Inventory) -> Campus {
-  claim if succeeds { privacy.shows_only_public(result.inside, result.outside) }
-  claim if succeeds { privacy.shows_all_public(result.inside, result.outside) }
+  claim if succeeds {
+    result.contact == listed.contact and result.ttl == listed.ttl
+  }
 
   // The inside view holds what the inventory lists, each as public or private as it's marked there.
   claim if succeeds { has_just_the_zones(result.inside.zones, listed.zones) }

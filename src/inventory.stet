@@ -18,6 +18,13 @@ pub table Operator | keyword: Str {
 
 pub data Contact { line: Int, mailbox: Text, domain: Name }
 
+// The domain name that stands for the contact's address in an SOA record.
+pub fn Contact.name(self) -> Name {
+  claim result.labels == @domain.labels + [@mailbox.lower_ascii()]
+
+  @domain.child(@mailbox.lower_ascii())
+}
+
 pub data Zone {
   line: Int,
   name: Name,

@@ -105,49 +105,108 @@ fn shown_zone(inside: View, hidden_zones: Secrets, zone: Zone) -> Zone? {
 }
 
 fn private_names(inside: View) -> Secrets {
+  claim every name: Name { result.has(name) == is_private_name(inside, name) }
+
   var lines = private_zones(inside)
   for name, host in inside.hosts {
+    invariant every other: Name {
+      lines.has(other)
+        == (is_private_zone(inside, other)
+          or (is_private_host(inside, other) and not _rest.has(other)))
+    }
+
     if host.visibility is :private { lines[name] = host.line }
   }
 
   for name, alias in inside.aliases {
+    invariant every other: Name {
+      lines.has(other)
+        == (is_private_zone(inside, other)
+          or is_private_host(inside, other)
+          or (is_private_alias(inside, other) and not _rest.has(other)))
+    }
+
     if alias.visibility is :private { lines[name] = alias.line }
   }
 
   lines
 }
 
-// Returns the line and the name of everything that's marked public.
-fn public_names(inside: View) -> List<(Int, Name)> {
-  inside.zones.filter_map((name, zone) => if zone.visibility is :public {
-    (zone.line, name)
-  } else {
-    none
-  })
-    + inside.hosts.filter_map((name, host) => if host.visibility is :public {
-      (host.line, name)
-    } else {
-      none
-    })
-    + inside.aliases.filter_map((name, alias) => if alias.visibility is :public {
-      (alias.line, name)
-    } else {
-      none
-    })
+spec fn is_listed(names_by_line: [(Int, Name)], name: Name) -> Bool {
+  any entry in names_by_line { entry.1 == name }
 }
 
-// A name spells out every name above it, so nothing public may lie at or below a private name.
-pub fn exposures(inside: View, contact: Contact) -> List<Problem> {
-  secrets = private_names(inside)
-  var published = public_names(inside)
-  if not published.is_empty() { published.push((contact.line, contact.domain)) }
-  published.filter_map(((line, name)) => {
-    secret = try names.closest(secrets, name)
-    Problem {
-      line,
-      message: "publishing {name} would reveal {secret}, which is private on line {secrets[secret]}",
+// Returns the line and the name of everything that's marked public.
+fn public_names(inside: View) -> List<(Int, Name)> {
+  claim every name, zone in inside.zones {
+    if zone.visibility is :public { is_listed(result, name) }
+  }
+
+  claim every name, host in inside.hosts {
+    if host.visibility is :public { is_listed(result, name) }
+  }
+
+  claim every name, alias in inside.aliases {
+    if alias.visibility is :public { is_listed(result, name) }
+  }
+
+  var all = List<(Int, Name)>()
+  for name, zone in inside.zones {
+    if zone.visibility is :public { all.push((zone.line, name)) }
+  }
+
+  for name, host in inside.hosts {
+    if host.visibility is :public { all.push((host.line, name)) }
+  }
+
+  for name, alias in inside.aliases {
+    if alias.visibility is :public { all.push((alias.line, name)) }
+  }
+
+  all
+}
+
+// A name spells out every name above it.
+pub spec fn spells_a_secret(inside: View, name: Name) -> Bool {
+  opaque
+  any secret: Name { is_private_name(inside, secret) and name.is_within(secret) }
+}
+
+// The contact counts too, since each public zone's SOA record gives it as a name.
+pub spec fn has_no_exposure(inside: View, contact: Contact) -> Bool {
+  (every name, zone in inside.zones {
+    if zone.visibility is :public {
+      not spells_a_secret(inside, name) and not spells_a_secret(inside, contact.name())
     }
   })
+    and (every name, host in inside.hosts {
+      if host.visibility is :public { not spells_a_secret(inside, name) }
+    })
+    and every name, alias in inside.aliases {
+      if alias.visibility is :public { not spells_a_secret(inside, name) }
+    }
+}
+
+// Returns a problem for each public name that lies at or below a private one.
+pub fn exposures(inside: View, contact: Contact) -> List<Problem> {
+  claim if result.is_empty() { has_no_exposure(inside, contact) }
+
+  secrets = private_names(inside)
+  var published = public_names(inside), found = List<Problem>()
+  if not published.is_empty() { published.push((contact.line, contact.name())) }
+  for at, (line, name) in published {
+    invariant if found.is_empty() {
+      every done in published[..at] { not spells_a_secret(inside, done.1) }
+    }
+
+    secret = names.closest(secrets, name) else continue
+    found.push(Problem {
+      line,
+      message: "publishing {name} would reveal {secret}, which is private on line {secrets[secret]}",
+    })
+  }
+
+  found
 }
 
 pub spec fn hosts_are_public(inside: View, outside: View) -> Bool {
@@ -271,6 +330,14 @@ spec fn is_private_zone(inside: View, name: Name) -> Bool {
 
 spec fn is_private_host(inside: View, name: Name) -> Bool {
   inside.hosts.get(name) is some(host) and host.visibility is :private
+}
+
+spec fn is_private_alias(inside: View, name: Name) -> Bool {
+  inside.aliases.get(name) is some(alias) and alias.visibility is :private
+}
+
+spec fn is_private_name(inside: View, name: Name) -> Bool {
+  is_private_zone(inside, name) or is_private_host(inside, name) or is_private_alias(inside, name)
 }
 
 spec fn is_private_address(inside: View, address: Addr) -> Bool {

@@ -1,4 +1,4 @@
-import ./fixtures { campus_of, errors_in, records_in }
+import ./fixtures { campus_of, errors_in, name, records_in }
 
 fn warnings(found: [Problem]) -> List<Text> { problems.describe("in", "warning", found) }
 
@@ -88,7 +88,16 @@ test "nothing public may spell out a private name" {
 
 test "neither a public zone's name nor the contact's domain can be a private host" {
   expect errors_in(["host example.edu private 192.0.2.1"]) == [
-    "in:2: error: publishing example.edu would reveal example.edu, which is private on line 1",
+    "in:2: error: publishing dns.example.edu would reveal example.edu, which is private on line 1",
     "in:3: error: publishing example.edu would reveal example.edu, which is private on line 1",
   ]
+}
+
+test "the contact can't spell out a private host" {
+  expect errors_in(["host dns.example.edu private 192.0.2.1"]) == [
+    "in:2: error: publishing dns.example.edu would reveal dns.example.edu, which is private on line 1",
+  ]
+  expect errors_in(["host dns.example.edu public 192.0.2.1"]) == []
+  expect Contact { line: 1, mailbox: "DNS", domain: name("example.edu") }.name()
+    == name("dns.example.edu")
 }

@@ -108,3 +108,10 @@ pub fn View.zone_above(self, zone: Zone) -> Name? {
   if zone.name.labels.is_empty() { return none }
   names.closest(@zones, zone.name.parent())
 }
+
+// Whether every server is a host, or else has a name that's in none of the zones.
+pub spec fn View.knows_its_servers(self) -> Bool {
+  every _, zone in @zones {
+    every server in zone.servers { @hosts.has(server) or names.closest(@zones, server) is none }
+  }
+}
