@@ -2,6 +2,7 @@
 import ./campus { Audience, Campus }
 import ./dhcp
 import ./inventory { Operator }
+import ./leaks
 import ./serials
 import ./zone_file { Draft }
 

@@ -3,11 +3,10 @@ import addr { Addr }
 import ./inventory { Contact, Host, Zone }
 import ./names { Name }
 import ./problems { Problem }
-import ./records { Record }
 import ./reverse
 import ./view { View }
 
-spec fn is_in_private_network(inside: View, address: Addr) -> Bool {
+pub spec fn is_in_private_network(inside: View, address: Addr) -> Bool {
   opaque
   any name, zone in inside.zones {
     zone.visibility is :private and reverse.covers(name, address)
@@ -328,7 +327,7 @@ spec fn is_private_zone(inside: View, name: Name) -> Bool {
   inside.zones.get(name) is some(zone) and zone.visibility is :private
 }
 
-spec fn is_private_host(inside: View, name: Name) -> Bool {
+pub spec fn is_private_host(inside: View, name: Name) -> Bool {
   inside.hosts.get(name) is some(host) and host.visibility is :private
 }
 
@@ -338,30 +337,6 @@ spec fn is_private_alias(inside: View, name: Name) -> Bool {
 
 spec fn is_private_name(inside: View, name: Name) -> Bool {
   is_private_zone(inside, name) or is_private_host(inside, name) or is_private_alias(inside, name)
-}
-
-spec fn is_private_address(inside: View, address: Addr) -> Bool {
-  is_in_private_network(inside, address)
-    or any _, host in inside.hosts { host.visibility is :private and host.addresses.has(address) }
-}
-
-spec fn reveals_private_host(inside: View, record: Record) -> Bool {
-  match record.data {
-    :server(name) | :delegation(name) | :pointer(name) => is_private_host(inside, name)
-    :alias(target) => is_private_host(inside, target) or is_private_host(inside, record.name)
-    :address(address) | :glue(address) =>
-      is_private_host(inside, record.name) or is_private_address(inside, address)
-    // Both of its names are reverse ones, which `is_justified` ties to a host that's shown.
-    :redirect(_) => false
-  }
-}
-
-// No outside record leads to a private host, or gives its address or one in a private network.
-pub proof fn no_private_host_is_revealed(inside: View, outside: View) {
-  require shows_only_public(inside, outside)
-  claim every record in records.of_view(outside) { not reveals_private_host(inside, record) }
-
-  view.no_address_is_shared(inside)
 }
 
 pub fn unserved_zones(outside: View) -> List<Problem> {

@@ -1,0 +1,96 @@
+// Proofs that what's written for the outside gives nothing private away. None of this is ever run.
+import addr { Addr }
+import ./campus { Campus }
+import ./names { Name }
+import ./privacy { is_in_private_network, is_private_host, spells_a_secret }
+import ./records { Record }
+import ./reverse
+import ./view { View }
+
+spec fn is_private_address(inside: View, address: Addr) -> Bool {
+  opaque
+  is_in_private_network(inside, address)
+    or any _, host in inside.hosts { host.visibility is :private and host.addresses.has(address) }
+}
+
+// A private host, alias or zone spells out itself, so this rules those out too.
+pub spec fn is_safe_name(inside: View, name: Name) -> Bool {
+  opaque
+  not is_private_host(inside, name) and not spells_a_secret(inside, name)
+}
+
+spec fn is_safe_reverse_name(whole: Campus, name: Name) -> Bool {
+  any _, host in whole.outside.hosts {
+    any address in host.addresses {
+      not is_private_address(whole.inside, address)
+        and (name == reverse.name_of(address)
+          or name == reverse.pointer_name(whole.outside.zones, address))
+    }
+  }
+}
+
+pub spec fn is_safe(whole: Campus, record: Record) -> Bool {
+  inside = whole.inside
+  match record.data {
+    :server(name) | :delegation(name) | :alias(name) =>
+      is_safe_name(inside, record.name) and is_safe_name(inside, name)
+    :address(address) | :glue(address) =>
+      is_safe_name(inside, record.name) and not is_private_address(inside, address)
+    :pointer(name) => is_safe_reverse_name(whole, record.name) and is_safe_name(inside, name)
+    :redirect(name) =>
+      is_safe_reverse_name(whole, record.name) and is_safe_reverse_name(whole, name)
+  }
+}
+
+// No outside record has a name at or below a private one, or the address or the reverse name of a
+// private host, or one that's in a private network.
+pub proof fn no_record_reveals_a_secret(whole: Campus) {
+  claim every record in records.of_view(whole.outside) { is_safe(whole, record) }
+
+  prove every record in records.of_view(whole.outside) { is_safe(whole, record) } by {
+    is_safe_if_justified(whole, record)
+  }
+}
+
+// A zone's file starts with the zone's name, one of its servers and the contact.
+pub proof fn no_heading_reveals_a_secret(whole: Campus) {
+  claim every name, zone in whole.outside.zones {
+    is_safe_name(whole.inside, name)
+      and is_safe_name(whole.inside, whole.contact.name())
+      and every server in zone.servers { is_safe_name(whole.inside, server) }
+  }
+
+  prove every name: Name {
+    if not spells_a_secret(whole.inside, name) { is_safe_name(whole.inside, name) }
+  }
+
+  prove every name: Name {
+    if names.closest(whole.inside.zones, name) is none { not spells_a_secret(whole.inside, name) }
+  } by {
+    secrets_lie_in_zones(whole.inside, name)
+  }
+}
+
+proof fn secrets_lie_in_zones(inside: View, name: Name) {
+  require names.closest(inside.zones, name) is none
+  claim not spells_a_secret(inside, name)
+}
+
+proof fn no_host_reveals_a_secret(whole: Campus) {
+  claim every name, host in whole.outside.hosts {
+    is_safe_name(whole.inside, name)
+      and every address in host.addresses { not is_private_address(whole.inside, address) }
+  }
+
+  view.no_address_is_shared(whole.inside)
+}
+
+proof fn is_safe_if_justified(whole: Campus, record: Record) {
+  require records.is_justified(whole.outside, record)
+  claim is_safe(whole, record)
+
+  no_host_reveals_a_secret(whole)
+  no_heading_reveals_a_secret(whole)
+  prove every name, _ in whole.outside.aliases { is_safe_name(whole.inside, name) }
+  prove is_safe(whole, record) by { cases record.data }
+}
