@@ -2,7 +2,7 @@
 import ./campus { Audience, Campus }
 import ./dhcp
 import ./inventory { Operator }
-import ./leaks
+import ./leaks  // It shows that what `of_campus` writes for the outside has no secret.
 import ./serials
 import ./zone_file { Draft }
 
@@ -21,6 +21,8 @@ pub data Twice { paths: List<Text> }
 const dhcp_path = "dhcpd-hosts.conf"
 
 fn zone_path(audience: Audience, operator: Operator, file_name: Str) -> Text {
+  claim is_in_folder_of(result, audience)
+
   match operator {
     :office => "{audience.name}/{file_name}"
     :department => "{audience.name}/departments/{file_name}"
@@ -38,9 +40,16 @@ pub fn is_ours(path: Str, text: Str) -> Bool {
     )
 }
 
+spec fn is_written_from(text: Str, draft: Draft) -> Bool {
+  opaque
+  any serial: u32 { text == draft.with_serial(serial) }
+}
+
 // A zone keeps its serial until its file changes. Then secondary servers fetch only what's new, and
 // the outside can't tell when a private host was edited.
 fn zone_text(draft: Draft, audience: Audience, last_build: Files, wanted_serial: u32) -> Text {
+  claim if succeeds { is_written_from(result, draft) }
+
   // The zone may have changed hands since the last build.
   paths = Operator.all.map(operator => zone_path(audience, operator, draft.file_name))
   found = paths.filter(each_path => last_build.has(each_path))
@@ -50,19 +59,78 @@ fn zone_text(draft: Draft, audience: Audience, last_build: Files, wanted_serial:
   if found.size > 1 { fail Twice { paths: found } }
   last = last_build[path]
   serial = zone_file.serial_in(last) else fail LostSerial { path }
-  if draft.with_serial(serial) == last { return last }
+  unchanged = draft.with_serial(serial)
+  if unchanged == last { return unchanged }
   draft.with_serial(serials.next(serial, wanted_serial))
 }
 
-pub fn of_campus(whole: Campus, last_build: Files, wanted_serial: u32) -> Files {
-  var all = Files()
-  all[dhcp_path] = dhcp.file_text(whole.reservations)
-  for audience in Audience.all {
-    for draft in zone_file.drafts(whole.seen_from(audience), whole.contact, whole.ttl) {
-      path = zone_path(audience, draft.operator, draft.file_name)
-      all[path] = zone_text(draft, audience, last_build, wanted_serial)
+spec fn is_in_folder_of(path: Str, audience: Audience) -> Bool {
+  match audience {
+    :inside => path.starts_with("inside/")
+    :outside => path.starts_with("outside/")
+  }
+}
+
+// Whether an audience's folder has a file for each of these drafts, and no other.
+spec fn holds_just(all: Files, audience: Audience, drafts: [Draft]) -> Bool {
+  (every draft in drafts {
+    all.has(zone_path(audience, draft.operator, draft.file_name))
+  })
+    and every path, text in all {
+      if is_in_folder_of(path, audience) {
+        any draft in drafts {
+          path == zone_path(audience, draft.operator, draft.file_name)
+            and is_written_from(text, draft)
+        }
+      }
     }
+}
+
+fn add_zones(
+  edit all: Files,
+  audience: Audience,
+  drafts: [Draft],
+  last_build: Files,
+  wanted_serial: u32,
+) {
+  proved require every path, _ in all { not is_in_folder_of(path, audience) }
+  claim if succeeds { holds_just(all, audience, drafts) }
+  claim every path: Text {
+    if not is_in_folder_of(path, audience) { all.get(path) == (old all).get(path) }
   }
 
+  for draft in drafts {
+    path = zone_path(audience, draft.operator, draft.file_name)
+    all[path] = zone_text(draft, audience, last_build, wanted_serial)
+  }
+}
+
+pub fn of_campus(whole: Campus, last_build: Files, wanted_serial: u32) -> Files {
+  claim if succeeds {
+    holds_just(result, :inside, zone_file.drafts(whole.inside, whole.contact, whole.ttl))
+  }
+
+  claim if succeeds {
+    holds_just(result, :outside, zone_file.drafts(whole.outside, whole.contact, whole.ttl))
+  }
+
+  claim if succeeds { result.get(dhcp_path) == dhcp.file_text(whole.reservations) }
+
+  var all = Files()
+  all[dhcp_path] = dhcp.file_text(whole.reservations)
+  add_zones(
+    edit all,
+    :inside,
+    zone_file.drafts(whole.inside, whole.contact, whole.ttl),
+    last_build,
+    wanted_serial,
+  )
+  add_zones(
+    edit all,
+    :outside,
+    zone_file.drafts(whole.outside, whole.contact, whole.ttl),
+    last_build,
+    wanted_serial,
+  )
   all
 }

@@ -80,12 +80,33 @@ fn draft(zone: Zone, listed: [Record], contact: Contact, ttl: Ttl) -> Draft {
   }
 }
 
-// Returns a draft for each of the view's zones.
-pub fn drafts(source: View, contact: Contact, ttl: Ttl) -> List<Draft> {
+// Each zone gets all the records that were placed in it, and no others.
+fn records_by_zone(source: View) -> Map<Name, List<Record>> {
+  spec all = records.of_view(source)
+  claim every zone, listed in result {
+    every record in listed { record.zone == zone and all.has(record) }
+  }
+
+  claim every record in all {
+    result.get(record.zone) is some(listed) and listed.has(record)
+  }
+
   var by_zone = Map<Name, List<Record>>()
   for record in take records.of_view(source) {
     by_zone.get_or_insert(copy record.zone, []).push(record)
   }
 
+  by_zone
+}
+
+// Returns a draft for each of the view's zones.
+pub fn drafts(source: View, contact: Contact, ttl: Ttl) -> List<Draft> {
+  claim result.size == source.zones.size
+  claim every at, entry in source.zones.entry_list() {
+    records_by_zone(source).get(entry.key) is some(listed)
+      and result[at] == draft(entry.value, listed, contact, ttl)
+  }
+
+  by_zone = records_by_zone(source)
   source.zones.map((name, zone) => draft(zone, by_zone[name], contact, ttl))
 }
