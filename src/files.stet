@@ -45,18 +45,49 @@ spec fn is_written_from(text: Str, draft: Draft) -> Bool {
   any serial: u32 { text == draft.with_serial(serial) }
 }
 
+// Whether a secondary server that has the last file either has this one too, or will fetch it.
+spec fn is_same_or_later(text: Str, last: Str) -> Bool {
+  opaque
+  text == last
+    or (zone_file.serial_in(text) is some(serial)
+      and zone_file.serial_in(last) is some(earlier)
+      and serials.is_later(serial, earlier))
+}
+
+// Whether this text may follow the zone's file in the last build, whoever ran the zone then.
+spec fn follows_last_build(text: Str, draft: Draft, audience: Audience, last_build: Files) -> Bool {
+  opaque
+  every operator: Operator {
+    if last_build.get(zone_path(audience, operator, draft.file_name)) is some(last) {
+      is_same_or_later(text, last) and (text == last or not is_written_from(last, draft))
+    }
+  }
+}
+
+// Finds a zone's file in the last build. The zone may have changed hands since then.
+fn last_path(draft: Draft, audience: Audience, last_build: Files) -> Text? {
+  claim if succeeds {
+    every operator: Operator {
+      path = zone_path(audience, operator, draft.file_name)
+      if last_build.has(path) { result == path }
+    }
+  }
+
+  paths = Operator.all.map(operator => zone_path(audience, operator, draft.file_name))
+  found = paths.filter(path => last_build.has(path))
+
+  // A build writes a zone once, so one of two files is a copy, and may have an older serial.
+  if found.size > 1 { fail Twice { paths: found } }
+  found.first()
+}
+
 // A zone keeps its serial until its file changes. Then secondary servers fetch only what's new, and
 // the outside can't tell when a private host was edited.
 fn zone_text(draft: Draft, audience: Audience, last_build: Files, wanted_serial: u32) -> Text {
   claim if succeeds { is_written_from(result, draft) }
+  claim if succeeds { follows_last_build(result, draft, audience, last_build) }
 
-  // The zone may have changed hands since the last build.
-  paths = Operator.all.map(operator => zone_path(audience, operator, draft.file_name))
-  found = paths.filter(each_path => last_build.has(each_path))
-  path = found.first() else return draft.with_serial(wanted_serial)
-
-  // A build writes a zone once, so one of two files is a copy, and may have an older serial.
-  if found.size > 1 { fail Twice { paths: found } }
+  path = last_path(draft, audience, last_build) else return draft.with_serial(wanted_serial)
   last = last_build[path]
   serial = zone_file.serial_in(last) else fail LostSerial { path }
   unchanged = draft.with_serial(serial)
@@ -71,8 +102,9 @@ spec fn is_in_folder_of(path: Str, audience: Audience) -> Bool {
   }
 }
 
-// Whether an audience's folder has a file for each of these drafts, and no other.
-spec fn holds_just(all: Files, audience: Audience, drafts: [Draft]) -> Bool {
+// Whether an audience's folder has a file for each of these drafts, and no other. A file that has
+// changed has a later serial, and one that hasn't keeps its own.
+spec fn holds_just(all: Files, audience: Audience, drafts: [Draft], last_build: Files) -> Bool {
   (every draft in drafts {
     all.has(zone_path(audience, draft.operator, draft.file_name))
   })
@@ -81,6 +113,7 @@ spec fn holds_just(all: Files, audience: Audience, drafts: [Draft]) -> Bool {
         any draft in drafts {
           path == zone_path(audience, draft.operator, draft.file_name)
             and is_written_from(text, draft)
+            and follows_last_build(text, draft, audience, last_build)
         }
       }
     }
@@ -94,7 +127,7 @@ fn add_zones(
   wanted_serial: u32,
 ) {
   proved require every path, _ in all { not is_in_folder_of(path, audience) }
-  claim if succeeds { holds_just(all, audience, drafts) }
+  claim if succeeds { holds_just(all, audience, drafts, last_build) }
   claim every path: Text {
     if not is_in_folder_of(path, audience) { all.get(path) == (old all).get(path) }
   }
@@ -107,11 +140,21 @@ fn add_zones(
 
 pub fn of_campus(whole: Campus, last_build: Files, wanted_serial: u32) -> Files {
   claim if succeeds {
-    holds_just(result, :inside, zone_file.drafts(whole.inside, whole.contact, whole.ttl))
+    holds_just(
+      result,
+      :inside,
+      zone_file.drafts(whole.inside, whole.contact, whole.ttl),
+      last_build,
+    )
   }
 
   claim if succeeds {
-    holds_just(result, :outside, zone_file.drafts(whole.outside, whole.contact, whole.ttl))
+    holds_just(
+      result,
+      :outside,
+      zone_file.drafts(whole.outside, whole.contact, whole.ttl),
+      last_build,
+    )
   }
 
   claim if succeeds { result.get(dhcp_path) == dhcp.file_text(whole.reservations) }

@@ -1,3 +1,4 @@
+import ./fixtures { campus_of }
 import ./inventory
 
 const example: [u8] = embed "../example/campus.hosts"
@@ -13,6 +14,13 @@ test "the example builds these files" {
     "outside/example.edu.zone",
   ]
   expect built.has("inside/10.in-addr.arpa.zone") and built.size == 12
+}
+
+test "a zone that changes as its serial runs out goes round to 0" {
+  first = of_campus(campus_of([]), Files(), u32.max_value())
+  second = of_campus(campus_of(["ttl 60"]), first, u32.max_value())
+  expect first["outside/example.edu.zone"].contains("\n  4294967295 ; serial\n")
+  expect second["outside/example.edu.zone"].contains("\n  0 ; serial\n")
 }
 
 // Changes one byte of the example, or cuts it short there.

@@ -1,7 +1,7 @@
 // Serial numbers, by which a secondary server tells that a zone has changed. They're compared on a
 // circle of 2^32 numbers, where the half that follows a number counts as later (RFC 1982).
 
-spec fn is_later(serial: Int, earlier: Int) -> Bool {
+pub spec fn is_later(serial: Int, earlier: Int) -> Bool {
   0 < (serial - earlier).floor_mod(1 << 32) < 1 << 31
 }
 

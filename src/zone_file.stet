@@ -11,14 +11,23 @@ const name_column_width = 23
 // It ends with its line, so that the heading of example.edu doesn't start with that of example.
 pub fn heading(zone: Str) -> Text { "; {banner}\n$ORIGIN {zone}.\n" }
 
-// A zone's file, but for its serial number.
-pub data Draft { file_name: Text, operator: Operator, before_serial: Text, after_serial: Text }
+const serial_mark = " ; serial\n"
 
-pub fn Draft.with_serial(self, serial: u32) -> Text { "{@before_serial}{serial}{@after_serial}" }
+// The banner is the only comment before the serial, so nothing there can pass for its mark.
+type Preamble = Text where it.find_last(';') == 0
+
+// A zone's file, but for its serial number.
+pub data Draft { file_name: Text, operator: Operator, before_serial: Preamble, after_serial: Text }
+
+pub fn Draft.with_serial(self, serial: u32) -> Text {
+  claim serial_in(result) == serial
+
+  "{@before_serial} {serial}{serial_mark}{@after_serial}"
+}
 
 // Reads the serial number from a file that `with_serial` made.
 pub fn serial_in(text: Str) -> u32? {
-  (before, some(_)) = text.cut_text(" ; serial\n") else return none
+  (before, some(_)) = text.cut_text(serial_mark) else return none
   (_, some(digits)) = before.cut_last(' ') else return none
   u32.of(try digits.to_u64())
 }
@@ -64,7 +73,6 @@ fn draft(zone: Zone, listed: [Record], contact: Contact, ttl: Ttl) -> Draft {
 
     """
   timers = """
-     ; serial
       3600 ; refresh
       900 ; retry
       1209600 ; expire
@@ -75,7 +83,7 @@ fn draft(zone: Zone, listed: [Record], contact: Contact, ttl: Ttl) -> Draft {
   Draft {
     file_name: "{zone.name}.zone",
     operator: zone.operator,
-    before_serial: heading("{zone.name}") + start_of_authority + "  ",
+    before_serial: heading("{zone.name}") + start_of_authority + " ",
     after_serial: timers + record_lines(listed),
   }
 }
