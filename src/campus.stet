@@ -219,6 +219,9 @@ pub fn assemble(listed: Inventory) -> Campus {
   claim if succeeds { has_just_the_hosts(result.inside, listed.hosts) }
   claim if succeeds { has_just_the_aliases(result.inside, listed.aliases) }
 
+  claim if succeeds { dhcp.registers_each_card_once(listed.hosts) }
+  claim if succeeds { dhcp.reserves_just_for(result.reservations, listed.hosts) }
+
   inside = inside_view(listed)
   reservations = dhcp.reservations(listed.hosts)
   reject_any(unknown_servers(inside) + stranded_zones(inside))
