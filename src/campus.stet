@@ -22,6 +22,11 @@ pub type Campus {
   claim privacy.has_no_exposure(@inside, @contact)
   claim @inside.knows_its_servers()
 
+  // The fixed-address list agrees with the zones.
+  claim every _, reserved in @reservations {
+    @inside.hosts.get(reserved.host) is some(host) and host.addresses.has(reserved.address)
+  }
+
 pub type Audience = inside | outside
 
 pub fn Campus.seen_from(self, audience: Audience) -> read View {

@@ -46,12 +46,17 @@ pub data Host {
 
 pub data Alias { line: Int, name: Name, visibility: Visibility, target: Name }
 
-pub data Inventory {
-  contact: Contact,
-  ttl: Ttl,
-  zones: List<Zone>,
-  hosts: List<Host>,
-  aliases: List<Alias>,
+pub type Inventory {
+  pub readonly contact: Contact,
+  pub readonly ttl: Ttl,
+  pub readonly zones: List<Zone>,
+  pub readonly hosts: List<Host>,
+  pub readonly aliases: List<Alias>,
+}
+  claim every host in @hosts { gives_own_addresses(host) }
+
+pub spec fn gives_own_addresses(host: Host) -> Bool {
+  every device in host.devices { host.addresses.has(device.address) }
 }
 
 type Entry = contact(Contact) | ttl(Ttl) | zones(List<Zone>) | host(Host) | alias(Alias)
@@ -146,6 +151,8 @@ fn parse_device(address: Addr, word: Str) -> Device {
 }
 
 fn parse_host(line: Int, words: [Str]) -> Host {
+  claim if succeeds { gives_own_addresses(result) }
+
   if words.size < 3 { fail usage("host NAME public|private ADDRESS[=MAC]...") }
   name = parse_name(words[0])
   visibility = parse_visibility(words[1])
@@ -173,6 +180,8 @@ fn parse_alias(line: Int, words: [Str]) -> Alias {
 
 // Returns none for a line that's blank or only a comment. A comment may be in any encoding.
 fn parse_line(line: Int, bytes: [u8]) -> Entry? {
+  claim if succeeds and result is some(:host(host)) { gives_own_addresses(host) }
+
   (content, _) = bytes.cut('#')
   text = content.utf8() else fail BadLine { message: "the line isn't UTF-8" }
   words = text.words().list()

@@ -5,13 +5,14 @@ The files have to match a slow model, and keep the rules in NOTES.md when a reso
 """
 import os
 import random
+import re
 import subprocess
 from collections import namedtuple
 from ipaddress import ip_address, ip_network
 from pathlib import Path
 
 Zone = namedtuple("Zone", "keyword public servers")
-Host = namedtuple("Host", "public addresses")
+Host = namedtuple("Host", "public addresses cards", defaults=[{}])
 Alias = namedtuple("Alias", "public target")
 
 ELSEWHERE = "ns.example.net"
@@ -70,14 +71,29 @@ def generate(rng):
     for name in [name for name in names[6:11] if name not in zones]:
         targets = names if rng.random() < 0.04 else list(hosts) + list(aliases)
         aliases[name] = Alias(rng.random() < 0.8, rng.choice(targets))
-    return zones, hosts, aliases
+    return zones, with_cards(rng, hosts), aliases
+
+
+def with_cards(rng, hosts):
+    """Fixes about half of the IPv4 addresses to cards, and now and then uses a card twice."""
+    return {name: host._replace(cards={address: f"02:00:5e:ab:cd:{rng.randrange(200):02x}"
+                                       for address in host.addresses
+                                       if ":" not in address and rng.random() < 0.5})
+            for name, host in hosts.items()}
+
+
+def address_words(rng, host):
+    def spelled(card):
+        return rng.choice([card, card.upper(), card.replace(":", "-")])
+
+    return " ".join(f"{a}={spelled(host.cards[a])}" if a in host.cards else a for a in host.addresses)
 
 
 def inventory_text(rng, zones, hosts, aliases):
     word = {True: "public", False: "private"}
     lines = ["contact dns@example.net"]
     lines += [f"{z.keyword} {key} {word[z.public]} {' '.join(z.servers)}" for key, z in zones.items()]
-    lines += [f"host {name} {word[h.public]} {' '.join(h.addresses)}" for name, h in hosts.items()]
+    lines += [f"host {name} {word[h.public]} {address_words(rng, h)}" for name, h in hosts.items()]
     lines += [f"alias {name} {word[a.public]} {a.target}" for name, a in aliases.items()]
     rng.shuffle(lines)
     return "\n".join(lines)
@@ -107,7 +123,9 @@ def is_valid(zones, hosts, aliases):
     marks = [(name, entry.public) for entries in (zones, hosts, aliases)
              for key, entry in entries.items() for name in zone_names(key)]
     secrets = [name for name, public in marks if not public]
+    cards = [card for host in hosts.values() for card in host.cards.values()]
     return (all(end_of(aliases, name) in hosts for name in aliases)
+            and len(set(cards)) == len(cards)
             and not any(public and closest(secrets, name) for name, public in marks)
             and all(zone.servers for zone in outside_of(zones, hosts, aliases)[0].values()))
 
@@ -162,14 +180,16 @@ def resolve(records, name):
     return [(kind, value) for z, n, kind, value in records if (z, n) == (zone, name)]
 
 
+def reverse_lookup(records, address):
+    name = ip_address(address).reverse_pointer
+    found = resolve(records, name) if closest([r[0] for r in records], name) else []
+    return resolve(records, found[0][1]) if found and found[0][0] == "CNAME" else found
+
+
 def check_rules(records):
     pointers = 0
     for address in ADDRESSES:
-        name = ip_address(address).reverse_pointer
-        found = resolve(records, name) if closest([r[0] for r in records], name) else []
-        if found and found[0][0] == "CNAME":
-            found = resolve(records, found[0][1])
-        for kind, host in found:
+        for kind, host in reverse_lookup(records, address):
             assert kind == "PTR" and (address_type(address), address) in resolve(records, host)
             pointers += 1
     assert pointers == sum(kind == "PTR" for _, _, kind, _ in records)
@@ -189,6 +209,20 @@ def check_privacy(records, hosts):
             assert not words & {*host.addresses, *reverse_names}
 
 
+def check_fixed_addresses(text, hosts, zones, records):
+    """The list has each card once, at an address that the inside zones give to the same host."""
+    declaration = (r"host (\S+)-(\w+) {\n  hardware ethernet (\S+);\n  fixed-address (\S+);\n"
+                   r'  option host-name "(\S+)";\n}\n')
+    assert re.fullmatch(r"#.*\n", re.sub(declaration, "", text))
+    found = re.findall(declaration, text)
+    assert sorted((name, address, card) for name, _, card, address, _ in found) == sorted(
+        (name, address, card) for name, host in hosts.items() for address, card in host.cards.items())
+    for name, suffix, card, address, short_name in found:
+        assert suffix == card.replace(":", "") and short_name == name.split(".")[0]
+        assert ("A", address) in resolve(records, name)
+        assert reverse_lookup(records, address) == ([("PTR", name)] if network_of(zones, address) else [])
+
+
 built = 0
 for seed in range(1000):
     rng = random.Random(seed)
@@ -205,6 +239,8 @@ for seed in range(1000):
                 assert sorted(records) == sorted(model(*view))
                 check_rules(records)
             check_privacy(read_view(Path("zones/outside")), inside[1])
+            check_fixed_addresses(Path("zones/dhcpd-hosts.conf").read_text(), inside[1], inside[0],
+                                  read_view(Path("zones/inside")))
     except Exception:
         print(f"seed {seed}:\n{text}\n{run.stderr.decode()}")
         raise
