@@ -33,6 +33,9 @@ SPEC.md is a brief, so these were decided without the owner.
 - Two networks can't make the same zone, as a /22 and one of its /24s would.
 - A department, or a network smaller than a /24, needs a zone above it in the inventory.
 - A public zone needs a server that the outside can see.
+- Zones whose servers can only be found through each other are refused, in either view. Glue doesn't
+  help there, as a zone only holds it for a server in its own domain. The way to a zone with none
+  above it in the inventory, or to a server in none of its zones, is taken on trust.
 - An address in no reverse zone gets a warning and no reverse record. Only a private `zone` or
   `department` line makes a network private, so 10.0.0.0/8 isn't unless it's listed.
 - A public network smaller than a /24 may lie in a private one, but its addresses stay inside.

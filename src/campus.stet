@@ -5,6 +5,7 @@ import ./inventory { Alias, Contact, Host, Inventory, Ttl, Zone }
 import ./names { Name }
 import ./privacy
 import ./problems { Problem, Rejected }
+import ./reach
 import ./reverse
 import ./view { Refusal, View }
 
@@ -21,6 +22,7 @@ pub type Campus {
   claim privacy.shows_all_public(@inside, @outside)
   claim privacy.has_no_exposure(@inside, @contact)
   claim @inside.knows_its_servers()
+  claim reach.reaches_every_zone(@inside) and reach.reaches_every_zone(@outside)
 
   // The fixed-address list agrees with the zones.
   claim every _, reserved in @reservations {
@@ -196,6 +198,15 @@ fn stranded_zones(inside: View) -> List<Problem> {
   })
 }
 
+fn unreachable_zones(source: View, audience: Audience) -> List<Problem> {
+  claim if result.is_empty() { reach.reaches_every_zone(source) }
+
+  reach.unreachable_zones(source).map(zone => Problem {
+    line: zone.line,
+    message: "{zone.name} can't be reached from {audience.name}, as the search for its servers leads into a loop",
+  })
+}
+
 // Such an address may be rented elsewhere, or it may be a slip of the finger.
 fn unmapped_addresses(inside: View) -> List<Problem> {
   var found = List<Problem>()
@@ -230,9 +241,11 @@ pub fn assemble(listed: Inventory) -> Campus {
   inside = inside_view(listed)
   reservations = dhcp.reservations(listed.hosts)
   reject_any(unknown_servers(inside) + stranded_zones(inside))
+  reject_any(unreachable_zones(inside, :inside))
   reject_any(privacy.exposures(inside, listed.contact))
   outside = privacy.outside_view(inside)
   reject_any(privacy.unserved_zones(outside))
+  reject_any(unreachable_zones(outside, :outside))
   warnings = unmapped_addresses(inside) + privacy.withheld(inside, outside)
   Campus { contact: listed.contact, ttl: listed.ttl, inside, outside, reservations, warnings }
 }

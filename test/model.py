@@ -16,7 +16,7 @@ Host = namedtuple("Host", "public addresses cards", defaults=[{}])
 Alias = namedtuple("Alias", "public target")
 
 ELSEWHERE = "ns.example.net"
-DOMAINS = ["u.edu", "cs.u.edu", "ai.cs.u.edu", "physics.u.edu", "u.org"]
+DOMAINS = ["u.edu", "cs.u.edu", "ai.cs.u.edu", "physics.u.edu", "u.org", "lab.u.org"]
 NETWORKS = {
     "10.0.0.0/8": ["10.in-addr.arpa"],
     "10.1.2.0/23": ["2.1.10.in-addr.arpa", "3.1.10.in-addr.arpa"],
@@ -66,6 +66,10 @@ def generate(rng):
         if key in TOP_ZONES or rng.random() < 0.6:
             keyword = "zone" if key in TOP_ZONES else rng.choice(["zone", "department"])
             servers = rng.sample(list(hosts) + [ELSEWHERE], rng.randint(3, 4))
+            # With a single server, in the other's domain, two zones may wait for each other.
+            others = [name for name in hosts if not within(name, key[-5:])]
+            if key in DOMAINS and key not in TOP_ZONES and others and rng.random() < 0.5:
+                servers = [max(others, key=len)]
             zones[key] = Zone(keyword, rng.random() < 0.92, servers)
     aliases = {}
     for name in [name for name in names[6:11] if name not in zones]:
@@ -119,6 +123,26 @@ def outside_of(zones, hosts, aliases):
          if alias.public and end_of(aliases, name) in shown})
 
 
+def can_reach(servers, zone, waiting=()):
+    """Searches as a resolver does, and gives up on a zone that it's already waiting for."""
+    above = closest(set(servers) - {zone}, zone)
+    if zone in waiting or not above:
+        return not above
+    waiting += (zone,)
+    return can_reach(servers, above, waiting) and any(
+        server == ELSEWHERE or within(server, above) or can_reach(servers, closest(servers, server), waiting)
+        for server in servers[zone])
+
+
+def servers_of(zones):
+    return {name: zone.servers for key, zone in zones.items() for name in zone_names(key)}
+
+
+def is_reachable(zones):
+    servers = servers_of(zones)
+    return all(servers[zone] and can_reach(servers, zone) for zone in servers)
+
+
 def is_valid(zones, hosts, aliases):
     marks = [(name, entry.public) for entries in (zones, hosts, aliases)
              for key, entry in entries.items() for name in zone_names(key)]
@@ -127,12 +151,12 @@ def is_valid(zones, hosts, aliases):
     return (all(end_of(aliases, name) in hosts for name in aliases)
             and len(set(cards)) == len(cards)
             and not any(public and closest(secrets, name) for name, public in marks)
-            and all(zone.servers for zone in outside_of(zones, hosts, aliases)[0].values()))
+            and is_reachable(zones) and is_reachable(outside_of(zones, hosts, aliases)[0]))
 
 
 def model(zones, hosts, aliases):
     """Returns a view's records, each as (zone, name, type, value)."""
-    servers = {name: zone.servers for key, zone in zones.items() for name in zone_names(key)}
+    servers = servers_of(zones)
     owned = [(name, "NS", server) for name in servers for server in servers[name]]
     owned += [(name, "CNAME", end_of(aliases, name)) for name in aliases]
     for name, host in hosts.items():
@@ -223,8 +247,8 @@ def check_fixed_addresses(text, hosts, zones, records):
         assert reverse_lookup(records, address) == ([("PTR", name)] if network_of(zones, address) else [])
 
 
-built = 0
-for seed in range(1000):
+built = loops = 0
+for seed in range(1500):
     rng = random.Random(seed)
     inside = generate(rng)
     text = inventory_text(rng, *inside)
@@ -232,6 +256,7 @@ for seed in range(1000):
     run = subprocess.run([os.environ["PROGRAM"], "build", "hosts", "zones"], capture_output=True)
     try:
         assert run.returncode == (0 if is_valid(*inside) else 1)
+        loops += b"can't be reached" in run.stderr
         if run.returncode == 0:
             built += 1
             for folder, view in [("inside", inside), ("outside", outside_of(*inside))]:
@@ -244,5 +269,5 @@ for seed in range(1000):
     except Exception:
         print(f"seed {seed}:\n{text}\n{run.stderr.decode()}")
         raise
-print(f"{built} of 1000 inventories were valid")
-assert built >= 200
+print(f"{built} of 1500 inventories were valid, and {loops} had zones that wait for each other")
+assert built >= 300 and loops >= 20
