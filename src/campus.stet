@@ -22,6 +22,8 @@ pub type Campus {
   claim privacy.shows_all_public(@inside, @outside)
   claim privacy.has_no_exposure(@inside, @contact)
   claim @inside.knows_its_servers()
+  claim has_zones_above_departments(@inside)
+  claim every _, zone in @outside.zones { not zone.servers.is_empty() }
   claim reach.reaches_every_zone(@inside) and reach.reaches_every_zone(@outside)
 
   // The fixed-address list agrees with the zones.
@@ -190,7 +192,15 @@ fn unknown_servers(inside: View) -> List<Problem> {
   found
 }
 
+spec fn has_zones_above_departments(source: View) -> Bool {
+  every _, zone in source.zones {
+    if zone.operator is :department { source.zone_above(zone) is not none }
+  }
+}
+
 fn stranded_zones(inside: View) -> List<Problem> {
+  claim if result.is_empty() { has_zones_above_departments(inside) }
+
   inside.zones.filter_map((name, zone) => {
     needs_parent = zone.operator is :department or reverse.is_block(name)
     if not needs_parent or inside.zone_above(zone) is not none { return none }
@@ -248,4 +258,24 @@ pub fn assemble(listed: Inventory) -> Campus {
   reject_any(unreachable_zones(outside, :outside))
   warnings = unmapped_addresses(inside) + privacy.withheld(inside, outside)
   Campus { contact: listed.contact, ttl: listed.ttl, inside, outside, reservations, warnings }
+}
+
+// Hiding what's private cuts no zone off: it's delegated from the same zone outside as inside, and
+// a server that lies in one of the zones is still a host there.
+pub proof fn outside_zones_are_delegated(whole: Campus) {
+  claim whole.outside.knows_its_servers()
+  claim every name, zone in whole.outside.zones {
+    whole.inside.zones.get(name) is some(listed)
+      and whole.outside.zone_above(zone) == whole.inside.zone_above(listed)
+  }
+
+  prove every name, _ in whole.outside.zones {
+    whole.inside.zones.get(name) is some(listed) and listed.visibility is :public
+  }
+
+  prove every name, _ in whole.outside.zones {
+    every above, _ in whole.inside.zones {
+      if name.is_within(above) { whole.outside.zones.has(above) }
+    }
+  }
 }

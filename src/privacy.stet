@@ -340,6 +340,10 @@ spec fn is_private_name(inside: View, name: Name) -> Bool {
 }
 
 pub fn unserved_zones(outside: View) -> List<Problem> {
+  claim if result.is_empty() {
+    every _, zone in outside.zones { not zone.servers.is_empty() }
+  }
+
   outside.zones.filter_map((name, zone) => {
     if not zone.servers.is_empty() { return none }
     Problem {
