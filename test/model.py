@@ -93,9 +93,9 @@ def address_words(rng, host):
     return " ".join(f"{a}={spelled(host.cards[a])}" if a in host.cards else a for a in host.addresses)
 
 
-def inventory_text(rng, zones, hosts, aliases):
+def inventory_text(rng, contact, zones, hosts, aliases):
     word = {True: "public", False: "private"}
-    lines = ["contact dns@example.net"]
+    lines = [f"contact {contact}"]
     lines += [f"{z.keyword} {key} {word[z.public]} {' '.join(z.servers)}" for key, z in zones.items()]
     lines += [f"host {name} {word[h.public]} {address_words(rng, h)}" for name, h in hosts.items()]
     lines += [f"alias {name} {word[a.public]} {a.target}" for name, a in aliases.items()]
@@ -143,10 +143,11 @@ def is_reachable(zones):
     return all(servers[zone] and can_reach(servers, zone) for zone in servers)
 
 
-def is_valid(zones, hosts, aliases):
+def is_valid(contact, zones, hosts, aliases):
     marks = [(name, entry.public) for entries in (zones, hosts, aliases)
              for key, entry in entries.items() for name in zone_names(key)]
     secrets = [name for name, public in marks if not public]
+    marks.append((contact.replace("@", ".").lower(), True))
     cards = [card for host in hosts.values() for card in host.cards.values()]
     return (all(end_of(aliases, name) in hosts for name in aliases)
             and len(set(cards)) == len(cards)
@@ -178,12 +179,13 @@ def model(zones, hosts, aliases):
     return records
 
 
-def read_view(folder):
+def read_view(folder, contact):
     records = []
     for path in folder.rglob("*.zone"):
         heading, body = path.read_text().split(")\n")
         zone = heading.split("$ORIGIN ")[1].split(".\n")[0]
-        primary = heading.split(" SOA ")[1].split(". ")[0]
+        primary, mailbox = heading.split(" SOA ")[1].split(". ")[:2]
+        assert mailbox == contact.replace("@", ".")
         for owner, _, kind, value in map(str.split, body.splitlines()):
             assert value.endswith(".") == (kind not in ("A", "AAAA"))
             records.append((zone, zone if owner == "@" else f"{owner}.{zone}", kind, value.rstrip(".")))
@@ -224,13 +226,20 @@ def check_rules(records):
             assert kinds & {"A", "AAAA", "PTR"} and "CNAME" not in kinds
 
 
-def check_privacy(records, hosts):
-    words = {word for record in records for word in record}
-    for name, host in hosts.items():
-        if not host.public:
-            reverse_names = [ip_address(address).reverse_pointer for address in host.addresses]
-            assert not any(within(word, name) for word in words)
-            assert not words & {*host.addresses, *reverse_names}
+def check_privacy(files, zones, hosts, aliases):
+    """Looks for secrets in the outside files' names and whole text, as well as in their records."""
+    words = set()
+    for path, text in outside_files(files).items():
+        zone = path.stem
+        words |= {zone} | {word.lower().rstrip(".") for word in text.split()}
+        words |= {f"{line.split()[0]}.{zone}" for line in text.splitlines()}
+    secrets = [name for entries in (zones, hosts, aliases) for key, entry in entries.items()
+               if not entry.public for name in zone_names(key)]
+    assert not any(closest(secrets, word) for word in words)
+    for host in hosts.values():
+        for address in host.addresses:
+            if not host.public or not all(zones[key].public for key in networks_of(zones, address)):
+                assert not words & {address, ip_address(address).reverse_pointer}
 
 
 def check_fixed_addresses(text, hosts, zones, records):
@@ -247,27 +256,68 @@ def check_fixed_addresses(text, hosts, zones, records):
         assert reverse_lookup(records, address) == ([("PTR", name)] if network_of(zones, address) else [])
 
 
-built = loops = 0
-for seed in range(1500):
-    rng = random.Random(seed)
-    inside = generate(rng)
-    text = inventory_text(rng, *inside)
+def read_files():
+    return {path: path.read_text() for path in Path("zones").rglob("*.zone")}
+
+
+def outside_files(files):
+    return {path: text for path, text in files.items() if "outside" in path.parts}
+
+
+def check_serials(before, after, wanted):
+    def by_zone(files):
+        split = {(path.parts[1], path.name): re.split(r"(\d+) ; serial", text) for path, text in files.items()}
+        return {zone: (int(serial), start + end) for zone, (start, serial, end) in split.items()}
+
+    last = by_zone(before)
+    for zone, (serial, text) in by_zone(after).items():
+        if zone not in last:
+            assert serial == wanted
+        elif text == last[zone][1]:
+            assert serial == last[zone][0]
+        else:
+            assert 0 < (serial - last[zone][0]) % 2**32 < 2**31
+
+
+def build(rng, text):
+    """Builds over whatever the last inventory left, with a clock that jumps about."""
     Path("hosts").write_text(text)
-    run = subprocess.run([os.environ["PROGRAM"], "build", "hosts", "zones"], capture_output=True)
+    before, wanted = read_files(), rng.randrange(2**32)
+    run = subprocess.run([os.environ["PROGRAM"], "build", "hosts", "zones", "--serial", str(wanted)],
+                         capture_output=True)
+    after = read_files()
+    assert run.returncode == 0 or after == before
+    check_serials(before, after, wanted)
+    return run, after
+
+
+built = loops = 0
+for seed in range(1600):
+    rng = random.Random(seed)
+    zones, hosts, _ = inside = generate(rng)
+    outside = outside_of(*inside)
+    contact = rng.choice(["dns@example.net", "dns@example.net", "dns@u.edu", "A@u.edu"])
+    text = inventory_text(rng, contact, *inside)
     try:
-        assert run.returncode == (0 if is_valid(*inside) else 1)
+        run, files = build(rng, text)
+        assert run.returncode == (0 if is_valid(contact, *inside) else 1), run.stderr
         loops += b"can't be reached" in run.stderr
-        if run.returncode == 0:
-            built += 1
-            for folder, view in [("inside", inside), ("outside", outside_of(*inside))]:
-                records = read_view(Path("zones", folder))
-                assert sorted(records) == sorted(model(*view))
-                check_rules(records)
-            check_privacy(read_view(Path("zones/outside")), inside[1])
-            check_fixed_addresses(Path("zones/dhcpd-hosts.conf").read_text(), inside[1], inside[0],
-                                  read_view(Path("zones/inside")))
+        if run.returncode != 0:
+            continue
+        built += 1
+        for folder, view in [("inside", inside), ("outside", outside)]:
+            records = read_view(Path("zones", folder), contact)
+            assert sorted(records) == sorted(model(*view))
+            check_rules(records)
+        check_privacy(files, *inside)
+        check_fixed_addresses(Path("zones/dhcpd-hosts.conf").read_text(), hosts, zones,
+                              read_view(Path("zones/inside"), contact))
+
+        # Deleting all that's private doesn't change a byte outside, so the outside can't depend on it.
+        run, without_secrets = build(rng, inventory_text(rng, contact, *outside))
+        assert run.returncode == 0 and outside_files(without_secrets) == outside_files(files), run.stderr
     except Exception:
-        print(f"seed {seed}:\n{text}\n{run.stderr.decode()}")
+        print(f"seed {seed}:\n{text}")
         raise
-print(f"{built} of 1500 inventories were valid, and {loops} had zones that wait for each other")
+print(f"{built} of 1600 inventories were valid, and {loops} had zones that wait for each other")
 assert built >= 300 and loops >= 20
