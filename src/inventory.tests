@@ -37,6 +37,14 @@ test "a bad line says what was expected" {
     .starts_with("expected a number of seconds")
 }
 
+test "a line with too few words says how to write it" {
+  expect error_in("zone a.edu public")
+    == "write this line as: zone NAME|NETWORK public|private SERVER..."
+  expect error_in("alias a.edu b.edu") == "write this line as: alias NAME public|private TARGET"
+  expect error_in("contact") == "write this line as: contact MAILBOX@DOMAIN"
+  expect error_in("contact dns") == "expected an e-mail address, but found 'dns'"
+}
+
 test "an address that no host can have is refused" {
   address = each("0.0.0.0", "::", "224.0.0.1", "ff02::1", "::ffff:192.0.2.1")
   expect error_in("host a.edu public {address}") == "{address} can't be a host's address"

@@ -11,6 +11,9 @@ import ./problems { Problem, Rejected }
 import ./serials
 import ./view { View }
 
+// Nothing is written or deleted except by replacing the whole folder.
+claim never uses files except [io.read, output.replace]
+
 // Writes matching forward and reverse DNS zones from one host inventory.
 data Options { command: Command }
 
@@ -44,6 +47,8 @@ fn summary(title: Str, shown: View) -> Text {
 }
 
 fn run(file: cli.File, command: Command) {
+  claim if command is :check(_) { output.replace never called }
+
   whole = load(file)
   print_problems(file, "warning", whole.warnings)
   if command is :build(_, folder, build) {

@@ -93,6 +93,8 @@ pub fn View.add_alias(edit self, alias: Alias) {
 }
 
 pub fn View.reverse_zone(self, address: Addr) -> read Zone? {
+  claim (result is not none) == any zone, _ in @zones { reverse.covers(zone, address) }
+
   @zones.get(try names.closest(@zones, reverse.pointer_name(@zones, address)))
 }
 
