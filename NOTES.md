@@ -44,6 +44,7 @@ SPEC.md is a brief, so these were decided without the owner.
 - A hardware address is six pairs of hex digits with colons or hyphens, and is registered once, even
   on one host. The DHCP list has private hosts too.
 - Errors are reported a stage at a time, so mending some may show others.
+- A zone's serial is only kept in its file. One that leaves a view and comes back starts afresh.
 - The SOA timers are fixed: refresh 1 hour, retry 15 minutes, expire 2 weeks, negative 1 hour.
 - A build refuses a folder that holds a link, a file that no build wrote, a zone that's both in and
   beside departments/, or a zone whose serial it can't read. Other edits to its own files are

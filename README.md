@@ -41,28 +41,57 @@ Each entry is a line, in any order, and `#` starts a comment. Names are written 
 - An alias may name another alias. Its record names the host at the end of the chain.
 - The outside view leaves out whatever is private, any address in a private network, any host that
   then has no address, and the aliases and NS records that lead to a host that's left out.
-- Nothing public may lie at or below a private name, since it would spell that name out.
+- Nothing public may lie at or below a private name, since it would spell that name out. That
+  goes for the contact too, which is published as the name MAILBOX.DOMAIN.
 
 ## What's proved, and what's tested
-These are proved of the records that are worked out for a view:
-- Every reverse record names a host that has an address record for the same address. Every address
+The proofs start from an inventory that has been read and accepted, and are about runs that finish.
+
+**The views**
+- The inside view has just the zones, hosts and aliases that are listed, as they're marked. Each
+  alias names the host at the end of its own chain. No two hosts share an address.
+- The outside view has just the public zones, the public hosts with their addresses that are in no
+  private network, and the public aliases of those hosts. Its zones lose only the servers that are
+  hosts and are left out.
+
+**Each view's records**
+- Every reverse record names a host that has an address record with that reverse name. Every address
   of a host has its address record, and its reverse record if a reverse zone covers it.
-- Each record is in the most specific zone that contains it, apart from delegations and glue. A zone
-  that lies in another has a delegation there for each of its servers.
-- No outside record leads to a private host or has a private host's address as its value, and the
-  outside has no private zone or alias. A public host with an address that may be shown is there.
-- An alias's target has an address record and isn't an alias, so none loops or dangles.
-- No two hosts share an address.
+- Every alias has its record. Its target has an address record and isn't an alias, so none loops or
+  dangles. A reverse record in an RFC 2317 block has its redirect, and each redirect leads to one.
+- Each record is in the most specific zone that contains it, with two exceptions. A delegation is in
+  the zone just above. Glue is only in a zone that names the server and has delegated its name away.
+- A department has a zone above it in each view that has it. That zone has a delegation for each of
+  its servers, and all the addresses of any that lie in its own domain. A resolver can get to every
+  zone, one after another, if it can get to the top ones and to the servers that are elsewhere.
+- No outside record has a host's, an alias's, a zone's or a server's name that's at or below a
+  private name, and neither the zones' servers nor the contact, from which an SOA is written, has
+  one. No outside record has the address or the reverse name of a private host, or of an address in
+  a private network.
 
-It's also proved that the serial chosen to follow another is later than it, by RFC 1982.
+**The files**
+- The files under outside/ are made from the outside view's zones and records, the contact, the TTL
+  and a serial, and those under inside/ likewise. Every zone has a file, made from all its records.
+- A zone's file that has changed since the last build has a later serial in it, by RFC 1982, even if
+  the zone has changed hands. One that hasn't changed keeps its serial. This relies on one check at
+  run time, that the banner is the only comment before the serial.
+- The fixed-address list is made from one reservation for each listed device, at an address that the
+  inside view gives to its host. The list is refused just when a card is registered twice.
+- `check` writes no file, and `build` only writes by replacing its folder.
 
-The rest is only tested. That includes reading the inventory, spelling an address's reverse name and
-a zone's parent name, following a chain of aliases to the right host, choosing the glue, that RFC
-2317 redirects don't dangle, hiding private networks and names below a private name, the DHCP list,
-telling which zones have changed, and the files' text. Replacing the folder is tested under
-simulated crashes and competing builds. test/model.py compares the files for random inventories with
-a separate model, and follows their delegations as a resolver would. No real name server or DHCP
-server has loaded them.
+**The rest is only tested:**
+- Reading the inventory and the last build's files, and telling those from someone else's.
+- That a valid inventory is accepted, and the wording of errors and warnings.
+- The spelling of reverse names. So it's only tested that a network's zones cover just its
+  addresses, that two addresses never share a reverse name, and that a redirect's target isn't
+  redirected again.
+- Turning zones, records and reservations into text and file names.
+- That the outside files, serials included, are the same to the byte with all that's private deleted.
+- Replacing the folder, under simulated crashes and competing builds.
+
+test/model.py builds 1,600 random inventories, about a fifth of them valid. It compares the zones and
+the fixed-address list with a separate model, follows delegations as a resolver would, and searches
+the outside files for secrets. No real name server or DHCP server has loaded the files.
 
 test/large.py builds 100,000 hosts with IPv4 and IPv6 addresses and as many aliases, which takes
 about 5 seconds and 900 MB.
