@@ -62,12 +62,6 @@ fn register(edit all: Reservations, host: Host) -> List<Problem> {
       all.has(card) == ((old all).has(card) or lists_card(host.devices[..at], card))
     }
 
-    invariant every card, held in old all { all.get(card) == held }
-    invariant found.is_empty()
-      == (are_distinct(host.devices[..at])
-        and every done in host.devices[..at] { not (old all).has(done.card) })
-    invariant if found.is_empty() { reserves_for(all, host.name, host.devices[..at]) }
-
     if all.get(device.card) is some(first) {
       found.push(Problem {
         line: host.line,

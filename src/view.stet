@@ -81,7 +81,14 @@ pub fn View.add_host(edit self, host: Host) {
     if @holders.get(address) is some(holder) { fail Refusal.address_taken(address, holder) }
   }
 
-  for address in host.addresses { @holders[address] = host.name }
+  for at, address in host.addresses {
+    // Only addresses that had no holder are given one.
+    invariant every held, holder in old @holders { @holders.get(held) == holder }
+    invariant every done in host.addresses[..at] { @holders.get(done) == host.name }
+
+    @holders[address] = host.name
+  }
+
   @hosts[host.name] = host
 }
 
