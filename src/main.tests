@@ -146,6 +146,7 @@ test "a serial that can't be read isn't guessed" with scenarios {
 }
 
 test "whatever fails, the folder holds the last build or the new one" with scenarios {
+  set_time_limit(120s)
   with_tool(() => {
     expect run_command("build in out --serial 1").exit_code == 0
     write_file("in", small_campus + second_zone + second_host)
