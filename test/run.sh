@@ -22,3 +22,19 @@ test -f hosts
 ln -s inside zones/link
 if "$PROGRAM" build hosts zones; then exit 1; fi
 test -L zones/link
+
+# One build is held up as it reads its inventory. Another, in which a host has been made private,
+# has to be turned away, or the first would publish that host again after the second had succeeded.
+{ cat hosts; echo 'host vault.example.edu private 192.0.2.2'; } > newer
+mkfifo slow
+"$PROGRAM" build slow overlapped &
+exec 3> slow
+sed 's/private/public/' newer >&3
+status=0
+"$PROGRAM" build newer overlapped 2> refusal || status=$?
+exec 3>&-
+wait $!
+test $status = 2
+grep -q busy refusal
+"$PROGRAM" build newer overlapped
+if grep -q vault overlapped/outside/example.edu.zone; then exit 1; fi
