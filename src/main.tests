@@ -2,6 +2,7 @@
 import server/scenarios {
   CommandResult, check_all_or_nothing, check_concurrent, read_file, run_command, write_file,
 }
+import sim
 import ./zone_file
 
 const small_campus = """
@@ -158,6 +159,36 @@ test "two builds at once never give different zones the same serial" with scenar
   with_tool(() => {
     write_file("more", small_campus + second_host)
     check_concurrent("build in out --serial 1", "build more out --serial 1", busy: ["busy"])
+  })
+}
+
+// No build of the small campus gets this far, so pausing at each one up to here leaves none out.
+const file_operations = 120
+
+test "a build that succeeds is never undone by one that started earlier" with scenarios {
+  set_time_limit(120s)
+  operation = each(1..=file_operations)
+  with_tool(() => {
+    write_file("in", small_campus + second_host)
+    (earlier, later) = sim.pause_at_file_operation(
+      operation,
+      1m,
+      () => run_command("build in out"),
+      _ => {
+        write_file("in", small_campus + second_host.replace("public", "private"))
+        run_command("build in out")
+      },
+    )
+
+    if operation == file_operations { expect later is none }
+    second = later else return
+    expect earlier.exit_code == 0 or second.exit_code == 0
+    if second.exit_code == 0 {
+      expect read_file("out/outside/example.edu.zone") is some(text)
+        and not text.contains("192.0.2.2")
+    } else {
+      expect second.exit_code == 2 and second.stderr.contains("busy")
+    }
   })
 }
 
