@@ -50,4 +50,6 @@ SPEC.md is a brief, so these were decided without the owner.
   beside departments/, or a zone whose serial it can't read. Other edits to its own files are
   overwritten, and empty folders are dropped. The folder's parent has to exist and be writable, and
   the folder can't be given as `.` or be a link.
+- A build that starts while another has the folder is refused as busy. The folder is checked before
+  the inventory is read.
 - Files are created with the usual umask, so a strict one is needed to hide them from local users.

@@ -35,9 +35,13 @@ fn print_problems(file: cli.File, severity: Str, found: [Problem]) {
   }
 }
 
-fn load(file: cli.File) -> Campus { campus.assemble(inventory.parse(io.read(file.path()))) }
+fn load(file: cli.File) -> Campus {
+  whole = campus.assemble(inventory.parse(io.read(file.path())))
+  print_problems(file, "warning", whole.warnings)
+  whole
+}
 
-fn summary(title: Str, shown: View) -> Text {
+fn view_summary(title: Str, shown: View) -> Text {
   counts = [
     shown.zones.size.with_noun("zone", "zones"),
     shown.hosts.size.with_noun("host", "hosts"),
@@ -46,21 +50,27 @@ fn summary(title: Str, shown: View) -> Text {
   "{title}: {counts.join(", ")}"
 }
 
-fn run(file: cli.File, command: Command) {
+fn summary(whole: Campus) -> Text {
+  views = Audience.all.map(audience => view_summary(audience.name, whole.seen_from(audience)))
+  fixed = whole.reservations.size.with_noun("fixed address", "fixed addresses")
+  "{views.join("\n")}\ndhcp: {fixed}"
+}
+
+// Returns the summary to print.
+fn run(file: cli.File, command: Command) -> Text {
   claim if command is :check(_) { output.replace never called }
 
-  whole = load(file)
-  print_problems(file, "warning", whole.warnings)
-  if command is :build(_, folder, build) {
-    serial = build.serial else serials.of_time(Clock.now())
-    output.replace(folder.path(), last_build => files.of_campus(whole, last_build, serial))
-  }
+  :build(_, folder, build) = command else return summary(load(file))
+  var built = ""
+  output.replace(folder.path(), last_build => {
+    // The inventory is read while other builds are kept out. If it were read earlier, a build that
+    // was held up could undo a later one, and publish a host that had been made private.
+    whole = load(file)
+    built = summary(whole)
+    files.of_campus(whole, last_build, build.serial else serials.of_time(Clock.now()))
+  })
 
-  for audience in Audience.all {
-    Console.print(summary(audience.name, whole.seen_from(audience)))
-  }
-
-  Console.print("dhcp: {whole.reservations.size.with_noun("fixed address", "fixed addresses")}")
+  built
 }
 
 fn main() -> u8 {
@@ -69,7 +79,7 @@ fn main() -> u8 {
     :check(named) | :build(named, _, _) => named
   }
 
-  run(file, options.command) catch failure {
+  report = run(file, options.command) catch failure {
     return match failure {
       Rejected(rejected) => {
         print_problems(file, "error", rejected.problems)
@@ -89,5 +99,6 @@ fn main() -> u8 {
     }
   }
 
+  Console.print(report)
   0
 }

@@ -163,7 +163,7 @@ test "two builds at once never give different zones the same serial" with scenar
 }
 
 // No build of the small campus gets this far, so pausing at each one up to here leaves none out.
-const file_operations = 120
+const file_operations = 140
 
 test "a build that succeeds is never undone by one that started earlier" with scenarios {
   set_time_limit(120s)
