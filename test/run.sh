@@ -38,3 +38,14 @@ test $status = 2
 grep -q busy refusal
 "$PROGRAM" build newer overlapped
 if grep -q vault overlapped/outside/example.edu.zone; then exit 1; fi
+
+# Nor is a file deleted that someone saves in the folder during a build.
+"$PROGRAM" build slow overlapped &
+exec 3> slow
+echo mine > overlapped/notes
+cat newer >&3
+exec 3>&-
+status=0
+wait $! || status=$?
+test -f overlapped/notes
+test $status = 2
