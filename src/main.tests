@@ -1,6 +1,7 @@
 // These tests run the real main on a simulated machine.
 import server/scenarios {
-  CommandResult, check_all_or_nothing, check_concurrent, read_file, run_command, write_file,
+  CommandResult, check_all_or_nothing, check_concurrent, main_host, read_file, run_command,
+  write_file,
 }
 import sim
 import ./zone_file
@@ -163,7 +164,7 @@ test "two builds at once never give different zones the same serial" with scenar
 }
 
 // No build of the small campus gets this far, so pausing at each one up to here leaves none out.
-const file_operations = 140
+const file_operations = 260
 
 test "a build that succeeds is never undone by one that started earlier" with scenarios {
   set_time_limit(120s)
@@ -189,6 +190,42 @@ test "a build that succeeds is never undone by one that started earlier" with sc
     } else {
       expect second.exit_code == 2 and second.stderr.contains("busy")
     }
+  })
+}
+
+const files_per_build = 5
+
+// Counts the files that a build has written beside the folder, ready to take its place.
+fn staged_files() -> Int {
+  var count = 0
+  main_host().edit_disk(disk => {
+    count = disk.files.count((path, _) => path.contains(".partial-tree"))
+  })
+
+  count
+}
+
+// Nothing can look at the folder and swap it in one step, so the moment before the swap is left
+// out.
+test "a build spares whatever is saved in the folder while it works" with scenarios {
+  set_time_limit(120s)
+  operation = each(1..=file_operations)
+  path = each("out/notes", "out/dhcpd-hosts.conf")
+  with_tool(() => {
+    expect run_command("build in out").exit_code == 0
+    (built, staged) = sim.pause_at_file_operation(
+      operation,
+      1m,
+      () => run_command("build in out"),
+      _ => {
+        write_file(path, "mine")
+        staged_files()
+      },
+    )
+
+    if operation == file_operations { expect staged is none }
+    if staged is some(count) and count < files_per_build { expect read_file(path) == "mine" }
+    expect built.exit_code == 0 or (built.exit_code == 2 and read_file(path) == "mine")
   })
 }
 
