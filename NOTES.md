@@ -51,5 +51,6 @@ SPEC.md is a brief, so these were decided without the owner.
   overwritten, and empty folders are dropped. The folder's parent has to exist and be writable, and
   the folder can't be given as `.` or be a link.
 - A build that starts while another has the folder is refused as busy. The folder is checked before
-  the inventory is read.
+  the inventory is read, and the build gives up if a file there changes while it works. One that's
+  saved in the moment between that last look and the swap is lost.
 - Files are created with the usual umask, so a strict one is needed to hide them from local users.

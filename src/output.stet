@@ -4,21 +4,32 @@ import io
 import system
 import ./files { Files, Foreign }
 
+// All that replacing the folder would delete, apart from folders, by its path in there.
+type Listing = Map<Text, io.Stat>
+
+fn list(folder: Path) -> Listing {
+  var found = Listing()
+  if not io.exists(folder) { return found }
+  for entry in io.walk(folder, _ => true) {
+    if entry.stat.kind is not :folder { found[entry.name] = entry.stat }
+  }
+
+  found
+}
+
 // Reads the last build's files. Fails if the folder holds anything else.
-fn read_last_build(folder: Path) -> Files {
+fn read_last_build(folder: Path, listing: Listing) -> Files {
   claim if succeeds {
     every path, text in result { files.is_ours(path, text) }
   }
 
   var found = Files()
-  if not io.exists(folder) { return found }
-  for entry in io.walk(folder, _ => true) {
-    if entry.stat.kind is :folder { continue }
-    if entry.stat.kind is not :file { fail Foreign { path: entry.name } }
-    path = folder.inside(entry.name) else panic("a listed name is inside its folder")
-    text = io.read(path).into_text() else fail Foreign { path: entry.name }
-    if not files.is_ours(entry.name, text) { fail Foreign { path: entry.name } }
-    found[entry.name] = text
+  for name, stat in listing {
+    if stat.kind is not :file { fail Foreign { path: name } }
+    path = folder.inside(name) else panic("a listed name is inside its folder")
+    text = io.read(path).into_text() else fail Foreign { path: name }
+    if not files.is_ours(name, text) { fail Foreign { path: name } }
+    found[name] = text
   }
 
   found
@@ -35,6 +46,12 @@ pub fn replace<E>(folder: Path, make: fn(Files) -> Files fails E) {
 
   // Other builds are kept out while this closure runs, so the last build has to be read inside it.
   file_trees.save_tree_with(folder, options, tree => {
-    for path, text in make(read_last_build(folder)) { tree.add_file(path, add => add(text)) }
+    listing = list(folder)
+    for path, text in make(read_last_build(folder, listing)) {
+      tree.add_file(path, add => add(text))
+    }
+
+    // People and other programs aren't kept out, and the swap would delete what they've saved.
+    if list(folder) != listing { fail io.error(folder, :changed) }
   })
 }
