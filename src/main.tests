@@ -252,3 +252,18 @@ test "a private host changes nothing outside, not even a serial" with scenarios 
     expect read_file("out/outside/example.edu.zone") == before
   })
 }
+
+test "a zone that leaves a view and comes back keeps counting from its serial" with scenarios {
+  meanwhile = each("", second_zone.replace("public", "private"))
+  with_tool(() => {
+    write_file("in", small_campus + second_zone + "host vault.example.org public 192.0.2.2")
+    expect run_command("build in out --serial 2027010700").exit_code == 0
+    write_file("in", small_campus + meanwhile)
+    expect run_command("build in out --serial 1799356000").exit_code == 0
+    expect run_command("build in out --serial 1799356001").exit_code == 0
+    expect read_file("out/outside/example.org.zone") is none
+    write_file("in", small_campus + second_zone + "host vault.example.org private 192.0.2.2")
+    expect run_command("build in out --serial 1799356002").exit_code == 0
+    expect serial_of("outside/example.org") == 2027010701
+  })
+}
