@@ -264,19 +264,24 @@ def outside_files(files):
     return {path: text for path, text in files.items() if "outside" in path.parts}
 
 
+last_serials = {}  # Of each zone that any build has written, by its view and its name
+
+
 def check_serials(before, after, wanted):
+    """A secondary server has the last version that it saw, however many builds ago that was."""
     def by_zone(files):
         split = {(path.parts[1], path.name): re.split(r"(\d+) ; serial", text) for path, text in files.items()}
         return {zone: (int(serial), start + end) for zone, (start, serial, end) in split.items()}
 
     last = by_zone(before)
     for zone, (serial, text) in by_zone(after).items():
-        if zone not in last:
+        if zone not in last_serials:
             assert serial == wanted
-        elif text == last[zone][1]:
+        elif zone in last and text == last[zone][1]:
             assert serial == last[zone][0]
         else:
-            assert 0 < (serial - last[zone][0]) % 2**32 < 2**31
+            assert 0 < (serial - last_serials[zone]) % 2**32 < 2**31, f"{zone} has gone back"
+        last_serials[zone] = serial
 
 
 def build(rng, text):
