@@ -44,10 +44,11 @@ SPEC.md is a brief, so these were decided without the owner.
 - A hardware address is six pairs of hex digits with colons or hyphens, and is registered once, even
   on one host. The DHCP list has private hosts too.
 - Errors are reported a stage at a time, so mending some may show others.
-- A zone's serial is only kept in its file. One that leaves a view and comes back starts afresh.
+- A zone that leaves a view has its serial kept in retired/, and gets a later one if it comes back.
+  Deleting a zone's file, there or in a view, starts its serial afresh.
 - The SOA timers are fixed: refresh 1 hour, retry 15 minutes, expire 2 weeks, negative 1 hour.
-- A build refuses a folder that holds a link, a file that no build wrote, a zone that's both in and
-  beside departments/, or a zone whose serial it can't read. Other edits to its own files are
+- A build refuses a folder that holds a link, a file that no build wrote, two files for one zone
+  in a view, or a zone whose serial it can't read. Other edits to its own files are
   overwritten, and empty folders are dropped. The folder's parent has to exist and be writable, and
   the folder can't be given as `.` or be a link.
 - A build that starts while another has the folder is refused as busy. The folder is checked before

@@ -15,6 +15,7 @@ for a bad command line or a file that can't be read or written.
 |-|-|
 | `inside/ZONE.zone`, `outside/ZONE.zone` | each view's zones, for the office's servers |
 | `inside/departments/`, `outside/departments/` | the zones to hand to the departments |
+| `retired/` | the last serial of each zone that has left a view, in case it comes back |
 | `dhcpd-hosts.conf` | host declarations for ISC dhcpd to include |
 
 Keep the folder between builds, and keep nothing else in it. A zone that hasn't changed keeps its

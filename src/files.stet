@@ -15,29 +15,51 @@ pub data Foreign { path: Text }
 // A zone's last file has been damaged, so there's no telling which serial would be later.
 pub data LostSerial { path: Text }
 
-// A zone has a file both as the office's and as a department's.
+// A zone has more than one file for a view, say as the office's and as a department's.
 pub data Twice { paths: List<Text> }
 
 const dhcp_path = "dhcpd-hosts.conf"
 
-fn zone_path(audience: Audience, operator: Operator, file_name: Str) -> Text {
+fn zone_path(audience: Audience, operator: Operator, zone: Str) -> Text {
   claim is_in_folder_of(result, audience)
 
   match operator {
-    :office => "{audience.name}/{file_name}"
-    :department => "{audience.name}/departments/{file_name}"
+    :office => "{audience.name}/{zone}.zone"
+    :department => "{audience.name}/departments/{zone}.zone"
   }
+}
+
+// Where a zone's serial is kept once it has left a view. It isn't in the view's folder, since the
+// zone may have become private.
+fn retired_path(audience: Audience, zone: Str) -> Text {
+  claim not is_in_folder_of(result, :inside) and not is_in_folder_of(result, :outside)
+  claim result != dhcp_path
+
+  "retired/{audience.name}/{zone}.last"
+}
+
+// Every place where a build may have put a zone's serial.
+fn paths_of(audience: Audience, zone: Str) -> List<Text> {
+  [
+    zone_path(audience, :office, zone),
+    zone_path(audience, :department, zone),
+    retired_path(audience, zone),
+  ]
+}
+
+// Returns the zone that has this among its paths for the audience.
+fn zone_at(audience: Audience, path: Str) -> Str? {
+  (_, some(file_name)) = path.cut_last('/') else return none
+  (zone, _) = file_name.cut_last('.')
+  if paths_of(audience, zone).any(own => own == path) { zone } else { none }
 }
 
 // Whether a build wrote this file. A copy that someone has kept under another name is theirs.
 pub fn is_ours(path: Str, text: Str) -> Bool {
   if path == dhcp_path { return text.starts_with(dhcp.heading) }
-  (_, some(file_name)) = path.cut_last('/') else return false
-  zone = file_name.strip_suffix(".zone") else return false
-  text.starts_with(zone_file.heading(zone))
-    and Audience.all.any(
-      audience => Operator.all.any(operator => path == zone_path(audience, operator, file_name))
-    )
+  Audience.all.any(
+    audience => zone_at(audience, path) is some(zone) and text.starts_with(zone_file.heading(zone))
+  )
 }
 
 spec fn is_written_from(text: Str, draft: Draft) -> Bool {
@@ -54,27 +76,25 @@ spec fn is_same_or_later(text: Str, last: Str) -> Bool {
       and serials.is_later(serial, earlier))
 }
 
-// Whether this text may follow the zone's file in the last build, whoever ran the zone then.
+// Whether this text may follow the zone's file in the last build, wherever that was.
 spec fn follows_last_build(text: Str, draft: Draft, audience: Audience, last_build: Files) -> Bool {
   opaque
-  every operator: Operator {
-    if last_build.get(zone_path(audience, operator, draft.file_name)) is some(last) {
+  every path in paths_of(audience, draft.zone) {
+    if last_build.get(path) is some(last) {
       is_same_or_later(text, last) and (text == last or not is_written_from(last, draft))
     }
   }
 }
 
-// Finds a zone's file in the last build. The zone may have changed hands since then.
-fn last_path(draft: Draft, audience: Audience, last_build: Files) -> Text? {
+// Finds a zone's file in the last build. The zone may have changed hands or been retired.
+fn last_path(zone: Str, audience: Audience, last_build: Files) -> Text? {
   claim if succeeds {
-    every operator: Operator {
-      path = zone_path(audience, operator, draft.file_name)
+    every path in paths_of(audience, zone) {
       if last_build.has(path) { result == path }
     }
   }
 
-  paths = Operator.all.map(operator => zone_path(audience, operator, draft.file_name))
-  found = paths.filter(path => last_build.has(path))
+  found = paths_of(audience, zone).filter(path => last_build.has(path))
 
   // A build writes a zone once, so one of two files is a copy, and may have an older serial.
   if found.size > 1 { fail Twice { paths: found } }
@@ -87,7 +107,7 @@ fn zone_text(draft: Draft, audience: Audience, last_build: Files, wanted_serial:
   claim if succeeds { is_written_from(result, draft) }
   claim if succeeds { follows_last_build(result, draft, audience, last_build) }
 
-  path = last_path(draft, audience, last_build) else return draft.with_serial(wanted_serial)
+  path = last_path(draft.zone, audience, last_build) else return draft.with_serial(wanted_serial)
   last = last_build[path]
   serial = zone_file.serial_in(last) else fail LostSerial { path }
   unchanged = draft.with_serial(serial)
@@ -105,13 +125,11 @@ spec fn is_in_folder_of(path: Str, audience: Audience) -> Bool {
 // Whether an audience's folder has a file for each of these drafts, and no other. A file that has
 // changed has a later serial, and one that hasn't keeps its own.
 spec fn holds_just(all: Files, audience: Audience, drafts: [Draft], last_build: Files) -> Bool {
-  (every draft in drafts {
-    all.has(zone_path(audience, draft.operator, draft.file_name))
-  })
+  (every draft in drafts { all.has(zone_path(audience, draft.operator, draft.zone)) })
     and every path, text in all {
       if is_in_folder_of(path, audience) {
         any draft in drafts {
-          path == zone_path(audience, draft.operator, draft.file_name)
+          path == zone_path(audience, draft.operator, draft.zone)
             and is_written_from(text, draft)
             and follows_last_build(text, draft, audience, last_build)
         }
@@ -133,8 +151,26 @@ fn add_zones(
   }
 
   for draft in drafts {
-    path = zone_path(audience, draft.operator, draft.file_name)
+    path = zone_path(audience, draft.operator, draft.zone)
     all[path] = zone_text(draft, audience, last_build, wanted_serial)
+  }
+}
+
+// Keeps the serial of each zone that has left the view. If the zone comes back, a secondary server
+// may still have that version.
+fn add_retired(edit all: Files, audience: Audience, last_build: Files) {
+  claim every path: Text {
+    if is_in_folder_of(path, :inside) or is_in_folder_of(path, :outside) or path == dhcp_path {
+      all.get(path) == (old all).get(path)
+    }
+  }
+
+  for listed, _ in last_build {
+    zone = zone_at(audience, listed) else continue
+    if paths_of(audience, zone).any(path => all.has(path)) { continue }
+    path = last_path(zone, audience, last_build) else panic("the zone has a file")
+    serial = zone_file.serial_in(last_build[path]) else fail LostSerial { path }
+    all[retired_path(audience, zone)] = zone_file.retired_text(zone, serial)
   }
 }
 
@@ -175,5 +211,7 @@ pub fn of_campus(whole: Campus, last_build: Files, wanted_serial: u32) -> Files 
     last_build,
     wanted_serial,
   )
+  add_retired(edit all, :inside, last_build)
+  add_retired(edit all, :outside, last_build)
   all
 }

@@ -40,3 +40,27 @@ test "a damaged inventory is refused, or builds files that the next build keeps"
   expect built.all((path, text) => is_ours(path, text))
   expect of_campus(whole, built, 2) == built
 }
+
+test "only the serial is kept of a zone that leaves a view, and only until it's back" {
+  with_zone = campus_of(["zone example.org public ns.example.net"])
+  first = of_campus(with_zone, Files(), 50)
+  second = of_campus(campus_of(["zone example.org private ns.example.net"]), first, 60)
+  expect second.keys().filter(path => path.contains("example.org")).sorted()
+    == ["inside/example.org.zone", "retired/outside/example.org.last"]
+  expect second["retired/outside/example.org.last"] == """
+    ; Written by campus-zones. Edit the inventory, and not this file.
+    $ORIGIN example.org.
+      50 ; serial
+    ; The zone will count on from this if it comes back.
+
+    """
+  expect of_campus(with_zone, second, 70).keys() == first.keys()
+}
+
+test "a zone doesn't leave if its serial is in doubt" {
+  var last = of_campus(campus_of(["zone example.org public ns.example.net"]), Files(), 50)
+  last["inside/departments/example.org.zone"] = zone_file.heading("example.org")
+  expect of_campus(campus_of([]), last, 60) fails Twice { .. }
+  _ = last.swap_remove("inside/example.org.zone")
+  expect of_campus(campus_of([]), last, 60) fails LostSerial { .. }
+}

@@ -24,7 +24,7 @@ pub fn errors_in(lines: [Str]) -> List<Text> {
 // Returns the records that follow the SOA in a zone's file, each as "OWNER TYPE VALUE".
 pub fn records_in(source: View, zone: Str) -> List<Text> {
   drafts = zone_file.drafts(source, campus_of([]).contact, 3600)
-  draft = drafts.first_where(draft => draft.file_name == "{zone}.zone") else panic("no such zone")
+  draft = drafts.first_where(draft => draft.zone == zone) else panic("no such zone")
   draft.after_serial.lines()
     .filter(line => line.contains(" IN "))
     .map(line => line.words().filter(word => word != "IN").join(" "))

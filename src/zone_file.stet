@@ -17,7 +17,7 @@ const serial_mark = " ; serial\n"
 type Preamble = Text where it.find_last(';') == 0
 
 // A zone's file, but for its serial number.
-pub data Draft { file_name: Text, operator: Operator, before_serial: Preamble, after_serial: Text }
+pub data Draft { zone: Text, operator: Operator, before_serial: Preamble, after_serial: Text }
 
 pub fn Draft.with_serial(self, serial: u32) -> Text {
   claim serial_in(result) == serial
@@ -25,7 +25,12 @@ pub fn Draft.with_serial(self, serial: u32) -> Text {
   "{@before_serial} {serial}{serial_mark}{@after_serial}"
 }
 
-// Reads the serial number from a file that `with_serial` made.
+// All that's kept of a zone that has left a view.
+pub fn retired_text(zone: Str, serial: u32) -> Text {
+  "{heading(zone)}  {serial}{serial_mark}; The zone will count on from this if it comes back.\n"
+}
+
+// Reads the serial number from a file that `with_serial` or `retired_text` made.
 pub fn serial_in(text: Str) -> u32? {
   (before, some(_)) = text.cut_text(serial_mark) else return none
   (_, some(digits)) = before.cut_last(' ') else return none
@@ -81,7 +86,7 @@ fn draft(zone: Zone, listed: [Record], contact: Contact, ttl: Ttl) -> Draft {
 
     """
   Draft {
-    file_name: "{zone.name}.zone",
+    zone: "{zone.name}",
     operator: zone.operator,
     before_serial: heading("{zone.name}") + start_of_authority + " ",
     after_serial: timers + record_lines(listed),
