@@ -69,3 +69,25 @@ test "a block needs a zone above it, whoever runs it" {
   expect errors_in(["zone 192.0.2.0/25 public ns.example.net"])
     == ["in:1: error: there's no zone above 0-25.2.0.192.in-addr.arpa to delegate it from"]
 }
+
+test "a server's name is written in full" {
+  expect errors_in([
+    "department cs.example.edu public vault ns.cs",
+    "host vault.example.edu private 192.0.2.1",
+    "host ns.cs.example.edu public 192.0.2.2",
+  ])
+    == [
+      "in:1: error: a server's name is written in full, so write vault.example.edu for vault",
+      "in:1: error: a server's name is written in full, so write ns.cs.example.edu for ns.cs",
+    ]
+  expect errors_in(["department cs.example.edu public ns.example.net private"])
+    == ["in:1: error: expected a server's full name, but found 'private'"]
+}
+
+test "a server's full name may look like a short one" {
+  expect errors_in(["zone lan private lan", "host lan private 192.0.2.1"]) == []
+  expect errors_in([
+    "zone example.net.au public ns.example.net",
+    "host ns.example.net.au public 192.0.2.1",
+  ]) == []
+}
