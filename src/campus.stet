@@ -21,7 +21,7 @@ pub type Campus {
   claim privacy.shows_only_public(@inside, @outside)
   claim privacy.shows_all_public(@inside, @outside)
   claim privacy.has_no_exposure(@inside, @contact)
-  claim @inside.knows_its_servers()
+  claim @inside.knows_its_servers() and names_servers_in_full(@inside)
   claim has_zones_above_departments(@inside)
   claim every _, zone in @outside.zones { not zone.servers.is_empty() }
   claim reach.reaches_every_zone(@inside) and reach.reaches_every_zone(@outside)
@@ -190,6 +190,23 @@ fn unknown_servers(inside: View) -> List<Problem> {
   }
 
   found
+}
+
+// Whether each server that isn't a host could be someone else's. It has a domain, and it isn't
+// what's left of a host's name without a zone's.
+spec fn names_servers_in_full(inside: View) -> Bool {
+  opaque
+  every _, zone in inside.zones {
+    every server in zone.servers {
+      inside.hosts.has(server) or (server.labels.size > 1 and not is_short_name(inside, server))
+    }
+  }
+}
+
+spec fn is_short_name(inside: View, name: Name) -> Bool {
+  any host, _ in inside.hosts {
+    any domain, _ in inside.zones { host.labels == domain.labels + name.labels }
+  }
 }
 
 spec fn has_zones_above_departments(source: View) -> Bool {
