@@ -32,6 +32,8 @@ SPEC.md is a brief, so these were decided without the owner.
 - A private host can't have a public zone's own name, or be at or above the contact's name.
 - Two networks can't make the same zone, as a /22 and one of its /24s would.
 - A department, or a network smaller than a /24, needs a zone above it in the inventory.
+- A server that isn't a host is refused if its name has no dot, or is a host's without the zone's,
+  as ns.cs is for ns.cs.example.edu. Any other name outside the zones is published as it's written.
 - A public zone needs a server that the outside can see.
 - Zones whose servers can only be found through each other are refused, in either view. Glue doesn't
   help there, as a zone only holds it for a server in its own domain. The way to a zone with none

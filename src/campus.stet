@@ -204,9 +204,76 @@ spec fn names_servers_in_full(inside: View) -> Bool {
 }
 
 spec fn is_short_name(inside: View, name: Name) -> Bool {
-  any host, _ in inside.hosts {
-    any domain, _ in inside.zones { host.labels == domain.labels + name.labels }
+  opaque
+  any host, _ in inside.hosts { is_short_for(inside, name, host) }
+}
+
+spec fn is_short_for(inside: View, name: Name, host: Name) -> Bool {
+  opaque
+  any domain, _ in inside.zones { host.labels == domain.labels + name.labels }
+}
+
+// Returns what's left of a host's name without that of each zone that it lies in.
+fn short_names(inside: View, host: Name) -> List<Name> {
+  claim every name: Name {
+    if is_short_for(inside, name, host) { result.has(name) }
   }
+
+  var found = List<Name>()
+  for size in 0..host.labels.size + 1 {
+    invariant every domain, _ in inside.zones {
+      if domain.labels.size < size and domain.labels.is_prefix_of(host.labels) {
+        found.has(Name { labels: host.labels[domain.labels.size..] })
+      }
+    }
+
+    if inside.zones.has(Name { labels: copy host.labels[..size] }) {
+      found.push(Name { labels: copy host.labels[size..] })
+    }
+  }
+
+  found
+}
+
+fn hosts_by_short_name(inside: View) -> Map<Name, Name> {
+  claim every name: Name {
+    if is_short_name(inside, name) { result.has(name) }
+  }
+
+  var hosts = Map<Name, Name>()
+  for host, _ in inside.hosts {
+    invariant every done, _ in inside.hosts {
+      every name: Name {
+        if not _rest.has(done) and is_short_for(inside, name, done) { hosts.has(name) }
+      }
+    }
+
+    for short in short_names(inside, host) { hosts[short] = host }
+  }
+
+  hosts
+}
+
+// A short name is in none of the zones, so it would pass for a server elsewhere, and be published.
+fn short_servers(inside: View) -> List<Problem> {
+  claim if result.is_empty() { names_servers_in_full(inside) }
+
+  meant = hosts_by_short_name(inside)
+  var found = List<Problem>()
+  for _, zone in inside.zones {
+    for server in zone.servers {
+      if inside.hosts.has(server) { continue }
+      if meant.get(server) is some(host) {
+        message = "a server's name is written in full, so write {host} for {server}"
+        found.push(Problem { line: zone.line, message })
+      } else if server.labels.size <= 1 {
+        message = "expected a server's full name, but found '{server}'"
+        found.push(Problem { line: zone.line, message })
+      }
+    }
+  }
+
+  found
 }
 
 spec fn has_zones_above_departments(source: View) -> Bool {
@@ -267,7 +334,7 @@ pub fn assemble(listed: Inventory) -> Campus {
 
   inside = inside_view(listed)
   reservations = dhcp.reservations(listed.hosts)
-  reject_any(unknown_servers(inside) + stranded_zones(inside))
+  reject_any(unknown_servers(inside) + short_servers(inside) + stranded_zones(inside))
   reject_any(unreachable_zones(inside, :inside))
   reject_any(privacy.exposures(inside, listed.contact))
   outside = privacy.outside_view(inside)
