@@ -51,3 +51,23 @@ test "nor can zones that are delegated by different departments depend only on e
     "host ns.y.b.example.edu public 192.0.2.2",
   ]) == [stuck(1, "x.a.example.edu", "inside"), stuck(2, "y.b.example.edu", "inside")]
 }
+
+test "from outside, a top zone can't depend only on a zone that depends on it" {
+  expect errors_in([
+    "department a.example.edu public ns.example.org",
+    "zone example.org public ns.a.example.edu",
+    "host ns.a.example.edu public 192.0.2.1",
+    "host ns.example.org public 192.0.2.2",
+  ]) == [stuck(1, "a.example.edu", "outside"), stuck(2, "example.org", "outside")]
+}
+
+test "a registry may hold the address of a top zone's server, if that's in its own domain" {
+  (first, second, mark) =
+    each(("a.org", "b.org", "public"), ("org", "a.com", "public"), ("a.com", "a.org", "private"))
+  expect errors_in([
+    "zone {first} {mark} ns.{second}",
+    "zone {second} {mark} ns.{first}",
+    "host ns.{first} {mark} 192.0.2.1",
+    "host ns.{second} {mark} 192.0.2.2",
+  ]) == []
+}
