@@ -27,6 +27,9 @@ NETWORKS = {
     "2001:db8:a000::/35": ["a.8.b.d.0.1.0.0.2.ip6.arpa", "b.8.b.d.0.1.0.0.2.ip6.arpa"],
 }
 TOP_ZONES = ["u.edu", "u.org", "10.0.0.0/8", "2001:db8::/32"]
+# Where a resolver starts. One on campus is told the top zones, and any other asks the registries.
+INSIDE_ROOTS = {name for key in TOP_ZONES for name in NETWORKS.get(key, [key])}
+OUTSIDE_ROOTS = {"edu", "org", "arpa"}
 ADDRESSES = [f"10.1.{c}.{d}" for c in (2, 3, 4) for d in (0, 63, 64, 127, 128)] + [
     "192.0.2.1", "2001:db8::1", "2001:db8:a000::1", "2001:db8:bfff::1", "2001:db8:c000::1"]
 
@@ -68,7 +71,7 @@ def generate(rng):
             servers = rng.sample(list(hosts) + [ELSEWHERE], rng.randint(3, 4))
             # With a single server, in the other's domain, two zones may wait for each other.
             others = [name for name in hosts if not within(name, key[-5:])]
-            if key in DOMAINS and key not in TOP_ZONES and others and rng.random() < 0.5:
+            if key in DOMAINS and others and rng.random() < (0.15 if key in TOP_ZONES else 0.5):
                 servers = [max(others, key=len)]
             zones[key] = Zone(keyword, rng.random() < 0.92, servers)
     aliases = {}
@@ -123,14 +126,15 @@ def outside_of(zones, hosts, aliases):
          if alias.public and end_of(aliases, name) in shown})
 
 
-def can_reach(servers, zone, waiting=()):
+def can_reach(servers, zone, roots, waiting=()):
     """Searches as a resolver does, and gives up on a zone that it's already waiting for."""
-    above = closest(set(servers) - {zone}, zone)
-    if zone in waiting or not above:
-        return not above
+    if zone in roots or zone in waiting:
+        return zone in roots
+    above = closest((set(servers) | roots) - {zone}, zone)
     waiting += (zone,)
-    return can_reach(servers, above, waiting) and any(
-        server == ELSEWHERE or within(server, above) or can_reach(servers, closest(servers, server), waiting)
+    return can_reach(servers, above, roots, waiting) and any(
+        server == ELSEWHERE or within(server, above)
+        or can_reach(servers, closest(servers, server), roots, waiting)
         for server in servers[zone])
 
 
@@ -138,9 +142,9 @@ def servers_of(zones):
     return {name: zone.servers for key, zone in zones.items() for name in zone_names(key)}
 
 
-def is_reachable(zones):
+def is_reachable(zones, roots):
     servers = servers_of(zones)
-    return all(servers[zone] and can_reach(servers, zone) for zone in servers)
+    return all(servers[zone] and can_reach(servers, zone, roots) for zone in servers)
 
 
 def is_valid(contact, zones, hosts, aliases):
@@ -152,7 +156,8 @@ def is_valid(contact, zones, hosts, aliases):
     return (all(end_of(aliases, name) in hosts for name in aliases)
             and len(set(cards)) == len(cards)
             and not any(public and closest(secrets, name) for name, public in marks)
-            and is_reachable(zones) and is_reachable(outside_of(zones, hosts, aliases)[0]))
+            and is_reachable(zones, INSIDE_ROOTS)
+            and is_reachable(outside_of(zones, hosts, aliases)[0], OUTSIDE_ROOTS))
 
 
 def model(zones, hosts, aliases):
