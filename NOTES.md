@@ -36,8 +36,9 @@ SPEC.md is a brief, so these were decided without the owner.
   as ns.cs is for ns.cs.example.edu. Any other name outside the zones is published as it's written.
 - A public zone needs a server that the outside can see.
 - Zones whose servers can only be found through each other are refused, in either view. Glue doesn't
-  help there, as a zone only holds it for a server in its own domain. The way to a zone with none
-  above it in the inventory, or to a server in none of its zones, is taken on trust.
+  help there, as a zone only holds it for a server in its own domain. The way to a server in none of
+  the zones is taken on trust. So is the way to a zone with none above it, from inside. From outside,
+  a registry is only trusted to hold glue within its own top-level domain.
 - An address in no reverse zone gets a warning and no reverse record. Only a private `zone` or
   `department` line makes a network private, so 10.0.0.0/8 isn't unless it's listed.
 - A public network smaller than a /24 may lie in a private one, but its addresses stay inside.

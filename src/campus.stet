@@ -7,7 +7,7 @@ import ./privacy
 import ./problems { Problem, Rejected }
 import ./reach
 import ./reverse
-import ./view { Refusal, View }
+import ./view { Audience, Refusal, View }
 
 // Only `assemble` makes one, so whatever is written from a Campus can rely on its claims.
 pub type Campus {
@@ -24,14 +24,12 @@ pub type Campus {
   claim @inside.knows_its_servers() and names_servers_in_full(@inside)
   claim has_zones_above_departments(@inside)
   claim every _, zone in @outside.zones { not zone.servers.is_empty() }
-  claim reach.reaches_every_zone(@inside) and reach.reaches_every_zone(@outside)
+  claim reach.reaches_every_zone(@inside, :inside) and reach.reaches_every_zone(@outside, :outside)
 
   // The fixed-address list agrees with the zones.
   claim every _, reserved in @reservations {
     @inside.hosts.get(reserved.host) is some(host) and host.addresses.has(reserved.address)
   }
-
-pub type Audience = inside | outside
 
 pub fn Campus.seen_from(self, audience: Audience) -> read View {
   match audience {
@@ -293,9 +291,9 @@ fn stranded_zones(inside: View) -> List<Problem> {
 }
 
 fn unreachable_zones(source: View, audience: Audience) -> List<Problem> {
-  claim if result.is_empty() { reach.reaches_every_zone(source) }
+  claim if result.is_empty() { reach.reaches_every_zone(source, audience) }
 
-  reach.unreachable_zones(source).map(zone => Problem {
+  reach.unreachable_zones(source, audience).map(zone => Problem {
     line: zone.line,
     message: "{zone.name} can't be reached from {audience.name}, as the search for its servers leads into a loop",
   })

@@ -1,9 +1,10 @@
 // Decides which files a build writes, and what they hold.
-import ./campus { Audience, Campus }
+import ./campus { Campus }
 import ./dhcp
 import ./inventory { Operator }
 import ./leaks  // It shows that what `of_campus` writes for the outside has no secret.
 import ./serials
+import ./view { Audience }
 import ./zone_file { Draft }
 
 // The text of each file, by its path in the output folder.

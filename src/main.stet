@@ -3,13 +3,13 @@ import cli
 import error
 import io
 import printf
-import ./campus { Audience, Campus }
+import ./campus { Campus }
 import ./files { Foreign, LostSerial, Twice }
 import ./inventory
 import ./output
 import ./problems { Problem, Rejected }
 import ./serials
-import ./view { View }
+import ./view { Audience, View }
 
 // Nothing is written or deleted except by replacing the whole folder.
 claim never uses files except [io.read, output.replace]

@@ -5,6 +5,8 @@ import ./inventory { Alias, Host, Zone }
 import ./names { Name }
 import ./reverse
 
+pub type Audience = inside | outside
+
 pub type View {
   pub readonly zones: Map<Name, Zone>,
   pub readonly hosts: Map<Name, Host> = Map(),
