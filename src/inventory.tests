@@ -69,3 +69,8 @@ test "a reverse zone is written as a network, with no host bits" {
     == "{name} is a reverse name. Write a reverse zone as its network"
   expect error_in("zone home.arpa public a.net") == ""
 }
+
+test "a comment can't swallow the lines after a bare carriage return" {
+  expect error_in("# printers\rhost a.example.edu public 192.0.2.1\r\n")
+    == "there's a carriage return inside this line, so save the file with LF or CR LF line ends"
+}
