@@ -74,3 +74,27 @@ test "a comment can't swallow the lines after a bare carriage return" {
   expect error_in("# printers\rhost a.example.edu public 192.0.2.1\r\n")
     == "there's a carriage return inside this line, so save the file with LF or CR LF line ends"
 }
+
+table LineEnd | bytes: Str {
+  unix        | "\n"
+  windows     | "\r\n"
+  old_mac     | "\r"
+}
+
+test "however its lines end, an inventory is read in full or refused" (
+  lines: List<(Bool, LineEnd)>,
+) {
+  var text = copy heading
+  for at, (has_comment, end) in lines {
+    text.add(
+      "host h{at}.example.edu public 192.0.2.1{if has_comment { " # note" } else { "" }}{end.bytes}"
+    )
+  }
+
+  parsed = parse(text) catch _ {
+    expect lines.any(line => line.1 is :old_mac)
+    return
+  }
+
+  expect parsed.hosts.size == lines.size
+}
