@@ -26,6 +26,7 @@ SPEC.md is a brief, so these were decided without the owner.
    A zone that has changed gets a later serial number.
 
 ## Other rules
+- Lines end in LF or CR LF. A CR within a line is refused, even in a comment.
 - Names are ASCII letters, digits and hyphens. Case and a final dot don't matter.
 - A host or an alias has to be in a zone, and a name is listed once. A host may have a zone's own
   name, but an alias may not, and a server can't be an alias.

@@ -182,6 +182,13 @@ fn parse_alias(line: Int, words: [Str]) -> Alias {
 fn parse_line(line: Int, bytes: [u8]) -> Entry? {
   claim if succeeds and result is some(:host(host)) { gives_own_addresses(host) }
 
+  // Many editors show a bare CR as a line's end, so a comment could hide the entries after it.
+  if bytes.trim().has('\r') {
+    fail BadLine {
+      message: "there's a carriage return inside this line, so save the file with LF or CR LF line ends",
+    }
+  }
+
   (content, _) = bytes.cut('#')
   text = content.utf8() else fail BadLine { message: "the line isn't UTF-8" }
   words = text.words().list()
