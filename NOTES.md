@@ -13,6 +13,16 @@ SPEC.md is a brief, so these were decided without the owner.
 - **May the contact be dns@example.edu, if dns.example.edu is a private host?** No. The SOA record
   gives the contact as that very name. It's only a mailbox there, but refusing is the safer choice.
 - **Which DHCP server reads the fixed-address list?** It is written for ISC dhcpd, and IPv4 only.
+- **Should 10.0.0.0/8 and the like be private without being listed?** They aren't. A public host's
+  10.0.0.1, 127.0.0.1 or fe80::1 is published, with only a warning that it has no reverse zone. They
+  could be kept inside always, or refused.
+- **May a public network be as small as one private host?** Yes. With 192.0.2.5/32 or 2001:db8::5/128
+  public, the outside sees a zone that's named for that address, though it has no host in it. A
+  public /28 in a private /26 is published empty too, with no warning. Both could be refused.
+- **Should a build keep permissions that were set by hand?** Only the folder's own are kept. After
+  `chmod 700` on inside/, the next build opens it to local users again, unless the umask is strict.
+- **May a department run one /24 of the office's /22?** Not as written, since both make the same zone.
+  The office has to list its other three. The smaller network could be allowed to win.
 
 ## Rules that must always hold
 1. Every reverse record names a host that points back to the same address.
@@ -58,4 +68,6 @@ SPEC.md is a brief, so these were decided without the owner.
 - A build that starts while another has the folder is refused as busy. The folder is checked before
   the inventory is read, and the build gives up if a file there changes while it works. One that's
   saved in the moment between that last look and the swap is lost.
-- Files are created with the usual umask, so a strict one is needed to hide them from local users.
+- Files are created with the usual umask. To hide them from local users, restrict the folder itself.
+  If its group has rights of its own, it has to be the group that a new folder there would get.
+- A zone whose name is over 250 characters passes `check`, but is too long for a file's name.

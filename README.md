@@ -64,18 +64,21 @@ The proofs start from an inventory that has been read and accepted, and are abou
   the zone just above. Glue is only in a zone that names the server and has delegated its name away.
 - A department has a zone above it in each view that has it. That zone has a delegation for each of
   its servers, and all the addresses of any that lie in its own domain. A resolver can get to every
-  zone, one after another, if it can get to the top ones and to the servers that are elsewhere.
+  zone, one after another. That takes for granted the servers that are elsewhere, that the campus's
+  resolvers know the top zones, and that registries hold glue within their own top-level domains.
+- A server that isn't a host has a dot in its name, and isn't a host's name without its zone's.
 - No outside record has a host's, an alias's, a zone's or a server's name that's at or below a
   private name, and neither the zones' servers nor the contact, from which an SOA is written, has
-  one. No outside record has the address or the reverse name of a private host, or of an address in
-  a private network.
+  one. No outside address, glue, reverse or redirect record is for a private host's address, or one
+  in a private network. A public network's zone is named for its addresses, whoever has them.
 
 **The files**
 - The files under outside/ are made from the outside view's zones and records, the contact, the TTL
   and a serial, and those under inside/ likewise. Every zone has a file, made from all its records.
 - A zone's file that has changed since the last build has a later serial in it, by RFC 1982, even if
-  the zone has changed hands. One that hasn't changed keeps its serial. This relies on one check at
-  run time, that the banner is the only comment before the serial.
+  the zone has changed hands. One that hasn't changed keeps its serial. A zone that comes back gets a
+  later one than is in retired/. This relies on one check at run time, that the banner is the only
+  comment before the serial.
 - The fixed-address list is made from one reservation for each listed device, at an address that the
   inside view gives to its host. The list is refused just when a card is registered twice.
 - `check` writes no file, and `build` only writes by replacing its folder.
@@ -88,7 +91,8 @@ The proofs start from an inventory that has been read and accepted, and are abou
   redirected again.
 - Turning zones, records and reservations into text and file names.
 - That the outside files, serials included, are the same to the byte with all that's private deleted.
-- Replacing the folder, under simulated crashes and competing builds.
+- Keeping a zone's serial in retired/ while it's out of a view.
+- Replacing the folder, under simulated crashes, competing builds and files saved there meanwhile.
 
 test/model.py builds 1,600 random inventories, about a fifth of them valid. It compares the zones and
 the fixed-address list with a separate model, follows delegations as a resolver would, and searches
