@@ -101,3 +101,61 @@ test "the contact can't spell out a private host" {
   expect Contact { line: 1, mailbox: "DNS", domain: name("example.edu") }.name()
     == name("dns.example.edu")
 }
+
+const office = "zone 192.0.2.0/24 public ns1.example.edu\nhost ns1.example.edu public 192.0.2.1"
+
+fn addresses_in(source: View, zone: Str) -> List<Text> {
+  records_in(source, zone).filter_map(record => {
+    if record.words().list()[..] is [_, "A" | "AAAA", address] { copy address } else { none }
+  })
+}
+
+test "an unrouted address stays inside, though no network is listed for it" {
+  unrouted = "10.255.255.254 172.16.0.0 172.31.255.255 192.168.0.1 100.64.0.0 100.127.255.255"
+    + " 127.0.0.1 169.254.0.1 fc00::1 fdff::1 fe80::1 febf::1 ::1"
+  whole = campus_of([
+    "host web.example.edu public 192.0.2.10 10.0.0.5",
+    "host lab.example.edu public {unrouted}",
+    "alias www.example.edu public web.example.edu",
+    "alias bench.example.edu public lab.example.edu",
+    office,
+  ])
+  expect records_in(whole.outside, "example.edu")[1..]
+    == ["ns1 A 192.0.2.1", "web A 192.0.2.10", "www CNAME web.example.edu."]
+  expect addresses_in(whole.inside, "example.edu").join(" ")
+    == "{unrouted} 192.0.2.1 192.0.2.10 10.0.0.5"
+
+  unmapped = "isn't in any reverse zone, so it gets no reverse record"
+  expect warnings(whole.warnings).join("\n") == """
+    in:1: warning: 10.0.0.5 {unmapped}
+    {unrouted.words().map(address => "in:2: warning: {address} {unmapped}").join("\n")}
+    in:2: warning: lab.example.edu stays inside, as all its addresses are private
+    in:4: warning: bench.example.edu stays inside, as its host lab.example.edu does
+    """
+}
+
+test "an address is published if it's next to an unrouted range, or in a public network" {
+  whole = campus_of([
+    "zone 10.1.0.0/16 public ns1.example.edu",
+    "host a.example.edu public 172.15.255.255",
+    "host b.example.edu public 172.32.0.0",
+    "host c.example.edu public 100.63.255.255",
+    "host d.example.edu public 100.128.0.0",
+    "host e.example.edu public fe00::1",
+    "host listed.example.edu public 10.1.0.5",
+    "host unlisted.example.edu public 10.2.0.5",
+    office,
+  ])
+  expect addresses_in(whole.outside, "example.edu").join(" ")
+    == "172.15.255.255 172.32.0.0 100.63.255.255 100.128.0.0 fe00::1 10.1.0.5 192.0.2.1"
+}
+
+test "a server's unrouted address is no glue for the outside" {
+  department = "department cs.example.edu public ns.cs.example.edu"
+  expect errors_in([department, "host ns.cs.example.edu public 10.1.0.53"])
+    == ["in:1: error: cs.example.edu is public, but the outside can't see any of its servers"]
+
+  whole = campus_of([department, "host ns.cs.example.edu public 10.1.0.53 192.0.2.53"])
+  expect addresses_in(whole.outside, "example.edu") == ["192.0.2.53"]
+  expect addresses_in(whole.inside, "example.edu") == ["10.1.0.53", "192.0.2.53"]
+}
