@@ -5,11 +5,17 @@ import ./names { Name }
 import ./privacy { is_in_private_network, is_private_host, spells_a_secret }
 import ./records { Record }
 import ./reverse
+import ./unrouted
 import ./view { View }
+
+spec fn is_in_public_network(inside: View, address: Addr) -> Bool {
+  any name, zone in inside.zones { zone.visibility is :public and reverse.covers(name, address) }
+}
 
 spec fn is_private_address(inside: View, address: Addr) -> Bool {
   opaque
   is_in_private_network(inside, address)
+    or (unrouted.has(address) and not is_in_public_network(inside, address))
     or any _, host in inside.hosts { host.visibility is :private and host.addresses.has(address) }
 }
 
@@ -43,7 +49,8 @@ pub spec fn is_safe(whole: Campus, record: Record) -> Bool {
 }
 
 // No outside record has a name at or below a private one, or the address or the reverse name of a
-// private host, or one that's in a private network.
+// private host, or one that's in a private network. It only has an unrouted one if a public network
+// holds it.
 pub proof fn no_record_reveals_a_secret(whole: Campus) {
   claim every record in records.of_view(whole.outside) { is_safe(whole, record) }
 

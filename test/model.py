@@ -23,15 +23,19 @@ NETWORKS = {
     "10.1.2.0/25": ["0-25.2.1.10.in-addr.arpa"],
     "10.1.2.64/26": ["64-26.2.1.10.in-addr.arpa"],
     "10.1.2.127/32": ["127-32.2.1.10.in-addr.arpa"],
+    "172.16.0.0/16": ["16.172.in-addr.arpa"],
     "2001:db8::/32": ["8.b.d.0.1.0.0.2.ip6.arpa"],
     "2001:db8:a000::/35": ["a.8.b.d.0.1.0.0.2.ip6.arpa", "b.8.b.d.0.1.0.0.2.ip6.arpa"],
 }
-TOP_ZONES = ["u.edu", "u.org", "10.0.0.0/8", "2001:db8::/32"]
+TOP_ZONES = ["u.edu", "u.org", "10.0.0.0/8", "172.16.0.0/16", "2001:db8::/32"]
 # Where a resolver starts. One on campus is told the top zones, and any other asks the registries.
 INSIDE_ROOTS = {name for key in TOP_ZONES for name in NETWORKS.get(key, [key])}
 OUTSIDE_ROOTS = {"edu", "org", "arpa"}
 ADDRESSES = [f"10.1.{c}.{d}" for c in (2, 3, 4) for d in (0, 63, 64, 127, 128)] + [
-    "192.0.2.1", "2001:db8::1", "2001:db8:a000::1", "2001:db8:bfff::1", "2001:db8:c000::1"]
+    "192.0.2.1", "2001:db8::1", "2001:db8:a000::1", "2001:db8:bfff::1", "2001:db8:c000::1",
+    "172.16.0.1", "172.17.0.1", "172.32.0.1", "127.0.0.1", "fd00::1"]
+UNROUTED = ["10.0.0.0/8", "172.16.0.0/12", "192.168.0.0/16", "100.64.0.0/10", "127.0.0.0/8",
+            "169.254.0.0/16", "fc00::/7", "fe80::/10", "::1/128"]
 
 
 def within(name, domain):
@@ -52,6 +56,12 @@ def networks_of(zones, address):
 
 def network_of(zones, address):
     return max(networks_of(zones, address), key=lambda key: ip_network(key).prefixlen, default=None)
+
+
+def may_go_outside(zones, address):
+    if listed := networks_of(zones, address):
+        return all(zones[network].public for network in listed)
+    return not networks_of(UNROUTED, address)
 
 
 def address_type(address):
@@ -114,7 +124,7 @@ def end_of(aliases, name):
 
 def outside_of(zones, hosts, aliases):
     def is_shown(address):
-        return all(zones[network].public for network in networks_of(zones, address))
+        return may_go_outside(zones, address)
 
     shown = {name: Host(True, list(filter(is_shown, host.addresses)))
              for name, host in hosts.items() if host.public and any(map(is_shown, host.addresses))}
@@ -243,7 +253,7 @@ def check_privacy(files, zones, hosts, aliases):
     assert not any(closest(secrets, word) for word in words)
     for host in hosts.values():
         for address in host.addresses:
-            if not host.public or not all(zones[key].public for key in networks_of(zones, address)):
+            if not host.public or not may_go_outside(zones, address):
                 assert not words & {address, ip_address(address).reverse_pointer}
 
 
