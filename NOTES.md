@@ -13,9 +13,6 @@ SPEC.md is a brief, so these were decided without the owner.
 - **May the contact be dns@example.edu, if dns.example.edu is a private host?** No. The SOA record
   gives the contact as that very name. It's only a mailbox there, but refusing is the safer choice.
 - **Which DHCP server reads the fixed-address list?** It is written for ISC dhcpd, and IPv4 only.
-- **Should 10.0.0.0/8 and the like be private without being listed?** They aren't. A public host's
-  10.0.0.1, 127.0.0.1 or fe80::1 is published, with only a warning that it has no reverse zone. They
-  could be kept inside always, or refused.
 - **May a public network be as small as one private host?** Yes. With 192.0.2.5/32 or 2001:db8::5/128
   public, the outside sees a zone that's named for that address, though it has no host in it. A
   public /28 in a private /26 is published empty too, with no warning. Both could be refused.
@@ -34,6 +31,8 @@ SPEC.md is a brief, so these were decided without the owner.
 6. No address is given to two hosts, and no device is registered twice.
 7. A build replaces all of the last build's files or none, and never deletes anyone else's.
    A zone that has changed gets a later serial number.
+8. No address in the unrouted ranges, which README.md gives, is in an outside record, unless a
+   listed public network holds it.
 
 ## Other rules
 - Lines end in LF or CR LF. A CR within a line is refused, even in a comment.
@@ -50,8 +49,7 @@ SPEC.md is a brief, so these were decided without the owner.
   help there, as a zone only holds it for a server in its own domain. The way to a server in none of
   the zones is taken on trust. So is the way to a zone with none above it, from inside. From outside,
   a registry is only trusted to hold glue within its own top-level domain.
-- An address in no reverse zone gets a warning and no reverse record. Only a private `zone` or
-  `department` line makes a network private, so 10.0.0.0/8 isn't unless it's listed.
+- An address in no reverse zone gets a warning and no reverse record, unrouted or not.
 - A public network smaller than a /24 may lie in a private one, but its addresses stay inside.
 - A host can't have an unspecified, multicast or IPv4-mapped address.
 - In a network smaller than a /24, only the addresses in the inventory are redirected.

@@ -42,6 +42,9 @@ Each entry is a line, in any order, and `#` starts a comment. Names are written 
 - An alias may name another alias. Its record names the host at the end of the chain.
 - The outside view leaves out whatever is private, any address in a private network, any host that
   then has no address, and the aliases and NS records that lead to a host that's left out.
+- An unrouted address counts as in a private network, unless a listed network holds it. The unrouted
+  ranges are 10.0.0.0/8, 172.16.0.0/12, 192.168.0.0/16, 100.64.0.0/10, 127.0.0.0/8, 169.254.0.0/16,
+  fc00::/7, fe80::/10 and ::1.
 - Nothing public may lie at or below a private name, since it would spell that name out. That
   goes for the contact too, which is published as the name MAILBOX.DOMAIN.
 
@@ -51,9 +54,9 @@ The proofs start from an inventory that has been read and accepted, and are abou
 **The views**
 - The inside view has just the zones, hosts and aliases that are listed, as they're marked. Each
   alias names the host at the end of its own chain. No two hosts share an address.
-- The outside view has just the public zones, the public hosts with their addresses that are in no
-  private network, and the public aliases of those hosts. Its zones lose only the servers that are
-  hosts and are left out.
+- The outside view has just the public zones, the public hosts with their addresses that are neither
+  in a private network nor unrouted and unlisted, and the public aliases of those hosts. Its zones
+  lose only the servers that are hosts and are left out.
 
 **Each view's records**
 - Every reverse record names a host that has an address record with that reverse name. Every address
@@ -69,8 +72,9 @@ The proofs start from an inventory that has been read and accepted, and are abou
 - A server that isn't a host has a dot in its name, and isn't a host's name without its zone's.
 - No outside record has a host's, an alias's, a zone's or a server's name that's at or below a
   private name, and neither the zones' servers nor the contact, from which an SOA is written, has
-  one. No outside address, glue, reverse or redirect record is for a private host's address, or one
-  in a private network. A public network's zone is named for its addresses, whoever has them.
+  one. No outside address, glue, reverse or redirect record is for a private host's address, one in
+  a private network, or an unrouted one that no public network holds.
+- A public network's zone is named for its addresses, whoever has them.
 
 **The files**
 - The files under outside/ are made from the outside view's zones and records, the contact, the TTL
@@ -86,6 +90,7 @@ The proofs start from an inventory that has been read and accepted, and are abou
 **The rest is only tested:**
 - Reading the inventory and the last build's files, and telling those from someone else's.
 - That a valid inventory is accepted, and the wording of errors and warnings.
+- That the unrouted ranges are those above.
 - The spelling of reverse names. So it's only tested that a network's zones cover just its
   addresses, that two addresses never share a reverse name, and that a redirect's target isn't
   redirected again.
@@ -94,7 +99,7 @@ The proofs start from an inventory that has been read and accepted, and are abou
 - Keeping a zone's serial in retired/ while it's out of a view.
 - Replacing the folder, under simulated crashes, competing builds and files saved there meanwhile.
 
-test/model.py builds 1,600 random inventories, about a fifth of them valid. It compares the zones and
+test/model.py builds 2,400 random inventories, 300 or more of them valid. It compares the zones and
 the fixed-address list with a separate model, follows delegations as a resolver would, and searches
 the outside files for secrets. No real name server or DHCP server has loaded the files.
 

@@ -4,6 +4,7 @@ import ./inventory { Contact, Host, Zone }
 import ./names { Name }
 import ./problems { Problem }
 import ./reverse
+import ./unrouted
 import ./view { View }
 
 pub spec fn is_in_private_network(inside: View, address: Addr) -> Bool {
@@ -13,12 +14,20 @@ pub spec fn is_in_private_network(inside: View, address: Addr) -> Bool {
   }
 }
 
+// An unrouted address is private too, unless a listed network holds it. Then the listing decides.
+spec fn is_inside_only(inside: View, address: Addr) -> Bool {
+  opaque
+  is_in_private_network(inside, address)
+    or (unrouted.has(address)
+      and every name, _ in inside.zones { not reverse.covers(name, address) })
+}
+
 // Whether the outside is meant to see this host.
 spec fn is_host_shown(inside: View, name: Name) -> Bool {
   opaque
   inside.hosts.get(name) is some(host)
     and host.visibility is :public
-    and any address in host.addresses { not is_in_private_network(inside, address) }
+    and any address in host.addresses { not is_inside_only(inside, address) }
 }
 
 // Whether this host has just those of its listed addresses that the outside may see.
@@ -26,10 +35,10 @@ spec fn has_shown_addresses(inside: View, host: Host) -> Bool {
   opaque
   inside.hosts.get(host.name) is some(listed)
     and (every address in host.addresses {
-      listed.addresses.has(address) and not is_in_private_network(inside, address)
+      listed.addresses.has(address) and not is_inside_only(inside, address)
     })
     and every address in listed.addresses {
-      host.addresses.has(address) or is_in_private_network(inside, address)
+      host.addresses.has(address) or is_inside_only(inside, address)
     }
 }
 
@@ -56,13 +65,13 @@ fn private_zones(inside: View) -> Secrets {
   lines
 }
 
-// An address in a private network stays inside, even if its host is public or a public block has
-// it.
+// An address may have to stay inside even if its host is public.
 fn is_address_shown(inside: View, hidden_zones: Secrets, address: Addr) -> Bool {
   proved require lists_private_zones(inside, hidden_zones)
-  claim result == not is_in_private_network(inside, address)
+  claim result == not is_inside_only(inside, address)
 
-  not reverse.is_covered(hidden_zones, address)
+  if reverse.is_covered(hidden_zones, address) { return false }
+  not unrouted.has(address) or reverse.is_covered(inside.zones, address)
 }
 
 fn shown_host(inside: View, hidden_zones: Secrets, name: Name) -> Host? {

@@ -312,7 +312,7 @@ def build(rng, text):
 
 
 built = loops = 0
-for seed in range(1600):
+for seed in range(2400):
     rng = random.Random(seed)
     zones, hosts, _ = inside = generate(rng)
     outside = outside_of(*inside)
@@ -339,5 +339,5 @@ for seed in range(1600):
     except Exception:
         print(f"seed {seed}:\n{text}")
         raise
-print(f"{built} of 1600 inventories were valid, and {loops} had zones that wait for each other")
+print(f"{built} of 2400 inventories were valid, and {loops} had zones that wait for each other")
 assert built >= 300 and loops >= 20
