@@ -159,3 +159,22 @@ test "a server's unrouted address is no glue for the outside" {
   expect addresses_in(whole.outside, "example.edu") == ["192.0.2.53"]
   expect addresses_in(whole.inside, "example.edu") == ["10.1.0.53", "192.0.2.53"]
 }
+
+test "a public zone can't be for just a private host's address" {
+  vault = "host vault.example.edu private 192.0.2.5 2001:db8::7"
+  secret = "would reveal the address of vault.example.edu, which is private on line 2"
+  expect errors_in(["department 192.0.2.5/32 public ns1.example.edu", vault, office])
+    == ["in:1: error: publishing 5-32.2.0.192.in-addr.arpa {secret}"]
+  expect errors_in(["zone 2001:db8::4/126 public ns1.example.edu", vault, office])
+    == ["in:1: error: publishing 7.{"0.".repeat(23)}8.b.d.0.1.0.0.2.ip6.arpa {secret}"]
+}
+
+test "a public host may have a zone to itself, and a private one may be in a zone of two" {
+  expect errors_in([
+    "department 192.0.2.5/32 public ns1.example.edu",
+    "host web.example.edu public 192.0.2.5",
+    "department 192.0.2.8/31 public ns1.example.edu",
+    "host vault.example.edu private 192.0.2.8",
+    office,
+  ]) == []
+}
