@@ -2,7 +2,9 @@
 import addr { Addr }
 import ./campus { Campus }
 import ./names { Name }
-import ./privacy { is_in_private_network, is_private_host, spells_a_secret }
+import ./privacy {
+  is_in_private_network, is_just_for_private_host, is_private_host, spells_a_secret,
+}
 import ./records { Record }
 import ./reverse
 import ./unrouted
@@ -75,6 +77,16 @@ pub proof fn no_heading_reveals_a_secret(whole: Campus) {
     if names.closest(whole.inside.zones, name) is none { not spells_a_secret(whole.inside, name) }
   } by {
     secrets_lie_in_zones(whole.inside, name)
+  }
+}
+
+// The outside has no zone for just a private host's address, and no NS record that names one.
+pub proof fn no_zone_reveals_an_address(whole: Campus) {
+  claim every name, _ in whole.outside.zones { not is_just_for_private_host(whole.inside, name) }
+  claim every record in records.of_view(whole.outside) {
+    if record.data is :server(_) | :delegation(_) {
+      not is_just_for_private_host(whole.inside, record.name)
+    }
   }
 }
 

@@ -180,6 +180,15 @@ pub spec fn spells_a_secret(inside: View, name: Name) -> Bool {
   any secret: Name { is_private_name(inside, secret) and name.is_within(secret) }
 }
 
+// Such a zone's name is the host's address, even though the zone has no record of the host.
+pub spec fn is_just_for_private_host(inside: View, zone: Name) -> Bool {
+  opaque
+  any _, host in inside.hosts {
+    host.visibility is :private
+      and any address in host.addresses { zone == reverse.zone_just_for(address) }
+  }
+}
+
 // The contact counts too, since each public zone's SOA record gives it as a name.
 pub spec fn has_no_exposure(inside: View, contact: Contact) -> Bool {
   (every name, zone in inside.zones {

@@ -178,3 +178,26 @@ test "a public host may have a zone to itself, and a private one may be in a zon
     office,
   ]) == []
 }
+
+// The proof takes the spelling of a zone's name as given, so this goes by the network's size.
+test "a private host's public network is refused just if its zones have one address each" (
+  address: Addr,
+) {
+  if address.unmapped() != address or address.scope() is :unspecified | :multicast { return }
+  (everything, bits, shortest_refused) = if address is :v4(_) {
+    ("0.0.0.0/0", 32, 32)
+  } else {
+    ("::/0", 128, 125)
+  }
+
+  for length in (bits - 9)..=bits {
+    network = addr.Net.new(address, length) else panic("the length fits")
+    errors = errors_in([
+      "department {network} public ns.example.net",
+      "host vault.example.edu private {address}",
+      "zone {everything} public ns.example.net",
+    ])
+    expect errors.size == if length >= shortest_refused { 1 } else { 0 }
+    expect errors.all(error => error.starts_with("in:1: error: publishing "))
+  }
+}

@@ -37,6 +37,12 @@ pub spec fn covers(zone: Name, address: Addr) -> Bool {
   name_of(address).is_within(zone) or any length in 0..=32 { is_block_of(zone, address, length) }
 }
 
+// Returns the name of the zone that would cover this address and no other.
+pub fn zone_just_for(address: Addr) -> Name {
+  plain = name_of(address)
+  if address is :v4(number) { plain.parent().child(block_label(number, 32)) } else { plain }
+}
+
 // Returns the name of an address's reverse record, which is in the smallest block that has the
 // address, if there is one.
 pub fn pointer_name<V>(zones: Map<Name, V>, address: Addr) -> Name {
