@@ -13,9 +13,6 @@ SPEC.md is a brief, so these were decided without the owner.
 - **May the contact be dns@example.edu, if dns.example.edu is a private host?** No. The SOA record
   gives the contact as that very name. It's only a mailbox there, but refusing is the safer choice.
 - **Which DHCP server reads the fixed-address list?** It is written for ISC dhcpd, and IPv4 only.
-- **May a public network be as small as one private host?** Yes. With 192.0.2.5/32 or 2001:db8::5/128
-  public, the outside sees a zone that's named for that address, though it has no host in it. A
-  public /28 in a private /26 is published empty too, with no warning. Both could be refused.
 - **Should a build keep permissions that were set by hand?** Only the folder's own are kept. After
   `chmod 700` on inside/, the next build opens it to local users again, unless the umask is strict.
 - **May a department run one /24 of the office's /22?** Not as written, since both make the same zone.
@@ -25,7 +22,8 @@ SPEC.md is a brief, so these were decided without the owner.
 1. Every reverse record names a host that points back to the same address.
 2. Each record is in the most specific zone that contains it. The only copies in another zone are
    the pointers and helper addresses that lead to a name server.
-3. The outside view never reveals a private host, even through an alias.
+3. The outside view never reveals a private host, even through an alias, or by a zone for just its
+   address.
 4. Aliases never loop or dangle.
 5. A department's servers can be reached from the zone above, in each view that has the department.
 6. No address is given to two hosts, and no device is registered twice.

@@ -47,6 +47,8 @@ Each entry is a line, in any order, and `#` starts a comment. Names are written 
   fc00::/7, fe80::/10 and ::1.
 - Nothing public may lie at or below a private name, since it would spell that name out. That
   goes for the contact too, which is published as the name MAILBOX.DOMAIN.
+- An IPv4 /32, or an IPv6 /125 to /128, makes a zone for each address. So it can't be public if a
+  private host has one of them.
 
 ## What's proved, and what's tested
 The proofs start from an inventory that has been read and accepted, and are about runs that finish.
@@ -74,7 +76,8 @@ The proofs start from an inventory that has been read and accepted, and are abou
   private name, and neither the zones' servers nor the contact, from which an SOA is written, has
   one. No outside address, glue, reverse or redirect record is for a private host's address, one in
   a private network, or an unrouted one that no public network holds.
-- A public network's zone is named for its addresses, whoever has them.
+- No outside zone or NS record has the name of a zone for just a private host's address. A larger
+  public network's zone is named for its addresses, whoever has them.
 
 **The files**
 - The files under outside/ are made from the outside view's zones and records, the contact, the TTL

@@ -21,6 +21,7 @@ pub type Campus {
   claim privacy.shows_only_public(@inside, @outside)
   claim privacy.shows_all_public(@inside, @outside)
   claim privacy.has_no_exposure(@inside, @contact)
+  claim privacy.has_no_exposed_address(@inside)
   claim @inside.knows_its_servers() and names_servers_in_full(@inside)
   claim has_zones_above_departments(@inside)
   claim every _, zone in @outside.zones { not zone.servers.is_empty() }
@@ -335,6 +336,7 @@ pub fn assemble(listed: Inventory) -> Campus {
   reject_any(unknown_servers(inside) + short_servers(inside) + stranded_zones(inside))
   reject_any(unreachable_zones(inside, :inside))
   reject_any(privacy.exposures(inside, listed.contact))
+  reject_any(privacy.exposed_addresses(inside))
   outside = privacy.outside_view(inside)
   reject_any(privacy.unserved_zones(outside))
   reject_any(unreachable_zones(outside, :outside))

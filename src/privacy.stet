@@ -226,6 +226,33 @@ pub fn exposures(inside: View, contact: Contact) -> List<Problem> {
   found
 }
 
+pub spec fn has_no_exposed_address(inside: View) -> Bool {
+  every name, zone in inside.zones {
+    if zone.visibility is :public { not is_just_for_private_host(inside, name) }
+  }
+}
+
+// Returns a problem for each public zone that's for just a private host's address.
+pub fn exposed_addresses(inside: View) -> List<Problem> {
+  claim if result.is_empty() { has_no_exposed_address(inside) }
+
+  var found = List<Problem>()
+  for _, host in inside.hosts {
+    if host.visibility is :public { continue }
+    for address in host.addresses {
+      if inside.zones.get(reverse.zone_just_for(address)) is some(zone)
+          and zone.visibility is :public {
+        found.push(Problem {
+          line: zone.line,
+          message: "publishing {zone.name} would reveal the address of {host.name}, which is private on line {host.line}",
+        })
+      }
+    }
+  }
+
+  found
+}
+
 pub spec fn hosts_are_public(inside: View, outside: View) -> Bool {
   every name, host in outside.hosts {
     is_host_shown(inside, name) and has_shown_addresses(inside, host)

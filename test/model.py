@@ -25,6 +25,7 @@ NETWORKS = {
     "10.1.2.127/32": ["127-32.2.1.10.in-addr.arpa"],
     "172.16.0.0/16": ["16.172.in-addr.arpa"],
     "2001:db8::/32": ["8.b.d.0.1.0.0.2.ip6.arpa"],
+    "2001:db8::/127": [ip_address(a).reverse_pointer for a in ("2001:db8::", "2001:db8::1")],
     "2001:db8:a000::/35": ["a.8.b.d.0.1.0.0.2.ip6.arpa", "b.8.b.d.0.1.0.0.2.ip6.arpa"],
 }
 TOP_ZONES = ["u.edu", "u.org", "10.0.0.0/8", "172.16.0.0/16", "2001:db8::/32"]
@@ -163,9 +164,12 @@ def is_valid(contact, zones, hosts, aliases):
     secrets = [name for name, public in marks if not public]
     marks.append((contact.replace("@", ".").lower(), True))
     cards = [card for host in hosts.values() for card in host.cards.values()]
+    single = [key for key, zone in zones.items()
+              if zone.public and "/" in key and ip_network(key).num_addresses == len(zone_names(key))]
     return (all(end_of(aliases, name) in hosts for name in aliases)
             and len(set(cards)) == len(cards)
             and not any(public and closest(secrets, name) for name, public in marks)
+            and not any(networks_of(single, a) for h in hosts.values() if not h.public for a in h.addresses)
             and is_reachable(zones, INSIDE_ROOTS)
             and is_reachable(outside_of(zones, hosts, aliases)[0], OUTSIDE_ROOTS))
 
@@ -224,6 +228,8 @@ def resolve(records, name):
 def reverse_lookup(records, address):
     name = ip_address(address).reverse_pointer
     found = resolve(records, name) if closest([r[0] for r in records], name) else []
+    if any(zone == name for zone, *_ in records):  # A zone of one address has its NS records there too.
+        found = [(kind, value) for kind, value in found if kind != "NS"]
     return resolve(records, found[0][1]) if found and found[0][0] == "CNAME" else found
 
 
