@@ -201,3 +201,14 @@ test "a private host's public network is refused just if its zones have one addr
     expect errors.all(error => error.starts_with("in:1: error: publishing "))
   }
 }
+
+test "a public block can't lie in a private one" {
+  expect errors_in([
+    "zone 192.0.2.64/26 private ns1.example.edu",
+    "department 192.0.2.80/28 public ns1.example.edu",
+    office,
+  ])
+    == [
+      "in:2: error: 192.0.2.80/28 is public, but lies in 192.0.2.64/26, which is private on line 1",
+    ]
+}
