@@ -21,7 +21,7 @@ pub type Campus {
   claim privacy.shows_only_public(@inside, @outside)
   claim privacy.shows_all_public(@inside, @outside)
   claim privacy.has_no_exposure(@inside, @contact)
-  claim privacy.has_no_exposed_address(@inside)
+  claim privacy.has_no_exposed_address(@inside) and privacy.has_no_exposed_network(@inside)
   claim @inside.knows_its_servers() and names_servers_in_full(@inside)
   claim has_zones_above_departments(@inside)
   claim every _, zone in @outside.zones { not zone.servers.is_empty() }

@@ -1,5 +1,5 @@
 // Reads the inventory's text. Each line is checked by itself here, and not against the others.
-import addr { Addr }
+import addr { Addr, Net }
 import ./mac { Mac }
 import ./names { Name }
 import ./problems { Problem, Rejected }
@@ -28,6 +28,7 @@ pub fn Contact.name(self) -> Name {
 pub data Zone {
   line: Int,
   name: Name,
+  network: Net?,  // As it's listed, so a /22's four zones all have the /22.
   visibility: Visibility,
   operator: Operator,
   servers: List<Name>,
@@ -79,11 +80,8 @@ fn parse_name(word: Str) -> Name {
   name
 }
 
-fn parse_zone_names(word: Str) -> List<Name> {
-  if not word.has('/') { return [parse_name(word)] }
-  network =
-    addr.parse_net(word) else fail expected("a network's first address and prefix length", word)
-  reverse.zone_names(network)
+fn parse_network(word: Str) -> Net {
+  addr.parse_net(word) else fail expected("a network's first address and prefix length", word)
 }
 
 // There's no default, so that nothing is published because a word was forgotten.
@@ -134,11 +132,17 @@ fn parse_zones(line: Int, operator: Operator, words: [Str]) -> List<Zone> {
     fail usage("{operator.keyword} NAME|NETWORK public|private SERVER...")
   }
 
-  zone_names = parse_zone_names(words[0])
+  network: Net? = if words[0].has('/') { parse_network(words[0]) } else { none }
+  zone_names: List<Name> = if network is some(listed) {
+    reverse.zone_names(listed)
+  } else {
+    [parse_name(words[0])]
+  }
+
   visibility = parse_visibility(words[1])
   servers = words[2..].map(word => parse_name(word))
   if has_repeats(servers) { fail BadLine { message: "a server is listed twice" } }
-  zone_names.map(name => Zone { line, name, visibility, operator, servers })
+  zone_names.map(name => Zone { line, name, network, visibility, operator, servers })
 }
 
 fn parse_device(address: Addr, word: Str) -> Device {

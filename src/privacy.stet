@@ -1,5 +1,5 @@
 // Decides what the outside world may see.
-import addr { Addr }
+import addr { Addr, Net }
 import ./inventory { Contact, Host, Zone }
 import ./names { Name }
 import ./problems { Problem }
@@ -251,6 +251,21 @@ pub fn exposed_addresses(inside: View) -> List<Problem> {
   }
 
   found
+}
+
+spec fn lies_in_private_network(inside: View, network: Net) -> Bool {
+  opaque
+  any _, zone in inside.zones {
+    zone.visibility is :private and zone.network is some(hidden) and hidden.contains_net(network)
+  }
+}
+
+pub spec fn has_no_exposed_network(inside: View) -> Bool {
+  every _, zone in inside.zones {
+    if zone.visibility is :public and zone.network is some(network) {
+      not lies_in_private_network(inside, network)
+    }
+  }
 }
 
 pub spec fn hosts_are_public(inside: View, outside: View) -> Bool {

@@ -191,7 +191,7 @@ test "a private host's public network is refused just if its zones have one addr
   }
 
   for length in (bits - 9)..=bits {
-    network = addr.Net.new(address, length) else panic("the length fits")
+    network = network_of(address, length)
     errors = errors_in([
       "department {network} public ns.example.net",
       "host vault.example.edu private {address}",
@@ -211,4 +211,28 @@ test "a public block can't lie in a private one" {
     == [
       "in:2: error: 192.0.2.80/28 is public, but lies in 192.0.2.64/26, which is private on line 1",
     ]
+}
+
+fn network_of(address: Addr, length: Int) -> Net {
+  Net.new(address, length) else panic("the length fits")
+}
+
+// Two networks that make the same zone are refused for that, on the later one's line.
+test "a public network is refused if it lies in a private one, and not if it's next to it" (
+  number: u32,
+) {
+  private_length = each(8, 15, 16, 22, 24, 25, 26, 31)
+  hidden = network_of(:v4(number), private_length)
+  for length in (private_length + 1)..=32 {
+    beside = number ^ (u32(1) << (32 - private_length))
+    for member in [number, beside] {
+      errors = errors_in([
+        "zone {hidden} private ns.example.net",
+        "department {network_of(:v4(member), length)} public ns.example.net",
+        "zone 0.0.0.0/0 public ns.example.net",
+      ])
+      expect errors.is_empty() == (member == beside)
+      expect errors.all(error => error.starts_with("in:2: error: "))
+    }
+  }
 }
