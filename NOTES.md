@@ -48,7 +48,6 @@ SPEC.md is a brief, so these were decided without the owner.
   the zones is taken on trust. So is the way to a zone with none above it, from inside. From outside,
   a registry is only trusted to hold glue within its own top-level domain.
 - An address in no reverse zone gets a warning and no reverse record, unrouted or not.
-- A public network smaller than a /24 may lie in a private one, but its addresses stay inside.
 - A host can't have an unspecified, multicast or IPv4-mapped address.
 - In a network smaller than a /24, only the addresses in the inventory are redirected.
 - A hardware address is six pairs of hex digits with colons or hyphens, and is registered once, even

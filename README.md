@@ -47,6 +47,7 @@ Each entry is a line, in any order, and `#` starts a comment. Names are written 
   fc00::/7, fe80::/10 and ::1.
 - Nothing public may lie at or below a private name, since it would spell that name out. That
   goes for the contact too, which is published as the name MAILBOX.DOMAIN.
+- A public network can't lie in a private one.
 - An IPv4 /32, or an IPv6 /125 to /128, makes a zone for each address. So it can't be public if a
   private host has one of them.
 
@@ -78,6 +79,7 @@ The proofs start from an inventory that has been read and accepted, and are abou
   a private network, or an unrouted one that no public network holds.
 - No outside zone or NS record has the name of a zone for just a private host's address. A larger
   public network's zone is named for its addresses, whoever has them.
+- No public network lies in a private one.
 
 **The files**
 - The files under outside/ are made from the outside view's zones and records, the contact, the TTL

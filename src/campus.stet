@@ -336,7 +336,7 @@ pub fn assemble(listed: Inventory) -> Campus {
   reject_any(unknown_servers(inside) + short_servers(inside) + stranded_zones(inside))
   reject_any(unreachable_zones(inside, :inside))
   reject_any(privacy.exposures(inside, listed.contact))
-  reject_any(privacy.exposed_addresses(inside))
+  reject_any(privacy.exposed_addresses(inside) + privacy.exposed_networks(inside))
   outside = privacy.outside_view(inside)
   reject_any(privacy.unserved_zones(outside))
   reject_any(unreachable_zones(outside, :outside))

@@ -25,10 +25,13 @@ pub fn Contact.name(self) -> Name {
   @domain.child(@mailbox.lower_ascii())
 }
 
+// It has no bit set past its prefix, so a network has just one spelling.
+pub type Network = Net where Net.new(it.first, it.prefix_length) == it
+
 pub data Zone {
   line: Int,
   name: Name,
-  network: Net?,  // As it's listed, so a /22's four zones all have the /22.
+  network: Network?,  // As it's listed, so a /22's four zones all have the /22.
   visibility: Visibility,
   operator: Operator,
   servers: List<Name>,
@@ -80,7 +83,7 @@ fn parse_name(word: Str) -> Name {
   name
 }
 
-fn parse_network(word: Str) -> Net {
+fn parse_network(word: Str) -> Network {
   addr.parse_net(word) else fail expected("a network's first address and prefix length", word)
 }
 
@@ -132,7 +135,7 @@ fn parse_zones(line: Int, operator: Operator, words: [Str]) -> List<Zone> {
     fail usage("{operator.keyword} NAME|NETWORK public|private SERVER...")
   }
 
-  network: Net? = if words[0].has('/') { parse_network(words[0]) } else { none }
+  network: Network? = if words[0].has('/') { parse_network(words[0]) } else { none }
   zone_names: List<Name> = if network is some(listed) {
     reverse.zone_names(listed)
   } else {

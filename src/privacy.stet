@@ -1,6 +1,6 @@
 // Decides what the outside world may see.
 import addr { Addr, Net }
-import ./inventory { Contact, Host, Zone }
+import ./inventory { Contact, Host, Network, Zone }
 import ./names { Name }
 import ./problems { Problem }
 import ./reverse
@@ -266,6 +266,67 @@ pub spec fn has_no_exposed_network(inside: View) -> Bool {
       not lies_in_private_network(inside, network)
     }
   }
+}
+
+// Returns the line that makes each network private.
+fn private_networks(inside: View) -> Map<Network, Int> {
+  claim every _, zone in inside.zones {
+    if zone.visibility is :private and zone.network is some(network) { result.has(network) }
+  }
+
+  var lines = Map<Network, Int>()
+  for _, zone in inside.zones {
+    if zone.visibility is :private and zone.network is some(network) { lines[network] = zone.line }
+  }
+
+  lines
+}
+
+proof fn has_one_spelling(outer: Network, inner: Net) {
+  claim if outer.contains_net(inner) { Net.new(inner.first, outer.prefix_length) == outer }
+}
+
+// Returns the smallest of these networks that has all of this one.
+fn enclosing_network(networks: Map<Network, Int>, inner: Net) -> Net? {
+  claim if result is some(outer) { networks.has(outer) and outer.contains_net(inner) }
+  claim if result is none {
+    every outer, _ in networks { not outer.contains_net(inner) }
+  }
+
+  for length in reverse 0..inner.prefix_length + 1 {
+    invariant every outer, _ in networks {
+      if outer.contains_net(inner) { outer.prefix_length < length }
+    }
+
+    prove every outer, _ in networks {
+      if outer.contains_net(inner) and outer.prefix_length == length {
+        Net.new(inner.first, length) == outer
+      }
+    } by {
+      has_one_spelling(outer, inner)
+    }
+
+    if Net.new(inner.first, length) is some(outer) and networks.has(outer) { return outer }
+  }
+
+  none
+}
+
+// Returns a problem for each public network that lies in a private one. The names of two blocks lie
+// side by side even then, so `exposures` doesn't find them all.
+pub fn exposed_networks(inside: View) -> List<Problem> {
+  claim if result.is_empty() { has_no_exposed_network(inside) }
+
+  private_lines = private_networks(inside)
+  inside.zones.filter_map((_, zone) => {
+    if zone.visibility is :private { return none }
+    network = try zone.network
+    hidden = try enclosing_network(private_lines, network)
+    Problem {
+      line: zone.line,
+      message: "{network} is public, but lies in {hidden}, which is private on line {private_lines[hidden]}",
+    }
+  })
 }
 
 pub spec fn hosts_are_public(inside: View, outside: View) -> Bool {

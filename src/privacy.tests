@@ -40,17 +40,14 @@ test "addresses in a private network stay inside" {
     == ["in:2: warning: b.example.edu stays inside, as all its addresses are private"]
 }
 
-test "a public block doesn't uncover a part of a private one" {
+test "a public network doesn't uncover a private block in it" {
   whole = campus_of([
     "host a.example.edu public 192.0.2.97 192.0.2.1",
     "zone 192.0.2.0/24 public ns.example.net",
     "zone 192.0.2.64/26 private ns.example.net",
-    "zone 192.0.2.96/28 public ns.example.net",
   ])
   expect records_in(whole.outside, "example.edu")[1..] == ["a A 192.0.2.1"]
-  expect records_in(whole.outside, "2.0.192.in-addr.arpa")[1..]
-    == ["1 PTR a.example.edu.", "96-28 NS ns.example.net."]
-  expect records_in(whole.outside, "96-28.2.0.192.in-addr.arpa") == ["@ NS ns.example.net."]
+  expect records_in(whole.outside, "2.0.192.in-addr.arpa")[1..] == ["1 PTR a.example.edu."]
 }
 
 test "a private server or department leaves no pointer or helper address outside" {

@@ -164,12 +164,14 @@ def is_valid(contact, zones, hosts, aliases):
     secrets = [name for name, public in marks if not public]
     marks.append((contact.replace("@", ".").lower(), True))
     cards = [card for host in hosts.values() for card in host.cards.values()]
-    single = [key for key, zone in zones.items()
-              if zone.public and "/" in key and ip_network(key).num_addresses == len(zone_names(key))]
+    public_networks = {key: ip_network(key) for key, zone in zones.items() if zone.public and "/" in key}
+    single = [key for key, network in public_networks.items() if network.num_addresses == len(zone_names(key))]
     return (all(end_of(aliases, name) in hosts for name in aliases)
             and len(set(cards)) == len(cards)
             and not any(public and closest(secrets, name) for name, public in marks)
             and not any(networks_of(single, a) for h in hosts.values() if not h.public for a in h.addresses)
+            and all(zones[key].public for network in public_networks.values()
+                    for key in networks_of(zones, network[0]) if key in networks_of(zones, network[-1]))
             and is_reachable(zones, INSIDE_ROOTS)
             and is_reachable(outside_of(zones, hosts, aliases)[0], OUTSIDE_ROOTS))
 
