@@ -267,3 +267,30 @@ test "a zone that leaves a view and comes back keeps counting from its serial" w
     expect serial_of("outside/example.org") == 2027010701
   })
 }
+
+// Returns a name in example.edu that has this many characters.
+fn long_name(size: Int) -> Text {
+  "{"{"a".repeat(63)}.".repeat(3)}{"b".repeat(size - 204)}.example.edu"
+}
+
+test "check and build both refuse a zone whose name is over 250 characters" with scenarios {
+  command = each("check in", "build in out")
+  keyword = each("zone", "department")
+  with_tool(() => {
+    write_file("in", small_campus + "{keyword} {long_name(251)} public ns.example.edu")
+    stderr = "in:5: error: a zone's name can have 250 characters at most, and this one has 251\n"
+    expect run_command(command) == CommandResult { exit_code: 1, stderr }
+  })
+}
+
+test "a zone whose name has 250 characters builds, retires and comes back" with scenarios {
+  name = long_name(250)
+  with_tool(() => {
+    write_file("more", small_campus + "zone {name}. public ns.example.edu")
+    expect run_command("build more out --serial 50").exit_code == 0
+    expect run_command("build in out --serial 10").exit_code == 0
+    expect serial_of("outside/{name}") is none
+    expect run_command("build more out --serial 10").exit_code == 0
+    expect serial_of("outside/{name}") == 51
+  })
+}
