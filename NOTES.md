@@ -31,10 +31,12 @@ SPEC.md is a brief, so these were decided without the owner.
    A zone that has changed gets a later serial number.
 8. No address in the unrouted ranges, which README.md gives, is in an outside record, unless a
    listed public network holds it.
+9. An inventory that `check` accepts is never refused by `build` for anything written in it.
 
 ## Other rules
 - Lines end in LF or CR LF. A CR within a line is refused, even in a comment.
-- Names are ASCII letters, digits and hyphens. Case and a final dot don't matter.
+- Names are ASCII letters, digits and hyphens. Case and a final dot don't matter. A zone's or a
+  department's name can have 250 characters, not counting that dot, and any other name 253.
 - A host or an alias has to be in a zone, and a name is listed once. A host may have a zone's own
   name, but an alias may not, and a server can't be an alias.
 - A private host can't have a public zone's own name, or be at or above the contact's name.
@@ -65,4 +67,3 @@ SPEC.md is a brief, so these were decided without the owner.
   saved in the moment between that last look and the swap is lost.
 - Files are created with the usual umask. To hide them from local users, restrict the folder itself.
   If its group has rights of its own, it has to be the group that a new folder there would get.
-- A zone whose name is over 250 characters passes `check`, but is too long for a file's name.

@@ -96,6 +96,7 @@ The proofs start from an inventory that has been read and accepted, and are abou
 - Reading the inventory and the last build's files, and telling those from someone else's.
 - That a valid inventory is accepted, and the wording of errors and warnings.
 - That the unrouted ranges are those above.
+- That `build` takes every inventory that `check` accepts.
 - The spelling of reverse names. So it's only tested that a network's zones cover just its
   addresses, that two addresses never share a reverse name, and that a redirect's target isn't
   redirected again.

@@ -7,6 +7,9 @@ import ./reverse
 
 const default_ttl = 3600
 
+// A zone's file is NAME.zone or NAME.last, and a file's name can have 255 bytes.
+const max_zone_name_bytes = 250
+
 pub type Ttl = Int where 0 <= it <= 2_147_483_647  // RFC 2181, section 8
 pub type Visibility = public | private
 
@@ -83,6 +86,18 @@ fn parse_name(word: Str) -> Name {
   name
 }
 
+fn parse_zone_name(word: Str) -> Name {
+  name = parse_name(word)
+  size = "{name}".size
+  if size > max_zone_name_bytes {
+    fail BadLine {
+      message: "a zone's name can have {max_zone_name_bytes} characters at most, and this one has {size}",
+    }
+  }
+
+  name
+}
+
 fn parse_network(word: Str) -> Network {
   addr.parse_net(word) else fail expected("a network's first address and prefix length", word)
 }
@@ -139,7 +154,7 @@ fn parse_zones(line: Int, operator: Operator, words: [Str]) -> List<Zone> {
   zone_names: List<Name> = if network is some(listed) {
     reverse.zone_names(listed)
   } else {
-    [parse_name(words[0])]
+    [parse_zone_name(words[0])]
   }
 
   visibility = parse_visibility(words[1])
