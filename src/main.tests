@@ -294,3 +294,15 @@ test "a zone whose name has 250 characters builds, retires and comes back" with 
     expect serial_of("outside/{name}") == 51
   })
 }
+
+test "a mistake is printed once, however many zones its line makes" with scenarios {
+  with_tool(() => {
+    write_file("in", small_campus + "zone 198.51.0.0/17 public nsx.example.edu nsa.example.edu")
+    stderr = """
+      in:5: error: the server nsx.example.edu needs a host line
+      in:5: error: the server nsa.example.edu needs a host line
+
+      """
+    expect run_command("check in") == CommandResult { exit_code: 1, stderr }
+  })
+}
