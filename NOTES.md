@@ -54,7 +54,8 @@ SPEC.md is a brief, so these were decided without the owner.
 - In a network smaller than a /24, only the addresses in the inventory are redirected.
 - A hardware address is six pairs of hex digits with colons or hyphens, and is registered once, even
   on one host. The DHCP list has private hosts too.
-- Errors are reported a stage at a time, so mending some may show others.
+- Errors are reported a stage at a time, so mending some may show others. Each error or warning is
+  printed once for its line.
 - A zone that leaves a view has its serial kept in retired/, and gets a later one if it comes back.
   Deleting a zone's file, there or in a view, starts its serial afresh.
 - The SOA timers are fixed: refresh 1 hour, retry 15 minutes, expire 2 weeks, negative 1 hour.

@@ -7,9 +7,12 @@ pub data Problem { line: Int?, message: Text }
 pub data Rejected { problems: List<Problem> }
 
 // Returns a line for each problem, in the order of the file and in the form that editors jump to.
+// Each of a network's zones may have the same problem, so repeats are dropped.
 pub fn describe(file: Str, severity: Str, problems: [Problem]) -> List<Text> {
-  problems.sorted_by(problem => problem.line else 0).map(problem => {
+  lines = problems.sorted_by(problem => problem.line else 0).map(problem => {
     place = if problem.line is some(line) { "{file}:{line}" } else { "{file}" }
     "{place}: {severity}: {problem.message}"
   })
+
+  Set.of(lines).keys()
 }
