@@ -1,22 +1,7 @@
 # Notes
 
 ## Open questions
-SPEC.md is a brief, so these were decided without the owner.
-
-- **Who keeps a department's records?** The one inventory does. A department's zone is written too,
-  for the office to hand over. Reverse records and aliases that name a department's hosts are only
-  right if the department serves what is in that file.
-- **May an alias lead off campus, say to a hosting company?** No. Nothing here could tell whether it
-  dangles, so an alias has to end at a host in the inventory.
-- **Is a public alias of a private host a mistake?** It is a warning, and the alias is left out of
-  the outside view. That way, making a host private takes one edit.
-- **May the contact be dns@example.edu, if dns.example.edu is a private host?** No. The SOA record
-  gives the contact as that very name. It's only a mailbox there, but refusing is the safer choice.
-- **Which DHCP server reads the fixed-address list?** It is written for ISC dhcpd, and IPv4 only.
-- **Should a build keep permissions that were set by hand?** Only the folder's own are kept. After
-  `chmod 700` on inside/, the next build opens it to local users again, unless the umask is strict.
-- **May a department run one /24 of the office's /22?** Not as written, since both make the same zone.
-  The office has to list its other three. The smaller network could be allowed to win.
+None.
 
 ## Rules that must always hold
 1. Every reverse record names a host that points back to the same address.
@@ -34,12 +19,18 @@ SPEC.md is a brief, so these were decided without the owner.
 9. An inventory that `check` accepts is never refused by `build` for anything written in it.
 
 ## Other rules
+- The one inventory keeps the departments' records. A department's zone is written too, for the
+  office to hand over. Reverse records and aliases that name a department's hosts are only right if
+  the department serves what is in that file.
+- An alias ends at a host in the inventory, so it can't lead off campus. A public alias of a private
+  host gets a warning, and is left out of the outside view.
 - Lines end in LF or CR LF. A CR within a line is refused, even in a comment.
 - Names are ASCII letters, digits and hyphens. Case and a final dot don't matter. A zone's or a
   department's name can have 250 characters, not counting that dot, and any other name 253.
 - A host or an alias has to be in a zone, and a name is listed once. A host may have a zone's own
   name, but an alias may not, and a server can't be an alias.
-- A private host can't have a public zone's own name, or be at or above the contact's name.
+- A private host can't have a public zone's own name, or be at or above the contact's name. So the
+  contact dns@example.edu is refused if dns.example.edu is private.
 - Two networks can't make the same zone, as a /22 and one of its /24s would.
 - A department, or a network smaller than a /24, needs a zone above it in the inventory.
 - A server that isn't a host is refused if its name has no dot, or is a host's without the zone's,
@@ -52,6 +43,7 @@ SPEC.md is a brief, so these were decided without the owner.
 - An address in no reverse zone gets a warning and no reverse record, unrouted or not.
 - A host can't have an unspecified, multicast or IPv4-mapped address.
 - In a network smaller than a /24, only the addresses in the inventory are redirected.
+- The fixed-address list is for ISC dhcpd, and IPv4 only.
 - A hardware address is six pairs of hex digits with colons or hyphens, and is registered once, even
   on one host. The DHCP list has private hosts too.
 - Errors are reported a stage at a time, so mending some may show others. Each error or warning is
@@ -66,5 +58,6 @@ SPEC.md is a brief, so these were decided without the owner.
 - A build that starts while another has the folder is refused as busy. The folder is checked before
   the inventory is read, and the build gives up if a file there changes while it works. One that's
   saved in the moment between that last look and the swap is lost.
-- Files are created with the usual umask. To hide them from local users, restrict the folder itself.
+- Files are created with the usual umask. Only the folder's own permissions are kept, so a `chmod`
+  on inside/ lasts until the next build. To hide the files from local users, restrict the folder.
   If its group has rights of its own, it has to be the group that a new folder there would get.

@@ -51,6 +51,18 @@ Each entry is a line, in any order, and `#` starts a comment. Names are written 
 - An IPv4 /32, or an IPv6 /125 to /128, makes a zone for each address. So it can't be public if a
   private host has one of them.
 
+### Giving a department one /24 of a /22
+A /22 and one of its /24s can't both be listed, since they make the same zone. Nor can that /24 be
+a `department`, which needs a zone above it in the inventory. So list the rest of the /22 for the
+office, and list the /24 as a `zone` with the department's servers:
+
+    zone  198.51.100.0/23  public  ns1.example.edu
+    zone  198.51.102.0/24  public  ns1.example.edu
+    zone  198.51.103.0/24  public  ns.cs.example.edu
+
+Then have the registry delegate 103.51.198.in-addr.arpa to those servers. Hand the department that
+zone's files, which are in `inside/` and `outside/` themselves, and not in `departments/`.
+
 ## What's proved, and what's tested
 The proofs start from an inventory that has been read and accepted, and are about runs that finish.
 

@@ -1,4 +1,4 @@
-import ./fixtures { errors_in }
+import ./fixtures { campus_of, errors_in, records_in }
 
 test "a host has to be in a zone" {
   expect errors_in(["host example.edu public 192.0.2.1"]) == []
@@ -90,4 +90,23 @@ test "a server's full name may look like a short one" {
     "zone example.net.au public ns.example.net",
     "host ns.example.net.au public 192.0.2.1",
   ]) == []
+}
+
+// README.md shows this.
+test "a department runs one /24 of a /22 as a zone, which the registry delegates" {
+  lines: List<Str> = [
+    "zone 198.51.100.0/23 public ns1.example.edu",
+    "zone 198.51.102.0/24 public ns1.example.edu",
+    "department cs.example.edu public ns.cs.example.edu",
+    "host ns1.example.edu public 198.51.100.1",
+    "host ns.cs.example.edu public 198.51.103.1",
+  ]
+  theirs = "198.51.103.0/24 public ns.cs.example.edu"
+  zone = "103.51.198.in-addr.arpa"
+  expect records_in(campus_of([lines.join("\n"), "zone {theirs}"]).outside, zone)
+    == ["@ NS ns.cs.example.edu.", "1 PTR ns.cs.example.edu."]
+  expect errors_in([lines.join("\n"), "department {theirs}"])
+    == ["in:6: error: there's no zone above {zone} to delegate it from"]
+  expect errors_in(["zone 198.51.100.0/22 public ns1.example.edu", "zone {theirs}"])
+    == ["in:2: error: {zone} is also on line 1"]
 }
