@@ -282,10 +282,6 @@ fn private_networks(inside: View) -> Map<Network, Int> {
   lines
 }
 
-proof fn has_one_spelling(outer: Network, inner: Net) {
-  claim if outer.contains_net(inner) { Net.new(inner.first, outer.prefix_length) == outer }
-}
-
 // Returns the smallest of these networks that has all of this one.
 fn enclosing_network(networks: Map<Network, Int>, inner: Net) -> Net? {
   claim if result is some(outer) { networks.has(outer) and outer.contains_net(inner) }
@@ -296,14 +292,6 @@ fn enclosing_network(networks: Map<Network, Int>, inner: Net) -> Net? {
   for length in reverse 0..inner.prefix_length + 1 {
     invariant every outer, _ in networks {
       if outer.contains_net(inner) { outer.prefix_length < length }
-    }
-
-    prove every outer, _ in networks {
-      if outer.contains_net(inner) and outer.prefix_length == length {
-        Net.new(inner.first, length) == outer
-      }
-    } by {
-      has_one_spelling(outer, inner)
     }
 
     if Net.new(inner.first, length) is some(outer) and networks.has(outer) { return outer }
