@@ -8,7 +8,8 @@ None.
 2. Each record is in the most specific zone that contains it. The only copies in another zone are
    the pointers and helper addresses that lead to a name server.
 3. The outside view never reveals a private host, even through an alias, or by a zone for just its
-   address.
+   address. Nor does a mail, service or text record. A text is only searched for the spellings that
+   README.md gives, for this rule and for rule 8.
 4. Aliases never loop or dangle.
 5. A department's servers can be reached from the zone above, in each view that has the department.
 6. No address is given to two hosts, and no device is registered twice.
@@ -17,6 +18,11 @@ None.
 8. No address in the unrouted ranges, which README.md gives, is in an outside record, unless a
    listed public network holds it.
 9. An inventory that `check` accepts is never refused by `build` for anything written in it.
+10. Every MX or SRV target within our zones has an address record in that view, and no alias shares
+    its name with another record.
+11. Adding or removing a private mail, service or text line changes no byte of the outside files.
+12. A TXT record's strings, unescaped and joined, are exactly the inventory's text. No text can add
+    a record or disturb a serial.
 
 ## Other rules
 - The one inventory keeps the departments' records. A department's zone is written too, for the
@@ -25,16 +31,24 @@ None.
 - An alias ends at a host in the inventory, so it can't lead off campus. A public alias of a private
   host gets a warning, and is left out of the outside view.
 - Lines end in LF or CR LF. A CR within a line is refused, even in a comment.
-- Names are ASCII letters, digits and hyphens. Case and a final dot don't matter. A zone's or a
-  department's name can have 250 characters, not counting that dot, and any other name 253.
-- A host or an alias has to be in a zone, and a name is listed once. A host may have a zone's own
-  name, but an alias may not, and a server can't be an alias.
+- Names are ASCII letters, digits and hyphens, and a service's or a text's own name may have
+  underscores. Case and a final dot don't matter. A zone's or a department's name can have 250
+  characters, not counting that dot, and any other name 253.
+- A host or an alias has to be in a zone, and no two of them share a name. A host may have a zone's
+  own name, but an alias may not, and a server can't be an alias.
 - A private host can't have a public zone's own name, or be at or above the contact's name. So the
   contact dns@example.edu is refused if dns.example.edu is private.
 - Two networks can't make the same zone, as a /22 and one of its /24s would.
 - A department, or a network smaller than a /24, needs a zone above it in the inventory.
 - A server that isn't a host is refused if its name has no dot, or is a host's without the zone's,
   as ns.cs is for ns.cs.example.edu. Any other name outside the zones is published as it's written.
+- A target can't be `.`, which no server could be, so there's no null MX or SRV record.
+- A public mail or service line may name a private alias of a public host. Only the host is written.
+- Two texts that differ only in case are different records. A text's 4,000 characters, and each
+  string's 255, are counted without the escaping backslashes.
+- The address after an `ip6:`, in either case, is the longest IPv6 address that starts there. An
+  IPv4-mapped one counts as its IPv4 address. A private network's zone is a private name.
+- A name's MX, SRV and TXT records are sorted, so moving their lines changes no file.
 - A public zone needs a server that the outside can see.
 - Zones whose servers can only be found through each other are refused, in either view. Glue doesn't
   help there, as a zone only holds it for a server in its own domain. The way to a server in none of
