@@ -1,7 +1,7 @@
 // Checks an inventory's lines against each other, and makes the views from them.
 import ./aliases { End }
 import ./dhcp { Reservations }
-import ./inventory { Alias, Contact, Host, Inventory, Ttl, Zone }
+import ./inventory { Alias, Contact, Extra, Host, Inventory, Ttl, Zone }
 import ./names { Name }
 import ./privacy
 import ./problems { Problem, Rejected }
@@ -47,6 +47,9 @@ fn refused(line: Int, name: Name, refusal: Refusal) -> Problem {
     :no_host(end) => "the alias {name} leads to {end}, which isn't a host in the inventory"
     :name_taken(other) => "{name} is also on line {other}"
     :address_taken(address, holder) => "{address} already belongs to {holder}"
+    :is_alias(other) => "{name} is an alias on line {other}, so it can have no other record"
+    :no_target(target) => "the target {target} needs a host or an alias line"
+    :record_taken(other) => "{name} gets the same record from line {other}"
   }
 
   Problem { line, message }
@@ -151,6 +154,24 @@ fn add_aliases(edit inside: View, listed: [Alias]) {
   reject_any(found)
 }
 
+// DNS doesn't let a target be an alias (RFC 2181, section 10.3), so its host takes its place.
+fn resolved(by_name: Map<Name, Alias>, extra: Extra) -> Extra {
+  target = extra.content.target() else return extra
+  alias = by_name.get(target) else return extra
+  Extra { ..extra, content: extra.content.with_target(alias.target) }
+}
+
+fn add_extras(edit inside: View, listed: [Extra]) {
+  var found = List<Problem>()
+  for extra in listed {
+    inside.add_extra(resolved(inside.aliases, extra)) catch refusal {
+      found.push(refused(extra.line, extra.name, refusal))
+    }
+  }
+
+  reject_any(found)
+}
+
 fn inside_view(listed: Inventory) -> View {
   claim if succeeds { has_just_the_zones(result.zones, listed.zones) }
   claim if succeeds { has_just_the_hosts(result, listed.hosts) }
@@ -169,6 +190,7 @@ fn inside_view(listed: Inventory) -> View {
 
   reject_any(found)
   add_aliases(edit inside, listed.aliases)
+  add_extras(edit inside, listed.extras)
   inside
 }
 
@@ -253,23 +275,33 @@ fn hosts_by_short_name(inside: View) -> Map<Name, Name> {
   hosts
 }
 
+// Says what's wrong with a server's or a target's name, if it isn't written in full.
+fn short_name_message(inside: View, meant: Map<Name, Name>, role: Str, name: Name) -> Text? {
+  if inside.hosts.has(name) { return none }
+  if meant.get(name) is some(host) {
+    return "a {role}'s name is written in full, so write {host} for {name}"
+  }
+
+  if name.labels.size <= 1 { "expected a {role}'s full name, but found '{name}'" } else { none }
+}
+
 // A short name is in none of the zones, so it would pass for a server elsewhere, and be published.
-fn short_servers(inside: View) -> List<Problem> {
+fn short_servers_and_targets(inside: View) -> List<Problem> {
   claim if result.is_empty() { names_servers_in_full(inside) }
 
   meant = hosts_by_short_name(inside)
   var found = List<Problem>()
   for _, zone in inside.zones {
     for server in zone.servers {
-      if inside.hosts.has(server) { continue }
-      if meant.get(server) is some(host) {
-        message = "a server's name is written in full, so write {host} for {server}"
-        found.push(Problem { line: zone.line, message })
-      } else if server.labels.size <= 1 {
-        message = "expected a server's full name, but found '{server}'"
-        found.push(Problem { line: zone.line, message })
-      }
+      message = short_name_message(inside, meant, "server", server) else continue
+      found.push(Problem { line: zone.line, message })
     }
+  }
+
+  for _, extra in inside.extras {
+    target = extra.content.target() else continue
+    message = short_name_message(inside, meant, "target", target) else continue
+    found.push(Problem { line: extra.line, message })
   }
 
   found
@@ -333,7 +365,7 @@ pub fn assemble(listed: Inventory) -> Campus {
 
   inside = inside_view(listed)
   reservations = dhcp.reservations(listed.hosts)
-  reject_any(unknown_servers(inside) + short_servers(inside) + stranded_zones(inside))
+  reject_any(unknown_servers(inside) + short_servers_and_targets(inside) + stranded_zones(inside))
   reject_any(unreachable_zones(inside, :inside))
   reject_any(privacy.exposures(inside, listed.contact))
   reject_any(privacy.exposed_addresses(inside) + privacy.exposed_networks(inside))

@@ -1,5 +1,6 @@
 // Reads the inventory's text. Each line is checked by itself here, and not against the others.
 import addr { Addr, Net }
+import ./content { Content }
 import ./mac { Mac }
 import ./names { Name }
 import ./problems { Problem, Rejected }
@@ -53,12 +54,20 @@ pub data Host {
 
 pub data Alias { line: Int, name: Name, visibility: Visibility, target: Name }
 
+// A mail, service or text line, which makes one record. Its visibility is the record's, and not the
+// name's.
+pub data Extra { line: Int, name: Name, visibility: Visibility, content: Content }
+
+// Two lines with the same key would make the same record.
+pub fn Extra.key(self) -> (Name, Content) { (@name, @content) }
+
 pub type Inventory {
   pub readonly contact: Contact,
   pub readonly ttl: Ttl,
   pub readonly zones: List<Zone>,
   pub readonly hosts: List<Host>,
   pub readonly aliases: List<Alias>,
+  pub readonly extras: List<Extra>,
 }
   claim every host in @hosts { gives_own_addresses(host) }
 
@@ -66,7 +75,14 @@ pub spec fn gives_own_addresses(host: Host) -> Bool {
   every device in host.devices { host.addresses.has(device.address) }
 }
 
-type Entry = contact(Contact) | ttl(Ttl) | zones(List<Zone>) | host(Host) | alias(Alias)
+type Entry =
+  | contact(Contact)
+  | ttl(Ttl)
+  | zones(List<Zone>)
+  | host(Host)
+  | alias(Alias)
+  | extra(Extra)
+
 type BadLine { message: Text }
 
 fn expected(what: Str, word: Str) -> BadLine {
@@ -200,6 +216,23 @@ fn parse_alias(line: Int, words: [Str]) -> Alias {
   }
 }
 
+fn parse_number(word: Str) -> u16 {
+  if word.to_u64() is some(number) and u16.of(number) is some(small) { return small }
+  fail expected("a number from 0 to 65535", word)
+}
+
+fn parse_mail(line: Int, words: [Str]) -> Extra {
+  [name, visibility, preference, target] =
+    words else fail usage("mail NAME public|private PREFERENCE TARGET")
+
+  Extra {
+    line,
+    name: parse_name(name),
+    visibility: parse_visibility(visibility),
+    content: :mail(parse_number(preference), parse_name(target)),
+  }
+}
+
 // Returns none for a line that's blank or only a comment. A comment may be in any encoding.
 fn parse_line(line: Int, bytes: [u8]) -> Entry? {
   claim if succeeds and result is some(:host(host)) { gives_own_addresses(host) }
@@ -211,8 +244,8 @@ fn parse_line(line: Int, bytes: [u8]) -> Entry? {
     }
   }
 
-  (content, _) = bytes.cut('#')
-  text = content.utf8() else fail BadLine { message: "the line isn't UTF-8" }
+  (uncommented, _) = bytes.cut('#')
+  text = uncommented.utf8() else fail BadLine { message: "the line isn't UTF-8" }
   words = text.words().list()
   match try words.first() {
     "contact" => :contact(parse_contact(line, words[1..]))
@@ -221,7 +254,8 @@ fn parse_line(line: Int, bytes: [u8]) -> Entry? {
     "department" => :zones(parse_zones(line, :department, words[1..]))
     "host" => :host(parse_host(line, words[1..]))
     "alias" => :alias(parse_alias(line, words[1..]))
-    else => fail expected("contact, ttl, zone, department, host or alias", words[0])
+    "mail" => :extra(parse_mail(line, words[1..]))
+    else => fail expected("contact, ttl, zone, department, host, alias or mail", words[0])
   }
 }
 
@@ -230,7 +264,8 @@ const byte_order_mark = "\u{feff}"
 // Fails with every line that can't be read.
 pub fn parse(input: [u8]) -> Inventory {
   var contact: Contact? = none, ttl: Ttl? = none
-  var zones = List<Zone>(), hosts = List<Host>(), aliases = List<Alias>(), found = List<Problem>()
+  var zones = List<Zone>(), hosts = List<Host>(), aliases = List<Alias>(), extras = List<Extra>()
+  var found = List<Problem>()
   for index, bytes in (input.strip_prefix(byte_order_mark) else input).split('\n').list() {
     line = index + 1
     entry = parse_line(line, bytes) catch bad {
@@ -246,6 +281,7 @@ pub fn parse(input: [u8]) -> Inventory {
       :zones(covering) => zones.append(covering)
       :host(host) => hosts.push(host)
       :alias(alias) => aliases.push(alias)
+      :extra(extra) => extras.push(extra)
     }
   }
 
@@ -257,6 +293,7 @@ pub fn parse(input: [u8]) -> Inventory {
     zones,
     hosts,
     aliases,
+    extras,
   }
 }
 

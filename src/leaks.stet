@@ -47,6 +47,8 @@ pub spec fn is_safe(whole: Campus, record: Record) -> Bool {
     :pointer(name) => is_safe_reverse_name(whole, record.name) and is_safe_name(inside, name)
     :redirect(name) =>
       is_safe_reverse_name(whole, record.name) and is_safe_reverse_name(whole, name)
+    :extra(content) => is_safe_name(inside, record.name)
+      and if content.target() is some(target) { is_safe_name(inside, target) }
   }
 }
 

@@ -1,5 +1,6 @@
 // Works out a view's DNS records, and the zone that each one goes in.
 import addr { Addr }
+import ./content { Content }
 import ./inventory { Host, Zone }
 import ./names { Name }
 import ./reverse
@@ -13,6 +14,7 @@ pub type Data =
   | pointer(Name)     // PTR
   | alias(Name)       // CNAME
   | redirect(Name)    // CNAME, from an address's usual reverse name into its block
+  | extra(Content)    // MX, SRV or TXT
 
 pub data Record { zone: Name, name: Name, data: Data }
 
@@ -27,6 +29,7 @@ pub spec fn is_justified(source: View, record: Record) -> Bool {
       record.name == reverse.pointer_name(source.zones, address)
     }
     :alias(target) => source.aliases.get(record.name) is some(alias) and alias.target == target
+    :extra(said) => source.extras.has((record.name, said))
     :redirect(target) => any _, host in source.hosts {
       any address in host.addresses {
         source.reverse_zone(address) is not none
@@ -226,6 +229,14 @@ fn alias_records(source: View) -> List<Record> {
   all
 }
 
+fn extra_records(source: View) -> List<Record> {
+  claim are_right(source, result)
+
+  source.extras.values()
+    .sorted_by(extra => extra.content.sort_key())
+    .map(extra => placed(source.zones, extra.name, :extra(copy extra.content)))
+}
+
 pub fn of_view(source: View) -> List<Record> {
   claim are_right(source, result)
   claim every name, host in source.hosts {
@@ -272,7 +283,12 @@ pub fn of_view(source: View) -> List<Record> {
 
   servers = server_records(source)
   glue = glue_records(source, servers)
-  servers + glue + address_records(source) + reverse_records(source) + alias_records(source)
+  servers
+    + glue
+    + address_records(source)
+    + reverse_records(source)
+    + alias_records(source)
+    + extra_records(source)
 }
 
 // If a delegated zone's server lies anywhere in the zone above, that zone gives all its addresses.

@@ -1,7 +1,8 @@
-// The zones, hosts and aliases that one audience sees. Only this module can change a View, so
-// whatever is made from one can rely on its claims.
+// The zones, hosts, aliases and extra records that one audience sees. Only this module can change a
+// View, so whatever is made from one can rely on its claims.
 import addr { Addr }
-import ./inventory { Alias, Host, Zone }
+import ./content { Content }
+import ./inventory { Alias, Extra, Host, Zone }
 import ./names { Name }
 import ./reverse
 
@@ -11,6 +12,7 @@ pub type View {
   pub readonly zones: Map<Name, Zone>,
   pub readonly hosts: Map<Name, Host> = Map(),
   pub readonly aliases: Map<Name, Alias> = Map(),
+  pub readonly extras: Map<(Name, Content), Extra> = Map(),
   holders: Map<Addr, Name> = Map(),
 }
   claim every name, zone in @zones { zone.name == name }
@@ -53,6 +55,9 @@ pub type Refusal =
   | no_host(Name)
   | name_taken(line: Int)
   | address_taken(address: Addr, holder: Name)
+  | is_alias(line: Int)
+  | no_target(Name)
+  | record_taken(line: Int)
 
 pub fn View.new(take zones: Map<Name, Zone>) -> View {
   proved require every name, zone in zones { zone.name == name }
@@ -99,6 +104,20 @@ pub fn View.add_alias(edit self, alias: Alias) {
   if @zones.has(alias.name) { fail Refusal.top_of_zone }
   if not @hosts.has(alias.target) { fail Refusal.no_host(alias.target) }
   @aliases[alias.name] = alias
+}
+
+pub fn View.add_extra(edit self, extra: Extra) {
+  if names.closest(@zones, extra.name) is none { fail Refusal.no_zone }
+  if @aliases.get(extra.name) is some(alias) { fail Refusal.is_alias(alias.line) }
+  if extra.content.target() is some(target)
+      and not @hosts.has(target)
+      and names.closest(@zones, target) is not none {
+    fail Refusal.no_target(target)
+  }
+
+  key = extra.key()
+  if @extras.get(key) is some(first) { fail Refusal.record_taken(first.line) }
+  @extras[key] = extra
 }
 
 pub fn View.reverse_zone(self, address: Addr) -> read Zone? {

@@ -44,6 +44,7 @@ fn type_and_value(data: Data) -> (Str, Text) {
     :pointer(name) => ("PTR", "{name}.")
     :address(address) | :glue(address) =>
       (if address is :v4(_) { "A" } else { "AAAA" }, "{address}")
+    :extra(content) => (content.kind().record_type, content.value())
   }
 }
 

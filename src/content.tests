@@ -1,0 +1,84 @@
+import ./fixtures { campus_of, errors_in, records_in }
+
+const relay = """
+  host mx.example.edu public 192.0.2.25
+  alias smtp.example.edu public post.example.edu
+  alias post.example.edu private mx.example.edu
+  """
+
+// Returns what's wrong with a line that comes before the three above.
+fn error_in(line: Str) -> Text {
+  errors_in([line, relay]).join("\n").trim_prefix("in:1: error: ")
+}
+
+test "mail goes to a host, to the end of an alias's chain or elsewhere, in any order of lines" {
+  lines = [
+    "mail example.edu public 65535 mx.example.edu",
+    "mail example.edu public 10 MX.example.net.",
+    "mail example.edu public 10 smtp.example.edu",
+    "mail example.edu private 9 mx.example.edu",
+    "mail mx.example.edu public 0 mx.example.edu",
+    relay,
+  ]
+  records = records_in(campus_of(lines).inside, "example.edu")
+  expect records[1..7] == [
+    "@ MX 9 mx.example.edu.",
+    "@ MX 10 mx.example.edu.",
+    "@ MX 10 mx.example.net.",
+    "@ MX 65535 mx.example.edu.",
+    "mx A 192.0.2.25",
+    "mx MX 0 mx.example.edu.",
+  ]
+  expect records_in(campus_of(lines.reversed()).inside, "example.edu") == records
+}
+
+test "a department's mail record is only in its own zone" {
+  inside = campus_of([
+    "department cs.example.edu public ns.example.net",
+    "mail cs.example.edu public 10 mx.example.net",
+  ]).inside
+  expect records_in(inside, "cs.example.edu")[1..] == ["@ MX 10 mx.example.net."]
+  expect records_in(inside, "example.edu")[1..] == ["cs NS ns.example.net."]
+}
+
+test "a mail line has a preference from 0 to 65535" {
+  expect error_in("mail example.edu public mx.example.edu")
+    == "write this line as: mail NAME public|private PREFERENCE TARGET"
+  number = each("65536", "-1", "-0", "+1", "1.0", "ten", "18446744073709551616")
+  expect error_in("mail example.edu public {number} mx.example.edu")
+    == "expected a number from 0 to 65535, but found '{number}'"
+}
+
+test "a record's name is in a forward zone, and isn't an alias's" {
+  (keyword, rest) = ("mail", "private 10 mx.example.edu")
+  expect error_in("{keyword} example.org {rest}") == "example.org isn't in any zone"
+  expect error_in("{keyword} 10.in-addr.arpa {rest}\nzone 10.0.0.0/8 public ns.example.net")
+    .starts_with("10.in-addr.arpa is a reverse name")
+  expect error_in("{keyword} smtp.example.edu {rest}")
+    == "smtp.example.edu is an alias on line 3, so it can have no other record"
+}
+
+test "a target is a host, an alias, or an outside name that a server could have" {
+  start = "mail example.edu private 10"
+  for target in ["gone.example.edu", "example.edu"] {
+    expect error_in("{start} {target}") == "the target {target} needs a host or an alias line"
+  }
+
+  for target in [".", "192.0.2.25", "_mx.example.net"] {
+    expect error_in("{start} {target}")
+      == "expected a name such as www.example.edu, but found '{target}'"
+  }
+
+  expect error_in("{start} localhost") == "expected a target's full name, but found 'localhost'"
+  expect error_in("{start} 1.10.in-addr.arpa").contains("is a reverse name")
+  expect error_in("{start} a.cs\nhost a.cs.example.edu private 192.0.2.1")
+    == "a target's name is written in full, so write a.cs.example.edu for a.cs"
+}
+
+test "the later of two lines that make the same record is refused" {
+  expect errors_in([
+    "mail example.edu {each("public", "private")} 10 smtp.example.edu",
+    "mail Example.edu. {each("public", "private")} 010 mx.example.edu",
+    relay,
+  ]) == ["in:2: error: example.edu gets the same record from line 1"]
+}
