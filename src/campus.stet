@@ -367,10 +367,10 @@ pub fn assemble(listed: Inventory) -> Campus {
   reservations = dhcp.reservations(listed.hosts)
   reject_any(unknown_servers(inside) + short_servers_and_targets(inside) + stranded_zones(inside))
   reject_any(unreachable_zones(inside, :inside))
-  reject_any(privacy.exposures(inside, listed.contact))
+  reject_any(privacy.exposures(inside, listed.contact) + privacy.exposing_extras(inside))
   reject_any(privacy.exposed_addresses(inside) + privacy.exposed_networks(inside))
   outside = privacy.outside_view(inside)
-  reject_any(privacy.unserved_zones(outside))
+  reject_any(privacy.unserved_zones(outside) + privacy.stray_mail(inside, outside))
   reject_any(unreachable_zones(outside, :outside))
   warnings = unmapped_addresses(inside) + privacy.withheld(inside, outside)
   Campus { contact: listed.contact, ttl: listed.ttl, inside, outside, reservations, warnings }

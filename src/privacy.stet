@@ -1,6 +1,6 @@
 // Decides what the outside world may see.
 import addr { Addr, Net }
-import ./inventory { Contact, Host, Network, Zone }
+import ./inventory { Contact, Extra, Host, Network, Zone }
 import ./names { Name }
 import ./problems { Problem }
 import ./reverse
@@ -216,11 +216,28 @@ pub fn exposures(inside: View, contact: Contact) -> List<Problem> {
       every done in published[..at] { not spells_a_secret(inside, done.1) }
     }
 
-    secret = names.closest(secrets, name) else continue
-    found.push(Problem {
-      line,
-      message: "publishing {name} would reveal {secret}, which is private on line {secrets[secret]}",
-    })
+    message = name_exposure(secrets, name) else continue
+    found.push(Problem { line, message })
+  }
+
+  found
+}
+
+// Says why this name can't be published, if it's at or below a private one.
+fn name_exposure(secrets: Secrets, name: Name) -> Text? {
+  secret = try names.closest(secrets, name)
+  "publishing {name} would reveal {secret}, which is private on line {secrets[secret]}"
+}
+
+// Returns a problem for each secret that a public mail, service or text line would give away.
+pub fn exposing_extras(inside: View) -> List<Problem> {
+  if inside.extras.is_empty() { return [] }  // A large campus's secrets take a while to list.
+  secrets = private_names(inside)
+  var found = List<Problem>()
+  for _, extra in inside.extras {
+    if extra.visibility is :private { continue }
+    message = name_exposure(secrets, extra.name) else continue
+    found.push(Problem { line: extra.line, message })
   }
 
   found
@@ -420,7 +437,21 @@ fn add_shown_aliases(edit outside: View, inside: View) {
   }
 }
 
-// The inside view has to be free of `exposures`, or a public name could be left with no zone.
+fn add_shown_extras(edit outside: View, inside: View) {
+  for _, extra in inside.extras {
+    if extra.visibility is :private { continue }
+    if extra.content.target() is some(target)
+        and inside.hosts.has(target)
+        and not outside.hosts.has(target) {
+      continue
+    }
+
+    outside.add_extra(extra) catch _ { panic("a public record fits outside as it did inside") }
+  }
+}
+
+// The inside view has to be free of `exposures` and `exposing_extras`, or a public name could be
+// left with no zone.
 pub fn outside_view(inside: View) -> View {
   claim shows_only_public(inside, result)
   claim shows_all_public(inside, result)
@@ -429,6 +460,7 @@ pub fn outside_view(inside: View) -> View {
   var outside = View.new(shown_zones(inside, hidden_zones))
   add_shown_hosts(edit outside, inside, hidden_zones)
   add_shown_aliases(edit outside, inside)
+  add_shown_extras(edit outside, inside)
   outside
 }
 
@@ -462,7 +494,25 @@ pub fn unserved_zones(outside: View) -> List<Problem> {
   })
 }
 
-// Returns a warning for each host or alias that's marked public, but had to stay inside.
+// Returns a problem for each public mail line whose name has no MX record outside. A sender would
+// then try the name's own address, or give up.
+pub fn stray_mail(inside: View, outside: View) -> List<Problem> {
+  var served = Set<Name>()
+  for _, extra in outside.extras {
+    if extra.content is :mail(_, _) { served.add(extra.name) }
+  }
+
+  inside.extras.filter_map((_, extra) => {
+    :mail(_, target) = extra.content else return none
+    if extra.visibility is :private or served.has(extra.name) { return none }
+    Problem {
+      line: extra.line,
+      message: "mail for {extra.name} would go astray, as the outside can't see {target} or any other target",
+    }
+  })
+}
+
+// Returns a warning for each host, alias or record that's marked public, but had to stay inside.
 pub fn withheld(inside: View, outside: View) -> List<Problem> {
   hosts = inside.hosts.filter_map((name, host) => {
     if host.visibility is :private or outside.hosts.has(name) { return none }
@@ -474,5 +524,11 @@ pub fn withheld(inside: View, outside: View) -> List<Problem> {
     Problem { line: alias.line, message: "{name} stays inside, as its host {alias.target} does" }
   })
 
-  hosts + aliases
+  extras = inside.extras.filter_map((key, extra) => {
+    if extra.visibility is :private or outside.extras.has(key) { return none }
+    target = extra.content.target() else panic("only its target keeps a public record inside")
+    Problem { line: extra.line, message: "this record stays inside, as its target {target} does" }
+  })
+
+  hosts + aliases + extras
 }

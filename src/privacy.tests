@@ -233,3 +233,74 @@ test "a public network is refused if it lies in a private one, and not if it's n
     }
   }
 }
+
+test "a private mail line hides its record, and not its name" {
+  whole = campus_of([
+    "mail x.example.edu private 5 mx.example.net",
+    "mail x.example.edu public 10 post.example.edu",
+    "alias post.example.edu private mx.x.example.edu",
+    "host mx.x.example.edu public 192.0.2.25",
+    office,
+  ])
+  expect records_in(whole.outside, "example.edu")[2..]
+    == ["x MX 10 mx.x.example.edu.", "mx.x A 192.0.2.25"]
+  expect whole.warnings == []
+}
+
+test "a public record can't be at or below a private name" {
+  secret = each(
+    "host x.example.edu private 192.0.2.2",
+    "zone x.example.edu private ns.example.net",
+    "alias x.example.edu private ns1.example.edu",
+  )
+  (keyword, owner, rest) = each(
+    ("mail", "x.example.edu", "10 mx.example.net"),
+    ("mail", "a.x.example.edu", "10 mx.example.net"),
+  )
+  if secret.starts_with("alias {owner} ") {
+    expect errors_in([secret, "{keyword} {owner} {each("public", "private")} {rest}", office])
+      == ["in:2: error: x.example.edu is an alias on line 1, so it can have no other record"]
+    return
+  }
+
+  expect errors_in([secret, "{keyword} {owner} public {rest}", office])
+    == ["in:2: error: publishing {owner} would reveal x.example.edu, which is private on line 1"]
+  expect errors_in([secret, "{keyword} {owner} private {rest}", office]) == []
+}
+
+// The outside can see none of a, b, c and d.
+const hidden_targets = """
+  host a.example.edu private 192.0.2.2
+  host b.example.edu public 198.51.100.1
+  host c.example.edu public 10.0.0.1
+  alias d.example.edu public a.example.edu
+  zone 198.51.100.0/24 private ns.example.net
+  """
+
+test "a public record stays inside with its target, and gets a warning" {
+  (target, host) = each(("a", "a"), ("b", "b"), ("c", "c"), ("d", "a"))
+  whole = campus_of([
+    "mail example.edu public 10 {target}.example.edu",
+    "mail example.edu public 20 mx.example.net",
+    hidden_targets,
+  ])
+  expect records_in(whole.outside, "example.edu")[1..] == ["@ MX 20 mx.example.net."]
+  expect warnings(whole.warnings)[0]
+    == "in:1: warning: this record stays inside, as its target {host}.example.edu does"
+}
+
+test "public mail lines are refused if their name is left with no MX outside" {
+  astray = "error: mail for example.edu would go astray, as the outside can't see"
+  expect errors_in([
+    "mail example.edu public 10 a.example.edu",
+    "mail example.edu private 15 mx.example.net",
+    "mail example.edu public 20 c.example.edu",
+    "mail other.example.edu public 10 mx.example.net",
+    hidden_targets,
+  ])
+    == [
+      "in:1: {astray} a.example.edu or any other target",
+      "in:3: {astray} c.example.edu or any other target",
+    ]
+  expect errors_in(["mail example.edu private 10 a.example.edu", hidden_targets]) == []
+}
