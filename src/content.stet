@@ -3,25 +3,30 @@ import ./names { Name }
 
 pub table Kind | record_type: Str {
   mail         | "MX"
+  service      | "SRV"
 }
 
-pub type Content = | mail(preference: u16, target: Name)
+pub data Service { priority: u16, weight: u16, port: u16 }
+
+pub type Content = mail(preference: u16, target: Name) | service(Service, target: Name)
 
 pub fn Content.kind(self) -> Kind {
   match self {
     :mail(_, _) => :mail
+    :service(_, _) => :service
   }
 }
 
 pub fn Content.target(self) -> Name? {
   match self {
-    :mail(_, target) => target
+    :mail(_, target) | :service(_, target) => target
   }
 }
 
 pub fn Content.with_target(self, target: Name) -> Content {
   match self {
     :mail(preference, _) => :mail(preference, target)
+    :service(service, _) => :service(service, target)
   }
 }
 
@@ -29,6 +34,7 @@ pub fn Content.with_target(self, target: Name) -> Content {
 pub fn Content.value(self) -> Text {
   match self {
     :mail(preference, target) => "{preference} {target}."
+    :service(service, target) => "{service.priority} {service.weight} {service.port} {target}."
   }
 }
 
@@ -36,6 +42,7 @@ pub fn Content.value(self) -> Text {
 pub fn Content.sort_key(self) -> (Int, u16, Text) {
   rank = match self {
     :mail(preference, _) => preference
+    :service(service, _) => service.priority
   }
 
   (Int(@kind()), rank, @value())

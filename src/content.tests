@@ -59,7 +59,7 @@ test "a record's name is in a forward zone, and isn't an alias's" {
 }
 
 test "a target is a host, an alias, or an outside name that a server could have" {
-  start = "mail example.edu private 10"
+  start = each("mail example.edu private 10", "service _a._tcp.example.edu private 0 0 1")
   for target in ["gone.example.edu", "example.edu"] {
     expect error_in("{start} {target}") == "the target {target} needs a host or an alias line"
   }
@@ -81,4 +81,50 @@ test "the later of two lines that make the same record is refused" {
     "mail Example.edu. {each("public", "private")} 010 mx.example.edu",
     relay,
   ]) == ["in:2: error: example.edu gets the same record from line 1"]
+}
+
+test "a service has its priority, weight, port and target, in any order of lines" {
+  lines = [
+    "service _LDAP._tcp.dc._msdcs.example.edu public 10 0 65535 ldap.example.net",
+    "service _ldap._tcp.dc._msdcs.example.edu public 9 2 389 smtp.example.edu",
+    "service _ldap._tcp.dc._msdcs.example.edu public 9 2 636 mx.example.edu",
+    relay,
+  ]
+  records = records_in(campus_of(lines).outside, "example.edu")
+  expect records[1..4] == [
+    "_ldap._tcp.dc._msdcs SRV 9 2 389 mx.example.edu.",
+    "_ldap._tcp.dc._msdcs SRV 9 2 636 mx.example.edu.",
+    "_ldap._tcp.dc._msdcs SRV 10 0 65535 ldap.example.net.",
+  ]
+  expect records_in(campus_of(lines.reversed()).outside, "example.edu") == records
+}
+
+test "a service line has three numbers from 0 to 65535" {
+  expect error_in("service _a._tcp.example.edu public 0 389 mx.example.edu")
+    == "write this line as: service NAME public|private PRIORITY WEIGHT PORT TARGET"
+  numbers = each("65536 0 0", "0 65536 0", "0 0 65536")
+  expect error_in("service _a._tcp.example.edu public {numbers} mx.example.edu")
+    == "expected a number from 0 to 65535, but found '65536'"
+}
+
+test "a service's first two labels begin with an underscore" {
+  name = each(
+    "a._tcp.example.edu",
+    "_a.tcp.example.edu",
+    "a_._tcp.example.edu",
+    "a._b._c.example.edu",
+    "_a",
+  )
+  expect error_in("service {name} public 0 0 1 mx.example.edu")
+    == "expected a name such as _ldap._tcp.example.edu, but found '{name}'"
+}
+
+test "no other name has an underscore" {
+  line = each(
+    "mail a_b.example.edu public 10 mx.example.edu",
+    "host a_b.example.edu public 192.0.2.1",
+    "alias a_b.example.edu public mx.example.edu",
+    "zone a_b.example.edu public mx.example.edu",
+  )
+  expect error_in(line) == "expected a name such as www.example.edu, but found 'a_b.example.edu'"
 }

@@ -1,6 +1,6 @@
 // Reads the inventory's text. Each line is checked by itself here, and not against the others.
 import addr { Addr, Net }
-import ./content { Content }
+import ./content { Content, Service }
 import ./mac { Mac }
 import ./names { Name }
 import ./problems { Problem, Rejected }
@@ -93,13 +93,27 @@ fn usage(form: Str) -> BadLine { BadLine { message: "write this line as: {form}"
 
 fn has_repeats<T: Key + Copy>(items: [T]) -> Bool { Set.of(items).size < items.size }
 
-fn parse_name(word: Str) -> Name {
-  name = names.parse(word) else fail expected("a name such as www.example.edu", word)
+fn forward_name(take name: Name) -> Name {
   if reverse.is_reserved(name) {
     fail BadLine { message: "{name} is a reverse name. Write a reverse zone as its network" }
   }
 
   name
+}
+
+fn parse_name(word: Str) -> Name {
+  forward_name(names.parse(word) else fail expected("a name such as www.example.edu", word))
+}
+
+fn parse_service_name(word: Str) -> Name {
+  if names.parse_with_underscores(word) is some(name)
+      and name.labels[..] is [.., protocol, service]
+      and protocol.starts_with("_")
+      and service.starts_with("_") {
+    return forward_name(name)
+  }
+
+  fail expected("a name such as _ldap._tcp.example.edu", word)
 }
 
 fn parse_zone_name(word: Str) -> Name {
@@ -233,6 +247,25 @@ fn parse_mail(line: Int, words: [Str]) -> Extra {
   }
 }
 
+fn parse_service(line: Int, words: [Str]) -> Extra {
+  [name, visibility, priority, weight, port, target] =
+    words else fail usage("service NAME public|private PRIORITY WEIGHT PORT TARGET")
+
+  Extra {
+    line,
+    name: parse_service_name(name),
+    visibility: parse_visibility(visibility),
+    content: :service(
+      Service {
+        priority: parse_number(priority),
+        weight: parse_number(weight),
+        port: parse_number(port),
+      },
+      parse_name(target),
+    ),
+  }
+}
+
 // Returns none for a line that's blank or only a comment. A comment may be in any encoding.
 fn parse_line(line: Int, bytes: [u8]) -> Entry? {
   claim if succeeds and result is some(:host(host)) { gives_own_addresses(host) }
@@ -255,7 +288,8 @@ fn parse_line(line: Int, bytes: [u8]) -> Entry? {
     "host" => :host(parse_host(line, words[1..]))
     "alias" => :alias(parse_alias(line, words[1..]))
     "mail" => :extra(parse_mail(line, words[1..]))
-    else => fail expected("contact, ttl, zone, department, host, alias or mail", words[0])
+    "service" => :extra(parse_service(line, words[1..]))
+    else => fail expected("contact, ttl, zone, department, host, alias, mail or service", words[0])
   }
 }
 

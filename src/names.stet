@@ -10,20 +10,28 @@ pub Name is Shown {
   fn text(self) -> Text { @labels.reversed().join(".") }
 }
 
-fn is_label(label: Str) -> Bool {
+const hyphen_or_underscore = ascii_set("-_")
+
+fn is_label(label: Str, marks: AsciiSet) -> Bool {
   1 <= label.size <= max_label_bytes
-    and label.bytes.all(byte => byte.is_letter() or byte.is_digit() or byte == '-')
+    and label.bytes.all(byte => byte.is_letter() or byte.is_digit() or marks.has(byte))
     and not label.starts_with("-")
     and not label.ends_with("-")
 }
 
-// Reads a full host name, in either case and with or without a final dot. The last label can't be a
-// number, so an address is never mistaken for a name.
-pub fn parse(text: Str) -> Name? {
+// Reads a full host name.
+pub fn parse(text: Str) -> Name? { parse_with(text, "-") }
+
+// Reads a service's or a text's name, such as _dmarc.example.edu.
+pub fn parse_with_underscores(text: Str) -> Name? { parse_with(text, hyphen_or_underscore) }
+
+// A name may be in either case, and with or without a final dot. The last label can't be a number,
+// so an address is never mistaken for a name.
+fn parse_with(text: Str, marks: AsciiSet) -> Name? {
   plain = text.trim_suffix(".").lower_ascii()
   if plain.size > max_name_bytes { return none }
   labels = plain.split('.').map(label => copy label).reversed()
-  if not labels.all(label => is_label(label)) { return none }
+  if not labels.all(label => is_label(label, marks)) { return none }
   if labels[0].bytes.all(byte => byte.is_digit()) { return none }
   Name { labels }
 }

@@ -256,6 +256,7 @@ test "a public record can't be at or below a private name" {
   (keyword, owner, rest) = each(
     ("mail", "x.example.edu", "10 mx.example.net"),
     ("mail", "a.x.example.edu", "10 mx.example.net"),
+    ("service", "_a._tcp.x.example.edu", "0 0 1 a.example.net"),
   )
   if secret.starts_with("alias {owner} ") {
     expect errors_in([secret, "{keyword} {owner} {each("public", "private")} {rest}", office])
@@ -279,8 +280,9 @@ const hidden_targets = """
 
 test "a public record stays inside with its target, and gets a warning" {
   (target, host) = each(("a", "a"), ("b", "b"), ("c", "c"), ("d", "a"))
+  start = each("mail example.edu public 10", "service _a._tcp.example.edu public 0 0 1")
   whole = campus_of([
-    "mail example.edu public 10 {target}.example.edu",
+    "{start} {target}.example.edu",
     "mail example.edu public 20 mx.example.net",
     hidden_targets,
   ])
