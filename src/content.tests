@@ -50,7 +50,7 @@ test "a mail line has a preference from 0 to 65535" {
 }
 
 test "a record's name is in a forward zone, and isn't an alias's" {
-  (keyword, rest) = ("mail", "private 10 mx.example.edu")
+  (keyword, rest) = each(("mail", "private 10 mx.example.edu"), ("text", `private "a"`))
   expect error_in("{keyword} example.org {rest}") == "example.org isn't in any zone"
   expect error_in("{keyword} 10.in-addr.arpa {rest}\nzone 10.0.0.0/8 public ns.example.net")
     .starts_with("10.in-addr.arpa is a reverse name")
@@ -127,4 +127,58 @@ test "no other name has an underscore" {
     "zone a_b.example.edu public mx.example.edu",
   )
   expect error_in(line) == "expected a name such as www.example.edu, but found 'a_b.example.edu'"
+}
+
+test "a text is kept exactly, and a comment only starts outside its quotes" {
+  quoted = each(`" "`, `"#"`, `"\\"`, `"\""`, `" Room #4,  \"Old Hall\" \\ 7 ; serial"`)
+  ending = each("", " \r", "#", "\t# a \"caf\u{e9}\" \\")
+  outside = campus_of(["text\t_A_.example.edu  public {quoted}{ending}"]).outside
+  expect outside.extras.map((_, extra) => "{extra.name} {extra.content.value()}")
+    == ["_a_.example.edu {quoted}"]
+}
+
+test "a name's texts follow its mail, in any order of lines, and their case counts" {
+  lines = [
+    `text example.edu public "a"`,
+    `text example.edu public "A"`,
+    "mail example.edu public 10 mx.example.net",
+  ]
+  records = records_in(campus_of(lines).outside, "example.edu")
+  expect records[1..] == ["@ MX 10 mx.example.net.", `@ TXT "A"`, `@ TXT "a"`]
+  expect records_in(campus_of(lines.reversed()).outside, "example.edu") == records
+  expect errors_in([lines[0], `text example.edu private "a"`])
+    == ["in:2: error: example.edu gets the same record from line 1"]
+}
+
+fn error_in_text(rest: Str) -> Text { error_in("text example.edu private {rest}") }
+
+test "a text is one quoted string of printable ASCII, with just two escapes" {
+  for rest in ["", "a", `a "b"`, `# "a"`] {
+    expect error_in_text(rest) == `write this line as: text NAME public|private "TEXT"`
+  }
+
+  for rest in [`"`, `"a\"`, `"a # b`, "\"a\r"] {
+    expect error_in_text(rest) == "the text has no closing quote"
+  }
+
+  for rest in [`"a" "b"`, `"a"b`, `"a\\""`] {
+    expect error_in_text(rest) == "only a comment can follow the text's closing quote"
+  }
+
+  for rest in [`"\n"`, `"\065"`, `"\;"`, `"a\`] {
+    expect error_in_text(rest) == `the only escapes in a text are \" and \\`
+  }
+
+  for character in ["\t", "\u{0}", "\u{1f}", "\u{7f}", "\u{e9}", "#\u{e9}"] {
+    expect error_in_text("\"{character}\"") == "a text can only have printable ASCII characters"
+  }
+}
+
+test "a text has 1 to 4,000 characters, where an escape counts as one" {
+  character = each("a", `\"`, `\\`)
+  expect error_in_text("\"{character.repeat(each(1, 4000))}\"") == ""
+  for size in [0, 4001] {
+    expect error_in_text("\"{character.repeat(size)}\"")
+      == "a text can have 1 to 4000 characters, and this one has {size}"
+  }
 }

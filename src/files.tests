@@ -64,3 +64,41 @@ test "a zone doesn't leave if its serial is in doubt" {
   _ = last.swap_remove("inside/example.org.zone")
   expect of_campus(campus_of([]), last, 60) fails LostSerial { .. }
 }
+
+test "no text adds a record or disturbs a serial" (pieces: List<u8>) {
+  odd = [
+    `\"`,
+    `\\`,
+    " 7 ; serial",
+    ")",
+    "(",
+    "#",
+    " a IN A 192.0.2.1",
+    "$INCLUDE a",
+    "a".repeat(250),
+  ]
+  text = pieces.first_items(15).map(piece => odd[Int(piece) % odd.size]).join("")
+  whole = campus_of(["text example.edu public \"{text} 9 ; serial\""])
+  built = of_campus(whole, Files(), 50)
+  path = "outside/example.edu.zone"
+  expect built[path].strip_prefix(of_campus(campus_of([]), Files(), 50)[path]) is some(added)
+    and added.count("\n") == 1
+  expect zone_file.serial_in(built[path]) == 50
+  expect of_campus(whole, built, 60) == built
+}
+
+test "adding or removing a private mail, service or text line changes nothing outside" {
+  public = "mail example.edu public 10 mx.example.net\ntext example.edu public \"b\""
+  private = each(
+    "mail example.edu private 5 mx.example.net",
+    "service _a._tcp.example.edu private 0 0 1 a.example.net",
+    `text example.edu private "a"`,
+  )
+  first = of_campus(campus_of([public]), Files(), 50)
+  second = of_campus(campus_of([private, public]), first, 60)
+  third = of_campus(campus_of([public]), second, 70)
+  for later in [second, third] {
+    expect later.keys() == first.keys()
+    expect later.keys().filter(path => later[path] != first[path]) == ["inside/example.edu.zone"]
+  }
+}

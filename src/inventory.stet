@@ -5,6 +5,7 @@ import ./mac { Mac }
 import ./names { Name }
 import ./problems { Problem, Rejected }
 import ./reverse
+import ./txt { Txt }
 
 const default_ttl = 3600
 
@@ -114,6 +115,11 @@ fn parse_service_name(word: Str) -> Name {
   }
 
   fail expected("a name such as _ldap._tcp.example.edu", word)
+}
+
+fn parse_text_name(word: Str) -> Name {
+  name = names.parse_with_underscores(word)
+  forward_name(name else fail expected("a name such as _dmarc.example.edu", word))
 }
 
 fn parse_zone_name(word: Str) -> Name {
@@ -266,6 +272,50 @@ fn parse_service(line: Int, words: [Str]) -> Extra {
   }
 }
 
+// Reads all of a line that follows an opening quote.
+fn parse_quoted(bytes: [u8]) -> Txt {
+  var text = "", rest = bytes
+  while not rest.starts_with(`"`) {
+    (byte, size) = match rest {
+      [] => fail BadLine { message: "the text has no closing quote" }
+      ['\\', '"' | '\\', ..] => (rest[1], 2)
+      ['\\', ..] => fail BadLine { message: `the only escapes in a text are \" and \\` }
+      [first, ..] => (first, 1)
+    }
+
+    if not txt.is_printable(byte) {
+      fail BadLine { message: "a text can only have printable ASCII characters" }
+    }
+
+    text.push(byte)
+    rest = rest[size..]
+  }
+
+  if rest[1..].trim() is not [] | ['#', ..] {
+    fail BadLine { message: "only a comment can follow the text's closing quote" }
+  }
+
+  Txt.of(text) else fail BadLine {
+    message: "a text can have 1 to {txt.max_size} characters, and this one has {text.size}",
+  }
+}
+
+// The words stop at any #, and have lost their spacing, so the text is read from the line's bytes.
+fn parse_text(line: Int, words: [Str], bytes: [u8]) -> Extra {
+  if words is [name, visibility, opening, ..]
+      and opening.starts_with(`"`)
+      and bytes.cut('"') is (_, some(quoted)) {
+    return Extra {
+      line,
+      name: parse_text_name(name),
+      visibility: parse_visibility(visibility),
+      content: :text(parse_quoted(quoted)),
+    }
+  }
+
+  fail usage(`text NAME public|private "TEXT"`)
+}
+
 // Returns none for a line that's blank or only a comment. A comment may be in any encoding.
 fn parse_line(line: Int, bytes: [u8]) -> Entry? {
   claim if succeeds and result is some(:host(host)) { gives_own_addresses(host) }
@@ -289,7 +339,9 @@ fn parse_line(line: Int, bytes: [u8]) -> Entry? {
     "alias" => :alias(parse_alias(line, words[1..]))
     "mail" => :extra(parse_mail(line, words[1..]))
     "service" => :extra(parse_service(line, words[1..]))
-    else => fail expected("contact, ttl, zone, department, host, alias, mail or service", words[0])
+    "text" => :extra(parse_text(line, words[1..], bytes.trim()))
+    else =>
+      fail expected("contact, ttl, zone, department, host, alias, mail, service or text", words[0])
   }
 }
 

@@ -1,6 +1,7 @@
 // Decides what the outside world may see.
 import addr { Addr, Net }
 import ./inventory { Contact, Extra, Host, Network, Zone }
+import ./mentions
 import ./names { Name }
 import ./problems { Problem }
 import ./reverse
@@ -229,15 +230,42 @@ fn name_exposure(secrets: Secrets, name: Name) -> Text? {
   "publishing {name} would reveal {secret}, which is private on line {secrets[secret]}"
 }
 
+// Says why this address can't be published, if it's a private host's or has to stay inside.
+fn address_exposure(inside: View, hidden_zones: Secrets, address: Addr) -> Text? {
+  proved require lists_private_zones(inside, hidden_zones)
+
+  if inside.holder(address) is some(host) and host.visibility is :private {
+    return "publishing {address} would reveal the address of {host.name}, which is private on line {host.line}"
+  }
+
+  if is_address_shown(inside, hidden_zones, address) { return none }
+  "{address} can't be published, as it's unrouted or in a private network"
+}
+
+// Returns a message for each secret that this text would give away.
+fn text_exposures(inside: View, secrets: Secrets, hidden_zones: Secrets, text: Str) -> List<Text> {
+  proved require lists_private_zones(inside, hidden_zones)
+
+  mentions.names_in(text).filter_map(name => name_exposure(secrets, name))
+    + mentions.addresses_in(text)
+      .filter_map(address => address_exposure(inside, hidden_zones, address))
+}
+
 // Returns a problem for each secret that a public mail, service or text line would give away.
 pub fn exposing_extras(inside: View) -> List<Problem> {
   if inside.extras.is_empty() { return [] }  // A large campus's secrets take a while to list.
   secrets = private_names(inside)
+  hidden_zones = private_zones(inside)
   var found = List<Problem>()
   for _, extra in inside.extras {
     if extra.visibility is :private { continue }
-    message = name_exposure(secrets, extra.name) else continue
-    found.push(Problem { line: extra.line, message })
+    if name_exposure(secrets, extra.name) is some(message) {
+      found.push(Problem { line: extra.line, message })
+    }
+
+    :text(text) = extra.content else continue
+    messages = text_exposures(inside, secrets, hidden_zones, text)
+    found.append(messages.map(message => Problem { line: extra.line, message }))
   }
 
   found

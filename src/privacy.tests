@@ -257,6 +257,7 @@ test "a public record can't be at or below a private name" {
     ("mail", "x.example.edu", "10 mx.example.net"),
     ("mail", "a.x.example.edu", "10 mx.example.net"),
     ("service", "_a._tcp.x.example.edu", "0 0 1 a.example.net"),
+    ("text", "_a.x.example.edu", `"a"`),
   )
   if secret.starts_with("alias {owner} ") {
     expect errors_in([secret, "{keyword} {owner} {each("public", "private")} {rest}", office])
@@ -305,4 +306,50 @@ test "public mail lines are refused if their name is left with no MX outside" {
       "in:3: {astray} c.example.edu or any other target",
     ]
   expect errors_in(["mail example.edu private 10 a.example.edu", hidden_targets]) == []
+}
+
+fn errors_for_text(visibility: Str, text: Str) -> List<Text> {
+  errors_in([
+    "text example.edu {visibility} \"{text}\"",
+    "host vault.example.edu private 192.0.2.5 2001:db8::5",
+    "alias dir.example.edu private ns1.example.edu",
+    "zone lan private ns1.example.edu",
+    "zone 192.0.2.64/26 private ns1.example.edu",
+    "zone 2001:db8:1::/48 private ns1.example.edu",
+    "zone 10.1.0.0/16 public ns1.example.edu",
+    `text note.example.edu private "a"`,
+    office,
+  ])
+}
+
+test "a public text can't have a word at or below a private name" {
+  (secret, line) = each(("vault.example.edu", 2), ("dir.example.edu", 3), ("lan", 4))
+  word = each("", "a.", "_a.", "-.", "a..", "a".repeat(64) + ".", "a.".repeat(200)) + secret
+  text = "v=spf1 a:.{word.upper_ascii()}. -all"
+  expect errors_for_text("public", text)
+    == ["in:1: error: publishing {word} would reveal {secret}, which is private on line {line}"]
+  expect errors_for_text("private", text) == []
+}
+
+test "a public text can't have a private host's address, even across two strings" {
+  (word, address) = each(("ip4:192.0.2.5", "192.0.2.5"), ("ip6:2001:DB8:0::5", "2001:db8::5"))
+  text = " ".repeat(each(0, 247)) + word + each("", "/24")
+  expect errors_for_text("public", text) == [
+    "in:1: error: publishing {address} would reveal the address of vault.example.edu, which is private on line 2",
+  ]
+  expect errors_for_text("private", text) == []
+}
+
+test "a public text can't have an address that stays inside, even if no host has it" {
+  address = each("192.0.2.64", "10.0.0.0", "127.0.0.1", "2001:db8:1::", "fd00::1", "::1")
+  expect errors_for_text("public", "ip{if address.has(':') { 6 } else { 4 }}:{address}/8")
+    == ["in:1: error: {address} can't be published, as it's unrouted or in a private network"]
+}
+
+test "a public text may have what's public, or only looks like a secret" {
+  expect errors_for_text(
+    "public",
+    "myvault.example.edu _vault.example.edu vault.example.edu.example.net vault note.example.edu"
+      + " 192.0.2.1 192.0.2.50 192.0.2.0/24 10.1.0.5 ip6:2001:db8::50 ip6:2001:db8::/32",
+  ) == []
 }

@@ -120,6 +120,8 @@ pub fn View.add_extra(edit self, extra: Extra) {
   @extras[key] = extra
 }
 
+pub fn View.holder(self, address: Addr) -> read Host? { @hosts.get(try @holders.get(address)) }
+
 pub fn View.reverse_zone(self, address: Addr) -> read Zone? {
   claim (result is not none) == any zone, _ in @zones { reverse.covers(zone, address) }
 
