@@ -4,6 +4,7 @@ import error
 import io
 import printf
 import ./campus { Campus }
+import ./content { Kind }
 import ./files { Foreign, LostSerial, Twice }
 import ./inventory
 import ./output
@@ -41,17 +42,26 @@ fn load(file: cli.File) -> Campus {
   whole
 }
 
-fn view_summary(title: Str, shown: View) -> Text {
-  counts = [
+fn view_summary(title: Str, shown: View, has_extras: Bool) -> Text {
+  var counts: List<Text> = [
     shown.zones.size.with_noun("zone", "zones"),
     shown.hosts.size.with_noun("host", "hosts"),
     shown.aliases.size.with_noun("alias", "aliases"),
   ]
+  if has_extras {
+    for kind in Kind.all {
+      count = shown.extras.count((_, extra) => extra.content.kind() == kind)
+      counts.push("{count} {kind.record_type}")
+    }
+  }
+
   "{title}: {counts.join(", ")}"
 }
 
 fn summary(whole: Campus) -> Text {
-  views = Audience.all.map(audience => view_summary(audience.name, whole.seen_from(audience)))
+  has_extras = not whole.inside.extras.is_empty()
+  views =
+    Audience.all.map(audience => view_summary(audience.name, whole.seen_from(audience), has_extras))
   fixed = whole.reservations.size.with_noun("fixed address", "fixed addresses")
   "{views.join("\n")}\ndhcp: {fixed}"
 }

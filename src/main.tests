@@ -306,3 +306,130 @@ test "a mistake is printed once, however many zones its line makes" with scenari
     expect run_command("check in") == CommandResult { exit_code: 1, stderr }
   })
 }
+
+const mail_campus = """
+  contact dns.admin@example.edu
+  zone example.edu public ns1.example.edu
+  zone 192.0.2.0/24 public ns1.example.edu
+  zone 2001:db8::/32 public ns1.example.edu
+  host ns1.example.edu public 192.0.2.1
+  host mx.example.edu public 192.0.2.25
+  host vault.example.edu private 192.0.2.5 2001:db8::5
+  alias smtp.example.edu public mx.example.edu
+
+  """
+
+// These lines count from 9.
+fn run_with_lines(command: Str, lines: [Str]) -> CommandResult {
+  write_file("in", mail_campus + lines.join("\n"))
+  run_command(command)
+}
+
+fn counts(inside: Str, outside: Str) -> Text {
+  "inside: {inside}\noutside: {outside}\ndhcp: 0 fixed addresses\n"
+}
+
+// Returns the values of a built zone's records of one type.
+fn values_in(zone: Str, kind: Str) -> List<Text> {
+  text = read_file("out/{zone}.zone") else panic("it was built")
+  text.lines().filter_map(line => line.cut_text(" IN {kind} ").1.map(value => copy value.trim()))
+}
+
+test "each view gets its mail, service and text records, and counts them" with scenarios {
+  with_tool(() => {
+    built = run_with_lines("build in out", [
+      "department cs.example.edu public ns1.example.edu",
+      "mail example.edu public 10 smtp.example.edu",
+      "mail example.edu public 20 mx.example.net",
+      "mail example.edu private 5 vault.example.edu",
+      "mail cs.example.edu public 65535 mx.example.edu",
+      "service _submission._tcp.example.edu public 0 1 587 smtp.example.edu",
+      "service _ldap._tcp.dc._msdcs.example.edu private 0 100 389 vault.example.edu",
+      `text example.edu public "v=spf1 mx ip4:192.0.2.0/24 ip6:2001:db8::/32 -all"`,
+      `text _dmarc.example.edu public "v=DMARC1; p=reject"`,
+    ])
+    stdout = counts(
+      "4 zones, 3 hosts, 1 alias, 4 MX, 2 SRV, 2 TXT",
+      "4 zones, 2 hosts, 1 alias, 3 MX, 1 SRV, 2 TXT",
+    )
+    expect built == CommandResult { stdout }
+    expect values_in("inside/example.edu", "MX")
+      == ["5 vault.example.edu.", "10 mx.example.edu.", "20 mx.example.net."]
+    expect values_in("outside/example.edu", "MX") == ["10 mx.example.edu.", "20 mx.example.net."]
+    for folder in ["inside", "outside"] {
+      expect values_in("{folder}/departments/cs.example.edu", "MX") == ["65535 mx.example.edu."]
+    }
+  })
+}
+
+test "both views have the three counts, even if the only line is private" with scenarios {
+  with_tool(() => {
+    expect run_with_lines("check in", [`text example.edu private "a"`]).stdout == counts(
+      "3 zones, 3 hosts, 1 alias, 0 MX, 0 SRV, 1 TXT",
+      "3 zones, 2 hosts, 1 alias, 0 MX, 0 SRV, 0 TXT",
+    )
+  })
+}
+
+test "texts are built as quoted strings" with scenarios {
+  (first, second) = ("A".repeat(254) + `\"`, "b".repeat(45))
+  room = `"Room #4,  \"Old Hall\" \\ 7 ; serial"`
+  harmless = `"myvault.example.edu vault.example.edu.example.net ip4:192.0.2.50 ip6:2001:db8::50"`
+  with_tool(() => {
+    built = run_with_lines("build in out", [
+      "text s1._domainkey.example.edu public \"{first}{second}\"",
+      "text mx.example.edu public {room} # a comment",
+      "text example.edu public {harmless}",
+      `text example.edu private "backups go to vault.example.edu at 192.0.2.5"`,
+    ])
+    stdout = counts(
+      "3 zones, 3 hosts, 1 alias, 0 MX, 0 SRV, 4 TXT",
+      "3 zones, 2 hosts, 1 alias, 0 MX, 0 SRV, 3 TXT",
+    )
+    expect built == CommandResult { stdout }
+    expect values_in("outside/example.edu", "TXT") == [harmless, "\"{first}\" \"{second}\"", room]
+  })
+}
+
+test "records with hidden targets are built for the inside alone, with warnings" with scenarios {
+  with_tool(() => {
+    built = run_with_lines("build in out", [
+      "alias dir.example.edu private vault.example.edu",
+      "service _ldap._tcp.example.edu public 0 0 389 dir.example.edu",
+      "mail example.edu public 10 mx.example.edu",
+      "mail example.edu public 20 vault.example.edu",
+    ])
+    stdout = counts(
+      "3 zones, 3 hosts, 2 aliases, 2 MX, 1 SRV, 0 TXT",
+      "3 zones, 2 hosts, 1 alias, 1 MX, 0 SRV, 0 TXT",
+    )
+    warning = "warning: this record stays inside, as its target vault.example.edu does"
+    expect built == CommandResult { stdout, stderr: "in:10: {warning}\nin:12: {warning}\n" }
+  })
+}
+
+test "a mail or text line that's refused is an error on that line" with scenarios {
+  (line, lines) = each(
+    (
+      10,
+      """
+        host relay.example.edu public 10.0.0.25
+        mail example.edu public 10 relay.example.edu
+        mail example.edu private 20 mx.example.edu
+        """,
+    ),
+    (9, `text example.edu public "v=spf1 a:VAULT.example.edu. -all"`),
+    (9, `text example.edu public "v=spf1 ip6:2001:DB8:0::5/128 -all"`),
+    (
+      10,
+      "mail example.edu public 10 mx.example.edu\nmail Example.edu. private 10 smtp.example.edu",
+    ),
+    (9, `text smtp.example.edu private "our relay"`),
+  )
+  command = each("check in", "build in out")
+  with_tool(() => {
+    refusal = run_with_lines(command, [lines])
+    expect refusal.exit_code == 1 and refusal.stdout == ""
+    expect refusal.stderr.starts_with("in:{line}: error: ") and refusal.stderr.count("\n") == 1
+  })
+}
