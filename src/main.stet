@@ -51,7 +51,7 @@ fn view_summary(title: Str, shown: View, has_extras: Bool) -> Text {
   if has_extras {
     for kind in Kind.all {
       count = shown.extras.count((_, extra) => extra.content.kind() == kind)
-      counts.push("{count} {kind.record_type}")
+      counts.push("{count.with_commas()} {kind.record_type}")
     }
   }
 

@@ -371,6 +371,13 @@ test "both views have the three counts, even if the only line is private" with s
   })
 }
 
+test "a large count of records has commas, as the other counts do" with scenarios {
+  with_tool(() => {
+    lines = List.filled_by(1000, at => "mail example.edu public {at} mx.example.edu").join("\n")
+    expect run_with_lines("check in", [lines]).stdout.count(", 1,000 MX, 0 SRV, 0 TXT\n") == 2
+  })
+}
+
 test "texts are built as quoted strings" with scenarios {
   (first, second) = ("A".repeat(254) + `\"`, "b".repeat(45))
   room = `"Room #4,  \"Old Hall\" \\ 7 ; serial"`
