@@ -7,15 +7,17 @@ import os
 import random
 import re
 import subprocess
-from collections import namedtuple
+from collections import Counter, namedtuple
 from ipaddress import ip_address, ip_network
 from pathlib import Path
 
 Zone = namedtuple("Zone", "keyword public servers")
 Host = namedtuple("Host", "public addresses cards", defaults=[{}])
 Alias = namedtuple("Alias", "public target")
+Extra = namedtuple("Extra", "keyword name public numbers value")  # The value is a target or a text.
 
 ELSEWHERE = "ns.example.net"
+TYPES = {"mail": "MX", "service": "SRV", "text": "TXT"}
 DOMAINS = ["u.edu", "cs.u.edu", "ai.cs.u.edu", "physics.u.edu", "u.org", "lab.u.org"]
 NETWORKS = {
     "10.0.0.0/8": ["10.in-addr.arpa"],
@@ -123,6 +125,11 @@ def end_of(aliases, name):
     return name
 
 
+def secrets_of(zones, hosts, aliases):
+    return [name for entries in (zones, hosts, aliases) for key, entry in entries.items()
+            if not entry.public for name in zone_names(key)]
+
+
 def outside_of(zones, hosts, aliases):
     def is_shown(address):
         return may_go_outside(zones, address)
@@ -200,6 +207,83 @@ def model(zones, hosts, aliases):
     return records
 
 
+def generate_extras(rng, hosts, aliases):
+    def name():
+        return rng.choice(DOMAINS + list(hosts) + list(aliases)[:1])
+
+    def target():
+        return rng.choice(list(hosts) + list(aliases) + [ELSEWHERE] if rng.random() < 0.95 else DOMAINS + ["a.cs", "a"])
+
+    def piece():
+        address = rng.choice(ADDRESSES)
+        word = rng.choice([name(), f"ip6:{address}" if ":" in address else address, "7 ; serial",
+                           "".join(rng.choices('x"\\#;() ', k=rng.choice([1, 255, 300])))])
+        return rng.choice(["", "", "x", "x..", "a:"]) + rng.choice([word, word.upper()]) + rng.choice(["", ".", "/8"])
+
+    extras, owner = [], name()
+    for keyword in rng.choices(list(TYPES), k=rng.randint(1, 4)):
+        owner, public = rng.choice([owner, name()]), rng.random() < 0.7
+        if keyword == "mail":
+            extras.append(Extra(keyword, owner, public, rng.choice(["0", "65535"]), target()))
+        elif keyword == "service":
+            extras.append(Extra(keyword, f"_a._tcp.{owner}", public, rng.choice(["0 1 2", "2 1 0"]), target()))
+        else:
+            text = " ".join(piece() for _ in range(rng.randint(1, 2)))
+            extras.append(Extra(keyword, rng.choice(["", "_a."]) + owner, public, "", text))
+    if rng.random() < 0.05:
+        extras.append(extras[0]._replace(public=False))
+    return extras
+
+
+def extra_lines(extras):
+    def value(extra):
+        return '"' + re.sub(r'(["\\])', r"\\\1", extra.value) + '"' if extra.keyword == "text" else extra.value
+
+    return "".join(f"{e.keyword} {e.name} {'public' if e.public else 'private'} {e.numbers} {value(e)}\n"
+                   for e in extras)
+
+
+def extra_record(extra, zones, _hosts, aliases):
+    value = extra.value if extra.keyword == "text" else f"{extra.numbers} {end_of(aliases, extra.value)}"
+    return closest(zones, extra.name), extra.name, TYPES[extra.keyword], value
+
+
+def shown_extras(extras, zones, hosts, aliases):
+    hidden = hosts.keys() - outside_of(zones, hosts, aliases)[1].keys()
+    return [e for e in extras if e.public and (e.keyword == "text" or end_of(aliases, e.value) not in hidden)]
+
+
+def refusals(extras, zones, hosts, aliases):
+    """Yields the line and the reason for each refusal."""
+    secrets = secrets_of(zones, hosts, aliases)
+    hidden = {a for h in hosts.values() if not h.public for a in h.addresses}
+    hidden |= {a for a in ADDRESSES if not may_go_outside(zones, a)}
+    records = [extra_record(extra, zones, hosts, aliases) for extra in extras]
+    served = [e.name for e in shown_extras(extras, zones, hosts, aliases) if e.keyword == "mail"]
+    for line, (keyword, name, public, _, value) in enumerate(extras, 1):
+        reasons = {"alias": name in aliases,
+                   "repeat": records[line - 1] in records[:line - 1],
+                   "private name": public and closest(secrets, name),
+                   "astray": public and keyword == "mail" and name not in served}
+        if keyword == "text" and public:
+            words = [run.strip(".") for run in re.findall(r"[-\w.]+", value.lower())]
+            reasons["word"] = any(closest(secrets, word) for word in words)
+            reasons["address"] = hidden & set(words)
+            reasons["ip6"] = hidden & set(re.findall(r"ip6:([0-9a-f:]+)", value.lower()))
+        elif keyword != "text" and value not in hosts and value not in aliases:
+            reasons["no target"] = closest(zones, value)
+            reasons["short target"] = "." not in value or any(f"{value}.{zone}" in hosts for zone in zones)
+        yield from ((line, reason) for reason, applies in reasons.items() if applies)
+
+
+def read_text(value):
+    string = r'"((?:[^"\\]|\\["\\])+)"'
+    assert re.fullmatch(f"{string}( {string})*", value)
+    *full, last = [re.sub(r"\\(.)", r"\1", escaped) for escaped in re.findall(string, value)]
+    assert all(len(part) == 255 for part in full) and len(last) <= 255
+    return "".join(full) + last
+
+
 def read_view(folder, contact):
     records = []
     for path in folder.rglob("*.zone"):
@@ -207,9 +291,10 @@ def read_view(folder, contact):
         zone = heading.split("$ORIGIN ")[1].split(".\n")[0]
         primary, mailbox = heading.split(" SOA ")[1].split(". ")[:2]
         assert mailbox == contact.replace("@", ".")
-        for owner, _, kind, value in map(str.split, body.splitlines()):
-            assert value.endswith(".") == (kind not in ("A", "AAAA"))
-            records.append((zone, zone if owner == "@" else f"{owner}.{zone}", kind, value.rstrip(".")))
+        for owner, _, kind, value in (line.split(maxsplit=3) for line in body.splitlines()):
+            assert value.endswith(".") == (kind not in ("A", "AAAA", "TXT"))
+            value = read_text(value) if kind == "TXT" else value.rstrip(".")
+            records.append((zone, zone if owner == "@" else f"{owner}.{zone}", kind, value))
         assert (zone, zone, "NS", primary) in records
     return records
 
@@ -247,6 +332,11 @@ def check_rules(records):
             assert resolve(records, name) == [("CNAME", target)]
             kinds = {kind for kind, _ in resolve(records, target)}
             assert kinds & {"A", "AAAA", "PTR"} and "CNAME" not in kinds
+        elif kind in ("MX", "SRV"):
+            assert (kind, target) in resolve(records, name)
+            host = target.split()[-1]
+            if closest(DOMAINS, host):
+                assert {kind for kind, _ in resolve(records, host)} & {"A", "AAAA"}
 
 
 def check_privacy(files, zones, hosts, aliases):
@@ -256,8 +346,7 @@ def check_privacy(files, zones, hosts, aliases):
         zone = path.stem
         words |= {zone} | {word.lower().rstrip(".") for word in text.split()}
         words |= {f"{line.split()[0]}.{zone}" for line in text.splitlines()}
-    secrets = [name for entries in (zones, hosts, aliases) for key, entry in entries.items()
-               if not entry.public for name in zone_names(key)]
+    secrets = secrets_of(zones, hosts, aliases)
     assert not any(closest(secrets, word) for word in words)
     for host in hosts.values():
         for address in host.addresses:
@@ -293,7 +382,7 @@ last_serials = {}  # Of each zone that any build has written, by its view and it
 def check_serials(before, after, wanted):
     """A secondary server has the last version that it saw, however many builds ago that was."""
     def by_zone(files):
-        split = {(path.parts[1], path.name): re.split(r"(\d+) ; serial", text) for path, text in files.items()}
+        split = {(path.parts[1], path.name): re.split(r"(\d+) ; serial\n", text) for path, text in files.items()}
         return {zone: (int(serial), start + end) for zone, (start, serial, end) in split.items()}
 
     last = by_zone(before)
@@ -319,6 +408,38 @@ def build(rng, text):
     return run, after
 
 
+outcomes = Counter()  # Of the builds with mail, service and text lines
+
+
+def check_extras(rng, contact, inside, text, extras):
+    """Puts these lines ahead of a valid inventory's text."""
+    def lines_with(message):
+        return {int(line) for line in re.findall(rf"hosts:(\d+): {message}", run.stderr.decode())}
+
+    run, files = build(rng, extra_lines(extras) + text)
+    refused = list(refusals(extras, *inside))
+    assert run.returncode == (1 if refused else 0), (run.stderr, refused)
+    if refused:
+        # Errors come a stage at a time, so some may not show yet.
+        assert set() < lines_with("error") <= {line for line, _ in refused}, (run.stderr, refused)
+        outcomes[refused[0][1]] += len(refused) == 1
+        return
+
+    shown = shown_extras(extras, *inside)
+    withheld = {line for line, extra in enumerate(extras, 1) if extra.public and extra not in shown}
+    assert lines_with("warning: this record") == withheld
+    outcomes["withheld" if withheld else "built"] += 1
+    for folder, view, listed in [("inside", inside, extras), ("outside", outside_of(*inside), shown)]:
+        records = read_view(Path("zones", folder), contact)
+        assert sorted(records) == sorted(model(*view) | {extra_record(extra, *inside) for extra in listed})
+        check_rules(records)
+    check_privacy(files, *inside)
+
+    # It doesn't change a byte outside to delete the lines that stay inside, and shuffle the rest.
+    run, without_secrets = build(rng, extra_lines(rng.sample(shown, len(shown))) + text)
+    assert run.returncode == 0 and outside_files(without_secrets) == outside_files(files), run.stderr
+
+
 built = loops = 0
 for seed in range(2400):
     rng = random.Random(seed)
@@ -326,6 +447,7 @@ for seed in range(2400):
     outside = outside_of(*inside)
     contact = rng.choice(["dns@example.net", "dns@example.net", "dns@u.edu", "A@u.edu"])
     text = inventory_text(rng, contact, *inside)
+    extras = []
     try:
         run, files = build(rng, text)
         assert run.returncode == (0 if is_valid(contact, *inside) else 1), run.stderr
@@ -344,8 +466,14 @@ for seed in range(2400):
         # Deleting all that's private doesn't change a byte outside, so the outside can't depend on it.
         run, without_secrets = build(rng, inventory_text(rng, contact, *outside))
         assert run.returncode == 0 and outside_files(without_secrets) == outside_files(files), run.stderr
+
+        for _ in range(3):
+            extras = generate_extras(rng, *inside[1:])
+            check_extras(rng, contact, inside, text, extras)
     except Exception:
-        print(f"seed {seed}:\n{text}")
+        print(f"seed {seed}:\n{extra_lines(extras)}{text}")
         raise
 print(f"{built} of 2400 inventories were valid, and {loops} had zones that wait for each other")
 assert built >= 300 and loops >= 20
+print(f"With mail, service and text lines: {dict(outcomes)}")
+assert outcomes["built"] >= 300 and len(+outcomes) == 11, "each refusal has to be the only one, some time"

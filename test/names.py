@@ -14,8 +14,11 @@ FORMS = [
     BASE + "alias {} public www.edu\nhost www.edu public 192.0.2.1",
     BASE + "department cs.edu public {0}\nhost {0} public 192.0.2.1",
     BASE.replace("dns@example.net", "d@{}"),
+    BASE + "mail {0} public 10 {0}\nhost {0} public 192.0.2.1",
+    BASE + "service _a._b.{} public 0 0 1 a.example.net",
+    BASE + 'text {} public "a"',
 ]
-LONGEST = [250, 250, 253, 253, 253, 251]
+LONGEST = [250, 250, 253, 253, 253, 251, 253, 247, 253]
 # Words that mean something to a file system, or in the folder
 ODD_NAMES = ["con.edu", "nul.edu", "departments.edu", "a.zone.edu", "a.last.edu", "0.edu"]
 
