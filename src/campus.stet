@@ -22,7 +22,10 @@ pub type Campus {
   claim privacy.shows_all_public(@inside, @outside)
   claim privacy.has_no_exposure(@inside, @contact)
   claim privacy.has_no_exposed_address(@inside) and privacy.has_no_exposed_network(@inside)
+  claim privacy.has_no_exposing_extra(@inside) and privacy.has_no_stray_mail(@inside, @outside)
+  claim privacy.shows_just_public_extras(@inside, @outside)
   claim @inside.knows_its_servers() and names_servers_in_full(@inside)
+  claim names_targets_in_full(@inside)
   claim has_zones_above_departments(@inside)
   claim every _, zone in @outside.zones { not zone.servers.is_empty() }
   claim reach.reaches_every_zone(@inside, :inside) and reach.reaches_every_zone(@outside, :outside)
@@ -86,6 +89,28 @@ spec fn has_just_the_aliases(inside: View, listed: [Alias]) -> Bool {
     }
 }
 
+// Whether this is the line as it's listed, but with an alias's host in place of the alias.
+spec fn is_made_from(by_name: Map<Name, Alias>, held: Extra, listed: Extra) -> Bool {
+  opaque
+  if listed.content.target() is some(target) and by_name.get(target) is some(alias) {
+    held == Extra { ..listed, content: listed.content.with_target(alias.target) }
+      and held.content.target() == alias.target
+  } else {
+    held == listed
+  }
+}
+
+// There are as many records as lines, so no two lines make the same one.
+spec fn has_just_the_extras(inside: View, listed: [Extra]) -> Bool {
+  inside.extras.size == listed.size
+    and (every extra in listed {
+      any _, held in inside.extras { is_made_from(inside.aliases, held, extra) }
+    })
+    and every _, held in inside.extras {
+      any extra in listed { is_made_from(inside.aliases, held, extra) }
+    }
+}
+
 fn zones_by_name(listed: [Zone]) -> Map<Name, Zone> {
   claim if succeeds { has_just_the_zones(result, listed) }
 
@@ -105,7 +130,7 @@ fn zones_by_name(listed: [Zone]) -> Map<Name, Zone> {
 // Each alias is pointed at the host where its chain ends. So a resolver never has a long chain to
 // follow, and an alias doesn't give away the ones that it goes through.
 fn add_aliases(edit inside: View, listed: [Alias]) {
-  proved require inside.aliases.is_empty()
+  proved require inside.aliases.is_empty() and inside.extras.is_empty()
   claim if succeeds { has_just_the_aliases(inside, listed) }
   claim identical(inside.zones, old inside.zones) and identical(inside.hosts, old inside.hosts)
 
@@ -156,14 +181,23 @@ fn add_aliases(edit inside: View, listed: [Alias]) {
 
 // DNS doesn't let a target be an alias (RFC 2181, section 10.3), so its host takes its place.
 fn resolved(by_name: Map<Name, Alias>, extra: Extra) -> Extra {
+  claim is_made_from(by_name, result, extra)
+
   target = extra.content.target() else return extra
   alias = by_name.get(target) else return extra
   Extra { ..extra, content: extra.content.with_target(alias.target) }
 }
 
 fn add_extras(edit inside: View, listed: [Extra]) {
+  proved require inside.extras.is_empty()
+  claim if succeeds { has_just_the_extras(inside, listed) }
+  claim identical(inside.zones, old inside.zones) and identical(inside.hosts, old inside.hosts)
+  claim identical(inside.aliases, old inside.aliases)
+
   var found = List<Problem>()
-  for extra in listed {
+  for at, extra in listed {
+    invariant if found.is_empty() { has_just_the_extras(inside, listed[..at]) }
+
     inside.add_extra(resolved(inside.aliases, extra)) catch refusal {
       found.push(refused(extra.line, extra.name, refusal))
     }
@@ -176,6 +210,7 @@ fn inside_view(listed: Inventory) -> View {
   claim if succeeds { has_just_the_zones(result.zones, listed.zones) }
   claim if succeeds { has_just_the_hosts(result, listed.hosts) }
   claim if succeeds { has_just_the_aliases(result, listed.aliases) }
+  claim if succeeds { has_just_the_extras(result, listed.extras) }
 
   var inside = View.new(zones_by_name(listed.zones)), found = List<Problem>()
   for at, host in listed.hosts {
@@ -220,6 +255,15 @@ spec fn names_servers_in_full(inside: View) -> Bool {
   every _, zone in inside.zones {
     every server in zone.servers {
       inside.hosts.has(server) or (server.labels.size > 1 and not is_short_name(inside, server))
+    }
+  }
+}
+
+spec fn names_targets_in_full(inside: View) -> Bool {
+  opaque
+  every _, extra in inside.extras {
+    if extra.content.target() is some(target) {
+      inside.hosts.has(target) or (target.labels.size > 1 and not is_short_name(inside, target))
     }
   }
 }
@@ -287,7 +331,9 @@ fn short_name_message(inside: View, meant: Map<Name, Name>, role: Str, name: Nam
 
 // A short name is in none of the zones, so it would pass for a server elsewhere, and be published.
 fn short_servers_and_targets(inside: View) -> List<Problem> {
-  claim if result.is_empty() { names_servers_in_full(inside) }
+  claim if result.is_empty() {
+    names_servers_in_full(inside) and names_targets_in_full(inside)
+  }
 
   meant = hosts_by_short_name(inside)
   var found = List<Problem>()
@@ -359,6 +405,7 @@ pub fn assemble(listed: Inventory) -> Campus {
   claim if succeeds { has_just_the_zones(result.inside.zones, listed.zones) }
   claim if succeeds { has_just_the_hosts(result.inside, listed.hosts) }
   claim if succeeds { has_just_the_aliases(result.inside, listed.aliases) }
+  claim if succeeds { has_just_the_extras(result.inside, listed.extras) }
 
   claim if succeeds { dhcp.registers_each_card_once(listed.hosts) }
   claim if succeeds { dhcp.reserves_just_for(result.reservations, listed.hosts) }

@@ -1,6 +1,8 @@
 // Proofs that what's written for the outside gives nothing private away. None of this is ever run.
 import addr { Addr }
 import ./campus { Campus }
+import ./content { Content }
+import ./mentions
 import ./names { Name }
 import ./privacy {
   is_in_private_network, is_just_for_private_host, is_private_host, spells_a_secret,
@@ -37,6 +39,13 @@ spec fn is_safe_reverse_name(whole: Campus, name: Name) -> Bool {
   }
 }
 
+// This only covers the spellings that `mentions` finds.
+spec fn is_safe_text(inside: View, text: Str) -> Bool {
+  opaque
+  (every name in mentions.names_in(text) { is_safe_name(inside, name) })
+    and every address in mentions.addresses_in(text) { not is_private_address(inside, address) }
+}
+
 pub spec fn is_safe(whole: Campus, record: Record) -> Bool {
   inside = whole.inside
   match record.data {
@@ -47,8 +56,9 @@ pub spec fn is_safe(whole: Campus, record: Record) -> Bool {
     :pointer(name) => is_safe_reverse_name(whole, record.name) and is_safe_name(inside, name)
     :redirect(name) =>
       is_safe_reverse_name(whole, record.name) and is_safe_reverse_name(whole, name)
-    :extra(content) => is_safe_name(inside, record.name)
-      and if content.target() is some(target) { is_safe_name(inside, target) }
+    :extra(:mail(_, target) | :service(_, target)) =>
+      is_safe_name(inside, record.name) and is_safe_name(inside, target)
+    :extra(:text(text)) => is_safe_name(inside, record.name) and is_safe_text(inside, text)
   }
 }
 
@@ -106,12 +116,30 @@ proof fn no_host_reveals_a_secret(whole: Campus) {
   view.no_address_is_shared(whole.inside)
 }
 
+proof fn text_is_safe(inside: View, text: Str) {
+  claim if privacy.mentions_no_secret(inside, text) { is_safe_text(inside, text) }
+}
+
+proof fn extra_is_safe(whole: Campus, name: Name, said: Content) {
+  require whole.outside.extras.has((name, said))
+  claim is_safe_name(whole.inside, name)
+  claim if said.target() is some(target) { is_safe_name(whole.inside, target) }
+  claim if said is :text(text) { is_safe_text(whole.inside, text) }
+
+  no_host_reveals_a_secret(whole)
+  if said is :text(text) { text_is_safe(whole.inside, text) }
+  if said.target() is some(target) and names.closest(whole.inside.zones, target) is none {
+    secrets_lie_in_zones(whole.inside, target)
+  }
+}
+
 proof fn is_safe_if_justified(whole: Campus, record: Record) {
   require records.is_justified(whole.outside, record)
   claim is_safe(whole, record)
 
   no_host_reveals_a_secret(whole)
   no_heading_reveals_a_secret(whole)
+  if record.data is :extra(said) { extra_is_safe(whole, record.name, said) }
   prove every name, _ in whole.outside.aliases { is_safe_name(whole.inside, name) }
   prove is_safe(whole, record) by { cases record.data }
 }

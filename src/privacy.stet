@@ -230,9 +230,31 @@ fn name_exposure(secrets: Secrets, name: Name) -> Text? {
   "publishing {name} would reveal {secret}, which is private on line {secrets[secret]}"
 }
 
+spec fn is_secret_address(inside: View, address: Addr) -> Bool {
+  opaque
+  is_inside_only(inside, address)
+    or any _, host in inside.hosts { host.visibility is :private and host.addresses.has(address) }
+}
+
+pub spec fn mentions_no_secret(inside: View, text: Str) -> Bool {
+  opaque
+  (every name in mentions.names_in(text) { not spells_a_secret(inside, name) })
+    and every address in mentions.addresses_in(text) { not is_secret_address(inside, address) }
+}
+
+pub spec fn has_no_exposing_extra(inside: View) -> Bool {
+  every _, extra in inside.extras {
+    if extra.visibility is :public {
+      not spells_a_secret(inside, extra.name)
+        and if extra.content is :text(text) { mentions_no_secret(inside, text) }
+    }
+  }
+}
+
 // Says why this address can't be published, if it's a private host's or has to stay inside.
 fn address_exposure(inside: View, hidden_zones: Secrets, address: Addr) -> Text? {
   proved require lists_private_zones(inside, hidden_zones)
+  claim if result is none { not is_secret_address(inside, address) }
 
   if inside.holder(address) is some(host) and host.visibility is :private {
     return "publishing {address} would reveal the address of {host.name}, which is private on line {host.line}"
@@ -245,14 +267,27 @@ fn address_exposure(inside: View, hidden_zones: Secrets, address: Addr) -> Text?
 // Returns a message for each secret that this text would give away.
 fn text_exposures(inside: View, secrets: Secrets, hidden_zones: Secrets, text: Str) -> List<Text> {
   proved require lists_private_zones(inside, hidden_zones)
+  proved require every name: Name { secrets.has(name) == is_private_name(inside, name) }
+  claim if result.is_empty() { mentions_no_secret(inside, text) }
 
-  mentions.names_in(text).filter_map(name => name_exposure(secrets, name))
-    + mentions.addresses_in(text)
-      .filter_map(address => address_exposure(inside, hidden_zones, address))
+  by_name = mentions.names_in(text).filter_map(name => name_exposure(secrets, name))
+  prove if by_name.is_empty() {
+    every name in mentions.names_in(text) { not spells_a_secret(inside, name) }
+  }
+
+  addresses = mentions.addresses_in(text)
+  by_address = addresses.filter_map(address => address_exposure(inside, hidden_zones, address))
+  prove if by_address.is_empty() {
+    every address in addresses { not is_secret_address(inside, address) }
+  }
+
+  by_name + by_address
 }
 
 // Returns a problem for each secret that a public mail, service or text line would give away.
 pub fn exposing_extras(inside: View) -> List<Problem> {
+  claim if result.is_empty() { has_no_exposing_extra(inside) }
+
   if inside.extras.is_empty() { return [] }  // A large campus's secrets take a while to list.
   secrets = private_names(inside)
   hidden_zones = private_zones(inside)
@@ -452,7 +487,7 @@ fn add_shown_hosts(edit outside: View, inside: View, hidden_zones: Secrets) {
 }
 
 fn add_shown_aliases(edit outside: View, inside: View) {
-  proved require outside.aliases.is_empty()
+  proved require outside.aliases.is_empty() and outside.extras.is_empty()
   claim identical(outside.zones, old outside.zones) and identical(outside.hosts, old outside.hosts)
   claim aliases_are_public(inside, outside)
   claim every name, alias in inside.aliases {
@@ -465,8 +500,39 @@ fn add_shown_aliases(edit outside: View, inside: View) {
   }
 }
 
+spec fn is_extra_shown(inside: View, extra: Extra) -> Bool {
+  extra.visibility is :public
+    and if extra.content.target() is some(target) { may_serve_outside(inside, target) }
+}
+
+pub spec fn shows_just_public_extras(inside: View, outside: View) -> Bool {
+  (every key, extra in outside.extras {
+    inside.extras.get(key) == extra and is_extra_shown(inside, extra)
+  })
+    and every key, extra in inside.extras {
+      if is_extra_shown(inside, extra) { outside.extras.has(key) }
+    }
+}
+
 fn add_shown_extras(edit outside: View, inside: View) {
+  proved require outside.extras.is_empty()
+  proved require every name, _ in inside.hosts {
+    outside.hosts.has(name) == is_host_shown(inside, name)
+  }
+
+  claim identical(outside.zones, old outside.zones) and identical(outside.hosts, old outside.hosts)
+  claim identical(outside.aliases, old outside.aliases)
+  claim shows_just_public_extras(inside, outside)
+
   for _, extra in inside.extras {
+    invariant every key, done in outside.extras {
+      inside.extras.get(key) == done and is_extra_shown(inside, done)
+    }
+
+    invariant every key, done in inside.extras {
+      if not _rest.has(key) and is_extra_shown(inside, done) { outside.extras.has(key) }
+    }
+
     if extra.visibility is :private { continue }
     if extra.content.target() is some(target)
         and inside.hosts.has(target)
@@ -483,6 +549,7 @@ fn add_shown_extras(edit outside: View, inside: View) {
 pub fn outside_view(inside: View) -> View {
   claim shows_only_public(inside, result)
   claim shows_all_public(inside, result)
+  claim shows_just_public_extras(inside, result)
 
   hidden_zones = private_zones(inside)
   var outside = View.new(shown_zones(inside, hidden_zones))
@@ -522,11 +589,28 @@ pub fn unserved_zones(outside: View) -> List<Problem> {
   })
 }
 
+spec fn has_mail(source: View, name: Name) -> Bool {
+  any _, extra in source.extras { extra.name == name and extra.content is :mail(_, _) }
+}
+
+pub spec fn has_no_stray_mail(inside: View, outside: View) -> Bool {
+  opaque
+  every _, extra in inside.extras {
+    if extra.visibility is :public and extra.content is :mail(_, _) {
+      has_mail(outside, extra.name)
+    }
+  }
+}
+
 // Returns a problem for each public mail line whose name has no MX record outside. A sender would
 // then try the name's own address, or give up.
 pub fn stray_mail(inside: View, outside: View) -> List<Problem> {
+  claim if result.is_empty() { has_no_stray_mail(inside, outside) }
+
   var served = Set<Name>()
   for _, extra in outside.extras {
+    invariant every name in served { has_mail(outside, name) }
+
     if extra.content is :mail(_, _) { served.add(extra.name) }
   }
 

@@ -231,6 +231,7 @@ fn alias_records(source: View) -> List<Record> {
 
 fn extra_records(source: View) -> List<Record> {
   claim are_right(source, result)
+  claim every _, extra in source.extras { has_record(result, extra.name, :extra(extra.content)) }
 
   source.extras.values()
     .sorted_by(extra => extra.content.sort_key())
@@ -280,6 +281,7 @@ pub fn of_view(source: View) -> List<Record> {
   }
 
   claim every name, alias in source.aliases { has_record(result, name, :alias(alias.target)) }
+  claim every _, extra in source.extras { has_record(result, extra.name, :extra(extra.content)) }
 
   servers = server_records(source)
   glue = glue_records(source, servers)
@@ -341,6 +343,31 @@ pub proof fn redirects_never_dangle(source: View) {
       any name, host in source.hosts {
         has_record(all, target, :pointer(name))
           and any address in host.addresses { record.name == reverse.name_of(address) }
+      }
+    }
+  }
+}
+
+// An MX or SRV target in one of the zones has an address record, and no target is an alias.
+pub proof fn targets_have_addresses(source: View) {
+  spec all = of_view(source)
+  claim every record in all {
+    if record.data is :extra(said) and said.target() is some(target) {
+      not source.aliases.has(target)
+        and if names.closest(source.zones, target) is not none {
+          any other in all { other.name == target and other.data is :address(_) }
+        }
+    }
+  }
+}
+
+// Reverse records are left out, since only the parser knows that an alias has no reverse name.
+pub proof fn aliases_have_their_names_to_themselves(source: View) {
+  spec all = of_view(source)
+  claim every record in all {
+    every other in all {
+      if record.data is :alias(_) and other.name == record.name {
+        other == record or other.data is :pointer(_) | :redirect(_)
       }
     }
   }

@@ -37,6 +37,20 @@ pub type View {
     names.closest(@zones, name) is not none and not @zones.has(name)
   }
 
+  // Every extra record has a zone, and doesn't have an alias's name.
+  claim every key, extra in @extras {
+    extra.key() == key
+      and names.closest(@zones, extra.name) is not none
+      and not @aliases.has(extra.name)
+  }
+
+  // Its target is a host, or else is in none of the zones.
+  claim every _, extra in @extras {
+    if extra.content.target() is some(target) {
+      @hosts.has(target) or names.closest(@zones, target) is none
+    }
+  }
+
 pub proof fn no_address_is_shared(source: View) {
   claim every name, host in source.hosts {
     every other_name, other in source.hosts {
@@ -100,6 +114,8 @@ pub fn View.add_host(edit self, host: Host) {
 }
 
 pub fn View.add_alias(edit self, alias: Alias) {
+  proved require @extras.is_empty()
+
   if @name_refusal(alias.name) is some(refusal) { fail refusal }
   if @zones.has(alias.name) { fail Refusal.top_of_zone }
   if not @hosts.has(alias.target) { fail Refusal.no_host(alias.target) }
@@ -107,6 +123,19 @@ pub fn View.add_alias(edit self, alias: Alias) {
 }
 
 pub fn View.add_extra(edit self, extra: Extra) {
+  claim identical(@zones, old @zones)
+    and identical(@hosts, old @hosts)
+    and identical(@aliases, old @aliases)
+  claim if succeeds {
+    @extras.size == (old @extras).size + 1
+      and not (old @extras).has(extra.key())
+      and @extras.get(extra.key()) == extra
+  }
+
+  claim every other: (Name, Content) {
+    if fails or other != extra.key() { @extras.get(other) == (old @extras).get(other) }
+  }
+
   if names.closest(@zones, extra.name) is none { fail Refusal.no_zone }
   if @aliases.get(extra.name) is some(alias) { fail Refusal.is_alias(alias.line) }
   if extra.content.target() is some(target)
