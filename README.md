@@ -33,6 +33,9 @@ Each entry is a line, in any order, and `#` starts a comment. Names are written 
     department  NAME|NETWORK  public|private  SERVER...  # run by a department
     host        NAME          public|private  ADDRESS[=MAC]...
     alias       NAME          public|private  TARGET
+    mail        NAME          public|private  PREFERENCE TARGET
+    service     NAME          public|private  PRIORITY WEIGHT PORT TARGET
+    text        NAME          public|private  "TEXT"
 
 - A network, such as `192.0.2.0/24` or `2001:db8::/32`, makes a reverse zone. A /22 makes four, and
   one that's smaller than a /24 is delegated as in RFC 2317, as `64-26.2.0.192.in-addr.arpa`.
@@ -50,6 +53,28 @@ Each entry is a line, in any order, and `#` starts a comment. Names are written 
 - A public network can't lie in a private one.
 - An IPv4 /32, or an IPv6 /125 to /128, makes a zone for each address. So it can't be public if a
   private host has one of them.
+
+### Mail, service and text records
+Each of these lines makes one MX, SRV or TXT record. If there's any, the summary counts all three.
+
+- NAME lies in a forward zone. Many lines may share it, and it may be a zone's or a host's, but not
+  an alias's. Of two lines that would make the same record, the later is refused.
+- A service's or a text's NAME may have underscores, and a service's first two labels begin with one.
+- Numbers run from 0 to 65535. TARGET is a host, an alias, or a full name outside your zones. For an
+  alias, the record names the host at the end of its chain.
+- TEXT is 1 to 4,000 printable ASCII characters. In the quotes, `#` starts no comment, and the only
+  escapes are `\"` and `\\`. It's written as strings of 255 characters, with the remainder last.
+- `private` hides just that record. A public line at or below a private name is refused.
+- A public line whose target host is left out of the outside view is left out too, with a warning.
+  If that leaves NAME with no MX record outside, its public mail lines are refused.
+- A public text is refused if one of its words is at or below a private name. So it is if a word, or
+  the address after an `ip6:`, is a private host's address or is in a private network, as an
+  unlisted unrouted one is. A prefix length changes nothing, so `ip4:10.0.0.0/8` counts as 10.0.0.0.
+  The words are the longest runs of letters, digits, `-`, `_` and `.`, in either case, less any dots
+  at their ends.
+
+**Other spellings of a secret in a text aren't caught.** A short name such as `payroll`, an IPv6
+address without `ip6:`, `192.0.2.020` and anything encoded are all published as you wrote them.
 
 ### Giving a department one /24 of a /22
 A /22 and one of its /24s can't both be listed, since they make the same zone. Nor can that /24 be
@@ -72,30 +97,41 @@ The proofs start from an inventory that has been read and accepted, and are abou
 - The outside view has just the public zones, the public hosts with their addresses that are neither
   in a private network nor unrouted and unlisted, and the public aliases of those hosts. Its zones
   lose only the servers that are hosts and are left out.
+- The inside view has one record for each mail, service or text line, with an alias's host in place
+  of the alias. The outside has just the public ones, less those whose target host is left out. A
+  name with a public mail line has an MX record outside.
 
 **Each view's records**
 - Every reverse record names a host that has an address record with that reverse name. Every address
   of a host has its address record, and its reverse record if a reverse zone covers it.
 - Every alias has its record. Its target has an address record and isn't an alias, so none loops or
   dangles. A reverse record in an RFC 2317 block has its redirect, and each redirect leads to one.
+- Every MX or SRV target in one of the view's zones has an address record there, and isn't an alias.
+  No other forward record has an alias's name.
 - Each record is in the most specific zone that contains it, with two exceptions. A delegation is in
   the zone just above. Glue is only in a zone that names the server and has delegated its name away.
 - A department has a zone above it in each view that has it. That zone has a delegation for each of
   its servers, and all the addresses of any that lie in its own domain. A resolver can get to every
   zone, one after another. That takes for granted the servers that are elsewhere, that the campus's
   resolvers know the top zones, and that registries hold glue within their own top-level domains.
-- A server that isn't a host has a dot in its name, and isn't a host's name without its zone's.
+- A server or a target that isn't a host has a dot in its name, and isn't a host's name without its
+  zone's.
 - No outside record has a host's, an alias's, a zone's or a server's name that's at or below a
   private name, and neither the zones' servers nor the contact, from which an SOA is written, has
   one. No outside address, glue, reverse or redirect record is for a private host's address, one in
   a private network, or an unrouted one that no public network holds.
-- No outside zone or NS record has the name of a zone for just a private host's address. A larger
+- No outside MX, SRV or TXT record has a name or a target at or below a private name. None of the
+  words and addresses that were found in an outside text is such a name, or an address of the kinds
+  just above. Finding them is only tested.
+ record has the name of a zone for just a private host's address. A larger
   public network's zone is named for its addresses, whoever has them.
 - No public network lies in a private one.
 
 **The files**
 - The files under outside/ are made from the outside view's zones and records, the contact, the TTL
   and a serial, and those under inside/ likewise. Every zone has a file, made from all its records.
+- A TXT record's strings, unescaped and joined, are exactly the text that was read. Each has 255
+  characters, but for a last one of 1 to 255. They're on one line, with only spaces between them.
 - A zone's file that has changed since the last build has a later serial in it, by RFC 1982, even if
   the zone has changed hands. One that hasn't changed keeps its serial. A zone that comes back gets a
   later one than is in retired/. This relies on one check at run time, that the banner is the only
@@ -107,19 +143,22 @@ The proofs start from an inventory that has been read and accepted, and are abou
 **The rest is only tested:**
 - Reading the inventory and the last build's files, and telling those from someone else's.
 - That a valid inventory is accepted, and the wording of errors and warnings.
+- That a line's name is never a reverse name, and a record's numbers are those of its line.
 - That the unrouted ranges are those above.
 - That `build` takes every inventory that `check` accepts.
 - The spelling of reverse names. So it's only tested that a network's zones cover just its
   addresses, that two addresses never share a reverse name, and that a redirect's target isn't
   redirected again.
-- Turning zones, records and reservations into text and file names.
+- Turning zones, records and reservations into text and file names, but for a TXT record's strings.
 - That the outside files, serials included, are the same to the byte with all that's private deleted.
 - Keeping a zone's serial in retired/ while it's out of a view.
 - Replacing the folder, under simulated crashes, competing builds and files saved there meanwhile.
 
 test/model.py builds 2,400 random inventories, 300 or more of them valid. It compares the zones and
 the fixed-address list with a separate model, follows delegations as a resolver would, and searches
-the outside files for secrets. No real name server or DHCP server has loaded the files.
+the outside files for secrets. It then tries each valid one with random mail, service and text lines.
+No real name server or DHCP server has loaded the files.
 
-test/large.py builds 100,000 hosts with IPv4 and IPv6 addresses and as many aliases, which takes
-about 5 seconds and 900 MB.
+test/large.py builds 100,000 hosts with IPv4 and IPv6 addresses and as many aliases, along with
+1,000 each of mail lines, service lines and texts of 4,000 characters. That takes about 5 seconds
+and 900 MB.
