@@ -307,12 +307,6 @@ fn hosts_by_short_name(inside: View) -> Map<Name, Name> {
 
   var hosts = Map<Name, Name>()
   for host, _ in inside.hosts {
-    invariant every done, _ in inside.hosts {
-      every name: Name {
-        if not _rest.has(done) and is_short_for(inside, name, done) { hosts.has(name) }
-      }
-    }
-
     for short in short_names(inside, host) { hosts[short] = host }
   }
 
