@@ -1,7 +1,10 @@
 # Notes
 
 ## Open questions
-None.
+- May an alias end at an unlisted name in one of our own zones, such as a department's? It's refused
+  for now. That zone's file would have no address for the name, so the alias would dangle (rule 4).
+- Should a server, or a mail or service line's own target, be refused if it's an alias's name without
+  its zone's? It isn't for now, since such inventories have always built.
 
 ## Rules that must always hold
 1. Every reverse record names a host that points back to the same address.
@@ -10,7 +13,8 @@ None.
 3. The outside view never reveals a private host, even through an alias, or by a zone for just its
    address. Nor does a mail, service or text record. A text is only searched for the spellings that
    README.md gives, for this rule and for rule 8.
-4. Aliases never loop or dangle.
+4. Aliases never loop or dangle. Each alias's record names the end of its own chain, which is a host
+   or a name in none of the inventory's zones.
 5. A department's servers can be reached from the zone above, in each view that has the department.
 6. No address is given to two hosts, and no device is registered twice.
 7. A build replaces all of the last build's files or none, and never deletes anyone else's.
@@ -23,13 +27,17 @@ None.
 11. Adding or removing a private mail, service or text line changes no byte of the outside files.
 12. A TXT record's strings, unescaped and joined, are exactly the inventory's text. No text can add
     a record or disturb a serial.
+13. A name that the inventory doesn't list gets no address record, reverse record or fixed address.
 
 ## Other rules
 - The one inventory keeps the departments' records. A department's zone is written too, for the
   office to hand over. Reverse records and aliases that name a department's hosts are only right if
   the department serves what is in that file.
-- An alias ends at a host in the inventory, so it can't lead off campus. A public alias of a private
-  host gets a warning, and is left out of the outside view.
+- A public alias of a private host gets a warning, and is left out of the outside view.
+- A hosted service's name is taken on trust, and never looked up. It's published as it's written,
+  even if it starts with a private name, as vault.example.edu.cdn.example.net might.
+- A name "without its zone's" may lack any zone that it lies in. So www.cs is short for
+  www.cs.example.edu even if cs.example.edu is a zone too. A listed name is never taken as short.
 - Lines end in LF or CR LF. A CR within a line is refused, even in a comment.
 - Names are ASCII letters, digits and hyphens, and a service's or a text's own name may have
   underscores. Case and a final dot don't matter. A zone's or a department's name can have 250
