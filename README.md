@@ -123,7 +123,7 @@ The proofs start from an inventory that has been read and accepted, and are abou
 - No outside MX, SRV or TXT record has a name or a target at or below a private name. None of the
   words and addresses that were found in an outside text is such a name, or an address of the kinds
   just above. Finding them is only tested.
- record has the name of a zone for just a private host's address. A larger
+- No outside zone or NS record has the name of a zone for just a private host's address. A larger
   public network's zone is named for its addresses, whoever has them.
 - No public network lies in a private one.
 
