@@ -73,8 +73,8 @@ spec fn has_just_the_hosts(inside: View, listed: [Host]) -> Bool {
     and every _, host in inside.hosts { listed.has(host) }
 }
 
-// A name is listed once, so it has one chain, and a View's alias can only name a host, which ends
-// it.
+// A name is listed once, so it has one chain. A View's alias never names another, so it names the
+// chain's end.
 spec fn has_just_the_aliases(inside: View, listed: [Alias]) -> Bool {
   (every alias in listed {
     inside.aliases.get(alias.name) is some(held)
@@ -89,7 +89,7 @@ spec fn has_just_the_aliases(inside: View, listed: [Alias]) -> Bool {
     }
 }
 
-// Whether this is the line as it's listed, but with an alias's host in place of the alias.
+// Whether this is the line as it's listed, but with an alias's end in place of the alias.
 spec fn is_made_from(by_name: Map<Name, Alias>, held: Extra, listed: Extra) -> Bool {
   opaque
   if listed.content.target() is some(target) and by_name.get(target) is some(alias) {
@@ -127,7 +127,7 @@ fn zones_by_name(listed: [Zone]) -> Map<Name, Zone> {
   zones
 }
 
-// Each alias is pointed at the host where its chain ends. So a resolver never has a long chain to
+// Each alias is pointed at the name where its chain ends. So a resolver never has a long chain to
 // follow, and an alias doesn't give away the ones that it goes through.
 fn add_aliases(edit inside: View, listed: [Alias]) {
   proved require inside.aliases.is_empty() and inside.extras.is_empty()
@@ -179,7 +179,7 @@ fn add_aliases(edit inside: View, listed: [Alias]) {
   reject_any(found)
 }
 
-// DNS doesn't let a target be an alias (RFC 2181, section 10.3), so its host takes its place.
+// DNS doesn't let a target be an alias (RFC 2181, section 10.3), so its end takes its place.
 fn resolved(by_name: Map<Name, Alias>, extra: Extra) -> Extra {
   claim is_made_from(by_name, result, extra)
 

@@ -45,9 +45,22 @@ test "an alias can't loop, or lead into a loop" {
   ]).count(error => error.ends_with("leads into a loop")) == 3
 }
 
-test "an alias can't dangle, on campus or off" {
-  end = each("gone.example.edu", "cdn.example.net", "example.edu")
-  expect errors_in(["alias a.example.edu public b.example.edu", "alias b.example.edu public {end}"])
+test "an alias can't dangle in any of our zones" {
+  end = each(
+    "gone.example.edu",
+    "example.edu",
+    "gone.cs.example.edu",
+    "gone.lan",
+    "note.example.edu",
+    "below.b.example.edu",
+  )
+  expect errors_in([
+    "alias a.example.edu public b.example.edu",
+    "alias b.example.edu public {end}",
+    "department cs.example.edu public ns.example.net",
+    "zone lan private ns.example.net",
+    `text note.example.edu public "a"`,
+  ])
     == [
       "in:1: error: the alias a.example.edu leads to {end}, which isn't a host in the inventory",
       "in:2: error: the alias b.example.edu leads to {end}, which isn't a host in the inventory",

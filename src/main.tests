@@ -440,3 +440,83 @@ test "a mail or text line that's refused is an error on that line" with scenario
     expect refusal.stderr.starts_with("in:{line}: error: ") and refusal.stderr.count("\n") == 1
   })
 }
+
+const web_campus = """
+  contact dns.admin@example.edu
+  zone example.edu public ns1.example.edu
+  zone 192.0.2.0/24 public ns1.example.edu
+  host ns1.example.edu public 192.0.2.1
+  host web.example.edu public 192.0.2.10
+
+  """
+
+const hosted_lms = "alias lms.example.edu public campus.hosting.example.net"
+const hosted_smtp = "alias smtp.example.edu public in.mail.example.net"
+
+// These lines count from 6.
+fn run_with_aliases(command: Str, lines: [Str]) -> CommandResult {
+  write_file("in", web_campus + lines.join("\n"))
+  run_command(command)
+}
+
+test "moving an alias to a hosted service changes just its own zone" with scenarios {
+  stdout = counts("2 zones, 2 hosts, 2 aliases", "2 zones, 2 hosts, 2 aliases")
+  with_tool(() => {
+    for (serial, end) in [(u32(100), "web.example.edu"), (200, "www.example.edu.cdn.example.net")] {
+      built = run_with_aliases("build in out --serial {serial}", [
+        hosted_lms,
+        "alias www.example.edu public {end}",
+      ])
+      expect built == CommandResult { stdout }
+      for folder in ["inside", "outside"] {
+        (forward, backward) = ("{folder}/example.edu", "{folder}/2.0.192.in-addr.arpa")
+        expect values_in(forward, "CNAME") == ["campus.hosting.example.net.", "{end}."]
+        expect values_in(forward, "A") == ["192.0.2.1", "192.0.2.10"]
+        expect values_in(backward, "PTR") == ["ns1.example.edu.", "web.example.edu."]
+        expect serial_of(forward) == serial and serial_of(backward) == 100
+      }
+    }
+  })
+}
+
+test "a public alias skips a private one on its way to a hosted service" with scenarios {
+  with_tool(() => {
+    built = run_with_aliases("build in out", [
+      "alias jobs.example.edu public hr.example.edu",
+      "alias hr.example.edu private Board.Example.COM.",
+    ])
+    stdout = counts("2 zones, 2 hosts, 2 aliases", "2 zones, 2 hosts, 1 alias")
+    expect built == CommandResult { stdout }
+    expect values_in("inside/example.edu", "CNAME") == ["board.example.com.", "board.example.com."]
+    expect values_in("outside/example.edu", "CNAME") == ["board.example.com."]
+    expect read_file("out/outside/example.edu.zone") is some(text) and text.contains("\njobs ")
+  })
+}
+
+test "mail and services go through an alias to a hosted service" with scenarios {
+  with_tool(() => {
+    built = run_with_aliases("build in out", [
+      hosted_smtp,
+      "mail example.edu public 10 smtp.example.edu",
+      "service _submission._tcp.example.edu public 0 1 587 smtp.example.edu",
+    ])
+    both = "2 zones, 2 hosts, 1 alias, 1 MX, 1 SRV, 0 TXT"
+    expect built == CommandResult { stdout: counts(both, both) }
+    for folder in ["inside", "outside"] {
+      expect values_in("{folder}/example.edu", "MX") == ["10 in.mail.example.net."]
+      expect values_in("{folder}/example.edu", "SRV") == ["0 1 587 in.mail.example.net."]
+    }
+  })
+}
+
+test "a hosted service and its alias make the same mail record" with scenarios {
+  with_tool(() => {
+    refusal = run_with_aliases("check in", [
+      hosted_smtp,
+      "mail example.edu public 10 smtp.example.edu",
+      "mail example.edu public 10 in.mail.example.net",
+    ])
+    stderr = "in:8: error: example.edu gets the same record from line 7\n"
+    expect refusal == CommandResult { exit_code: 1, stderr }
+  })
+}

@@ -1,6 +1,6 @@
 // Decides what the outside world may see.
 import addr { Addr, Net }
-import ./inventory { Contact, Extra, Host, Network, Zone }
+import ./inventory { Alias, Contact, Extra, Host, Network, Zone }
 import ./mentions
 import ./names { Name }
 import ./problems { Problem }
@@ -43,7 +43,7 @@ spec fn has_shown_addresses(inside: View, host: Host) -> Bool {
     }
 }
 
-// A server that isn't one of our hosts is someone else's, and no secret.
+// A server or a target that isn't one of our hosts is someone else's, and no secret.
 spec fn may_serve_outside(inside: View, server: Name) -> Bool {
   not inside.hosts.has(server) or is_host_shown(inside, server)
 }
@@ -403,9 +403,13 @@ pub spec fn hosts_are_public(inside: View, outside: View) -> Bool {
   }
 }
 
+spec fn is_alias_shown(inside: View, alias: Alias) -> Bool {
+  alias.visibility is :public and may_serve_outside(inside, alias.target)
+}
+
 pub spec fn aliases_are_public(inside: View, outside: View) -> Bool {
   every name, alias in outside.aliases {
-    inside.aliases.get(name) == alias and alias.visibility is :public
+    inside.aliases.get(name) == alias and is_alias_shown(inside, alias)
   }
 }
 
@@ -442,9 +446,7 @@ pub spec fn shows_all_public(inside: View, outside: View) -> Bool {
       if is_host_shown(inside, name) { outside.hosts.has(name) }
     })
     and every name, alias in inside.aliases {
-      if alias.visibility is :public and is_host_shown(inside, alias.target) {
-        outside.aliases.has(name)
-      }
+      if is_alias_shown(inside, alias) { outside.aliases.has(name) }
     }
 }
 
@@ -486,16 +488,25 @@ fn add_shown_hosts(edit outside: View, inside: View, hidden_zones: Secrets) {
   }
 }
 
+// The outside's zones can't tell, as a host in a private zone may be in none of them.
+fn is_hidden_host(inside: View, outside: View, name: Name) -> Bool {
+  inside.hosts.has(name) and not outside.hosts.has(name)
+}
+
 fn add_shown_aliases(edit outside: View, inside: View) {
   proved require outside.aliases.is_empty() and outside.extras.is_empty()
+  proved require every name, _ in inside.hosts {
+    outside.hosts.has(name) == is_host_shown(inside, name)
+  }
+
   claim identical(outside.zones, old outside.zones) and identical(outside.hosts, old outside.hosts)
   claim aliases_are_public(inside, outside)
   claim every name, alias in inside.aliases {
-    if alias.visibility is :public and outside.hosts.has(alias.target) { outside.aliases.has(name) }
+    if is_alias_shown(inside, alias) { outside.aliases.has(name) }
   }
 
   for _, alias in inside.aliases {
-    if alias.visibility is :private or not outside.hosts.has(alias.target) { continue }
+    if alias.visibility is :private or is_hidden_host(inside, outside, alias.target) { continue }
     outside.add_alias(alias) catch _ { panic("a public alias fits outside as it did inside") }
   }
 }
@@ -534,9 +545,7 @@ fn add_shown_extras(edit outside: View, inside: View) {
     }
 
     if extra.visibility is :private { continue }
-    if extra.content.target() is some(target)
-        and inside.hosts.has(target)
-        and not outside.hosts.has(target) {
+    if extra.content.target() is some(target) and is_hidden_host(inside, outside, target) {
       continue
     }
 

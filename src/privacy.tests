@@ -27,6 +27,18 @@ test "a public alias skips a private one on its way to a public host" {
   expect records_in(outside, "example.edu")[1..] == ["a CNAME c.example.edu.", "c A 192.0.2.1"]
 }
 
+test "a host in a private zone doesn't pass for a hosted service outside" {
+  whole = campus_of([
+    "alias a.example.edu public vault.lan",
+    "host vault.lan private 10.0.0.1",
+    "zone lan private ns.example.net",
+    "zone 10.0.0.0/8 private ns.example.net",
+  ])
+  expect records_in(whole.outside, "example.edu") == ["@ NS ns.example.net."]
+  expect warnings(whole.warnings)
+    == ["in:1: warning: a.example.edu stays inside, as its host vault.lan does"]
+}
+
 test "addresses in a private network stay inside" {
   whole = campus_of([
     "host a.example.edu public 10.0.0.1 192.0.2.1",

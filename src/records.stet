@@ -322,12 +322,13 @@ pub proof fn reverse_records_point_back(source: View) {
   }
 }
 
-// An alias's target has an address record, and isn't an alias.
+// An alias's target has an address record if it's in one of the zones, and is never an alias.
 pub proof fn aliases_never_loop_or_dangle(source: View) {
   spec all = of_view(source)
   claim every record in all {
     if record.data is :alias(target) {
-      (any other in all { other.name == target and other.data is :address(_) })
+      (names.closest(source.zones, target) is none
+          or any other in all { other.name == target and other.data is :address(_) })
         and every other in all {
           if other.data is :alias(_) { other.name != target }
         }

@@ -27,9 +27,12 @@ pub type View {
     every address in host.addresses { @holders.get(address) == name }
   }
 
-  // An alias leads straight to a host and is never a host itself, so none can loop or dangle.
+  // An alias leads straight to a host or out of the zones, and is never a host itself. So none can
+  // loop or dangle in them.
   claim every name, alias in @aliases {
-    alias.name == name and @hosts.has(alias.target) and not @hosts.has(name)
+    alias.name == name
+      and (@hosts.has(alias.target) or names.closest(@zones, alias.target) is none)
+      and not @hosts.has(name)
   }
 
   // Every alias has a zone, and isn't at the top of it, where DNS allows none.
@@ -113,12 +116,17 @@ pub fn View.add_host(edit self, host: Host) {
   @hosts[host.name] = host
 }
 
+// Whether it's for one of the zones to give this name's address, and there's none to give.
+fn View.would_dangle(self, target: Name) -> Bool {
+  not @hosts.has(target) and names.closest(@zones, target) is not none
+}
+
 pub fn View.add_alias(edit self, alias: Alias) {
   proved require @extras.is_empty()
 
   if @name_refusal(alias.name) is some(refusal) { fail refusal }
   if @zones.has(alias.name) { fail Refusal.top_of_zone }
-  if not @hosts.has(alias.target) { fail Refusal.no_host(alias.target) }
+  if @would_dangle(alias.target) { fail Refusal.no_host(alias.target) }
   @aliases[alias.name] = alias
 }
 
@@ -138,9 +146,7 @@ pub fn View.add_extra(edit self, extra: Extra) {
 
   if names.closest(@zones, extra.name) is none { fail Refusal.no_zone }
   if @aliases.get(extra.name) is some(alias) { fail Refusal.is_alias(alias.line) }
-  if extra.content.target() is some(target)
-      and not @hosts.has(target)
-      and names.closest(@zones, target) is not none {
+  if extra.content.target() is some(target) and @would_dangle(target) {
     fail Refusal.no_target(target)
   }
 
