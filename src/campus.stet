@@ -225,6 +225,7 @@ fn inside_view(listed: Inventory) -> View {
 
   reject_any(found)
   add_aliases(edit inside, listed.aliases)
+  reject_any(short_ends(inside, listed.aliases))
   add_extras(edit inside, listed.extras)
   inside
 }
@@ -273,27 +274,27 @@ spec fn is_short_name(inside: View, name: Name) -> Bool {
   any host, _ in inside.hosts { is_short_for(inside, name, host) }
 }
 
-spec fn is_short_for(inside: View, name: Name, host: Name) -> Bool {
+spec fn is_short_for(inside: View, name: Name, full: Name) -> Bool {
   opaque
-  any domain, _ in inside.zones { host.labels == domain.labels + name.labels }
+  any domain, _ in inside.zones { full.labels == domain.labels + name.labels }
 }
 
-// Returns what's left of a host's name without that of each zone that it lies in.
-fn short_names(inside: View, host: Name) -> List<Name> {
+// Returns what's left of a name without that of each zone that it lies in.
+fn short_names(inside: View, full: Name) -> List<Name> {
   claim every name: Name {
-    if is_short_for(inside, name, host) { result.has(name) }
+    if is_short_for(inside, name, full) { result.has(name) }
   }
 
   var found = List<Name>()
-  for size in 0..host.labels.size + 1 {
+  for size in 0..full.labels.size + 1 {
     invariant every domain, _ in inside.zones {
-      if domain.labels.size < size and domain.labels.is_prefix_of(host.labels) {
-        found.has(Name { labels: host.labels[domain.labels.size..] })
+      if domain.labels.size < size and domain.labels.is_prefix_of(full.labels) {
+        found.has(Name { labels: full.labels[domain.labels.size..] })
       }
     }
 
-    if inside.zones.has(Name { labels: copy host.labels[..size] }) {
-      found.push(Name { labels: copy host.labels[size..] })
+    if inside.zones.has(Name { labels: copy full.labels[..size] }) {
+      found.push(Name { labels: copy full.labels[size..] })
     }
   }
 
@@ -311,6 +312,15 @@ fn hosts_by_short_name(inside: View) -> Map<Name, Name> {
   }
 
   hosts
+}
+
+fn hosts_and_aliases_by_short_name(inside: View) -> Map<Name, Name> {
+  var meant = hosts_by_short_name(inside)
+  for alias, _ in inside.aliases {
+    for short in short_names(inside, alias) { meant[short] = alias }
+  }
+
+  meant
 }
 
 // Says what's wrong with a server's or a target's name, if it isn't written in full.
@@ -342,6 +352,23 @@ fn short_servers_and_targets(inside: View) -> List<Problem> {
     target = extra.content.target() else continue
     message = short_name_message(inside, meant, "target", target) else continue
     found.push(Problem { line: extra.line, message })
+  }
+
+  found
+}
+
+// A short name would pass for a hosted service too. Only the line that has it is refused, and not
+// those that lead there.
+fn short_ends(inside: View, listed: [Alias]) -> List<Problem> {
+  hosted = listed.filter(
+    alias => not inside.hosts.has(alias.target) and not inside.aliases.has(alias.target)
+  )
+  if hosted.is_empty() { return [] }  // A large campus's short names take a while to list.
+  meant = hosts_and_aliases_by_short_name(inside)
+  var found = List<Problem>()
+  for alias in hosted {
+    message = short_name_message(inside, meant, "target", alias.target) else continue
+    found.push(Problem { line: alias.line, message })
   }
 
   found

@@ -105,6 +105,43 @@ test "a server's full name may look like a short one" {
   ]) == []
 }
 
+test "a short end is refused on just the alias line that has it" {
+  (end, meant) = each(
+    ("vault", "vault.example.edu"),
+    ("db.cs", "db.cs.example.edu"),
+    ("www.cs", "www.cs.example.edu"),
+    ("lms.ai", "lms.ai.cs.example.edu"),
+    ("b.lab", "b.lab.example.edu"),
+  )
+  expect errors_in([
+    "alias a.example.edu public b.lab.example.edu",
+    "alias b.lab.example.edu {each("public", "private")} {end.upper_ascii()}{each("", ".")}",
+    "mail example.edu public 10 a.example.edu",
+    "department cs.example.edu public ns.example.net",
+    "host vault.example.edu private 192.0.2.1",
+    "host db.cs.example.edu public 192.0.2.2",
+    "alias www.cs.example.edu private db.cs.example.edu",
+    "alias lms.ai.cs.example.edu public lms.example.net",
+  ]) == ["in:2: error: a target's name is written in full, so write {meant} for {end}"]
+}
+
+test "an alias may name a listed host or alias that looks short" {
+  expect errors_in([
+    "zone lan private lan",
+    "host lan private 192.0.2.1",
+    "alias a.lan private lan",
+    "alias a.lan.example.edu private a.lan",
+  ]) == []
+}
+
+test "a server or a mail line may still name what looks like a short alias" {
+  expect errors_in([
+    "alias mx.net.example.edu public cdn.example.net",
+    "mail example.edu public 10 mx.net",
+    "zone example.org public mx.net",
+  ]) == []
+}
+
 // README.md shows this.
 test "a department runs one /24 of a /22 as a zone, which the registry delegates" {
   lines: List<Str> = [

@@ -520,3 +520,23 @@ test "a hosted service and its alias make the same mail record" with scenarios {
     expect refusal == CommandResult { exit_code: 1, stderr }
   })
 }
+
+test "a hosted service's name is written in full" with scenarios {
+  (first, second, message) = each(
+    (
+      hosted_lms,
+      "alias www.example.edu public hosting",
+      "expected a target's full name, but found 'hosting'",
+    ),
+    (
+      "alias www.cs.example.edu public web.example.edu",
+      "alias computing.example.edu public www.cs",
+      "a target's name is written in full, so write www.cs.example.edu for www.cs",
+    ),
+  )
+  command = each("check in", "build in out")
+  with_tool(() => {
+    expect run_with_aliases(command, [first, second])
+      == CommandResult { exit_code: 1, stderr: "in:7: error: {message}\n" }
+  })
+}
