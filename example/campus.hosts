@@ -21,6 +21,7 @@ host   ns.cs.example.edu        public   192.0.2.65
 
 alias  www.example.edu          public   web.example.edu
 alias  pay.example.edu          private  payroll.example.edu
+alias  lms.example.edu          public   campus.hosting.example.net
 
 # MX, SRV and TXT records
 mail     example.edu                   public   10 mx.example.edu

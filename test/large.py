@@ -1,7 +1,8 @@
 #!/usr/bin/env python3
 """Builds a large campus with $PROGRAM: 100,000 devices, 200 departments and one long alias chain.
 
-Each hundred devices have a mail line, a service line and a text of 4,000 characters.
+Each hundred devices have a hosted service, a mail line, a service line and a text of 4,000
+characters.
 """
 import os
 import subprocess
@@ -21,6 +22,7 @@ for i in range(count):
                  f"10.{a}.{b}.{c}=02:00:00:{a:02x}:{b:02x}:{c:02x} 2001:db8::{a:x}:{b:x}:{c:x}")
     lines.append(f"alias a{i}.u.edu public " + (f"a{i + 1}.u.edu" if i + 1 < count else "h0.d0.u.edu"))
 for i in range(0, count, 100):
+    lines.append(f"alias s{i}.u.edu public s{i}.example.net")
     lines.append(f"mail h{i}.d{i % 200}.u.edu public 10 a{i}.u.edu")
     lines.append(f"service _s{i}._tcp.u.edu public 0 0 1 a{i}.u.edu")
     lines.append(f'text _t{i}.u.edu public "{"a:h0.d0.u.edu 10.0.0.2 ip6:2001:db8::22 " * 100}"')
@@ -41,5 +43,6 @@ assert records(files, "inside", "PTR") == 2 * count + 200
 assert records(files, "outside", "PTR") == count + 200
 assert {records(files, "outside", kind) for kind in ("MX", "SRV", "TXT")} == {len(range(0, count, 100))}
 assert files[Path("zones/outside/u.edu.zone")].count(" CNAME h0.d0.u.edu.\n") == count
+assert all(f" CNAME s{i}.example.net.\n" in files[Path("zones/outside/u.edu.zone")] for i in range(0, count, 100))
 assert files[Path("zones/dhcpd-hosts.conf")].count("fixed-address") == count
 assert build() == files, "a second build changed something"

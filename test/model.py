@@ -17,6 +17,8 @@ Alias = namedtuple("Alias", "public target")
 Extra = namedtuple("Extra", "keyword name public numbers value")  # The value is a target or a text.
 
 ELSEWHERE = "ns.example.net"
+# Each of the last three is short, if the inventory has a host or an alias that it could stand for.
+HOSTED = [ELSEWHERE, "a.u.edu.cdn.example.net", "xu.edu", "a.cs", "b.ai", "c.lab"]
 TYPES = {"mail": "MX", "service": "SRV", "text": "TXT"}
 DOMAINS = ["u.edu", "cs.u.edu", "ai.cs.u.edu", "physics.u.edu", "u.org", "lab.u.org"]
 NETWORKS = {
@@ -90,6 +92,8 @@ def generate(rng):
     aliases = {}
     for name in [name for name in names[6:11] if name not in zones]:
         targets = names if rng.random() < 0.04 else list(hosts) + list(aliases)
+        if rng.random() < 0.15:
+            targets = HOSTED if rng.random() < 0.95 else ["hosting"]
         aliases[name] = Alias(rng.random() < 0.8, rng.choice(targets))
     return zones, with_cards(rng, hosts), aliases
 
@@ -141,7 +145,7 @@ def outside_of(zones, hosts, aliases):
          for key, zone in zones.items() if zone.public},
         shown,
         {name: Alias(True, end_of(aliases, name)) for name, alias in aliases.items()
-         if alias.public and end_of(aliases, name) in shown})
+         if alias.public and (end_of(aliases, name) in shown or end_of(aliases, name) not in hosts)})
 
 
 def can_reach(servers, zone, roots, waiting=()):
@@ -165,6 +169,11 @@ def is_reachable(zones, roots):
     return all(servers[zone] and can_reach(servers, zone, roots) for zone in servers)
 
 
+def may_end_at(end, zones, hosts, aliases):
+    is_short = "." not in end or any(f"{end}.{zone}" in [*hosts, *aliases] for zone in zones)
+    return end in hosts or not (closest(zones, end) or is_short)
+
+
 def is_valid(contact, zones, hosts, aliases):
     marks = [(name, entry.public) for entries in (zones, hosts, aliases)
              for key, entry in entries.items() for name in zone_names(key)]
@@ -173,7 +182,7 @@ def is_valid(contact, zones, hosts, aliases):
     cards = [card for host in hosts.values() for card in host.cards.values()]
     public_networks = {key: ip_network(key) for key, zone in zones.items() if zone.public and "/" in key}
     single = [key for key, network in public_networks.items() if network.num_addresses == len(zone_names(key))]
-    return (all(end_of(aliases, name) in hosts for name in aliases)
+    return (all(may_end_at(end_of(aliases, name), zones, hosts, aliases) for name in aliases)
             and len(set(cards)) == len(cards)
             and not any(public and closest(secrets, name) for name, public in marks)
             and not any(networks_of(single, a) for h in hosts.values() if not h.public for a in h.addresses)
@@ -330,8 +339,9 @@ def check_rules(records):
     for _, name, kind, target in records:
         if kind == "CNAME":
             assert resolve(records, name) == [("CNAME", target)]
-            kinds = {kind for kind, _ in resolve(records, target)}
-            assert kinds & {"A", "AAAA", "PTR"} and "CNAME" not in kinds
+            if target not in HOSTED:
+                kinds = {kind for kind, _ in resolve(records, target)}
+                assert kinds & {"A", "AAAA", "PTR"} and "CNAME" not in kinds
         elif kind in ("MX", "SRV"):
             assert (kind, target) in resolve(records, name)
             host = target.split()[-1]
@@ -440,10 +450,10 @@ def check_extras(rng, contact, inside, text, extras):
     assert run.returncode == 0 and outside_files(without_secrets) == outside_files(files), run.stderr
 
 
-built = loops = 0
+built = loops = hosted = 0
 for seed in range(2400):
     rng = random.Random(seed)
-    zones, hosts, _ = inside = generate(rng)
+    zones, hosts, aliases = inside = generate(rng)
     outside = outside_of(*inside)
     contact = rng.choice(["dns@example.net", "dns@example.net", "dns@u.edu", "A@u.edu"])
     text = inventory_text(rng, contact, *inside)
@@ -455,6 +465,7 @@ for seed in range(2400):
         if run.returncode != 0:
             continue
         built += 1
+        hosted += any(alias.target in HOSTED for alias in aliases.values())
         for folder, view in [("inside", inside), ("outside", outside)]:
             records = read_view(Path("zones", folder), contact)
             assert sorted(records) == sorted(model(*view))
@@ -474,6 +485,7 @@ for seed in range(2400):
         print(f"seed {seed}:\n{extra_lines(extras)}{text}")
         raise
 print(f"{built} of 2400 inventories were valid, and {loops} had zones that wait for each other")
-assert built >= 300 and loops >= 20
+print(f"{hosted} of the valid ones had an alias of a hosted service")
+assert built >= 300 and loops >= 20 and hosted >= 50
 print(f"With mail, service and text lines: {dict(outcomes)}")
 assert outcomes["built"] >= 300 and len(+outcomes) == 11, "each refusal has to be the only one, some time"
