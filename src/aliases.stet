@@ -72,6 +72,14 @@ proof fn counted(listed: [Alias], from: Name, to: Name, links: Links) {
 
 pub proof fn no_link(listed: [Alias], name: Name) { claim leads_to(listed, name, name) }
 
+pub proof fn ends_are_written(listed: [Alias], end: Name) {
+  claim every first in listed {
+    if leads_to(listed, first.target, end) {
+      any last in listed { last.target == end }
+    }
+  }
+}
+
 proof fn one_link(listed: [Alias], alias: Alias) {
   require listed.has(alias)
   claim leads_to(listed, alias.name, alias.target)

@@ -6,6 +6,7 @@ import ./names { Name }
 import ./privacy
 import ./problems { Problem, Rejected }
 import ./reach
+import ./records
 import ./reverse
 import ./view { Audience, Refusal, View }
 
@@ -25,7 +26,7 @@ pub type Campus {
   claim privacy.has_no_exposing_extra(@inside) and privacy.has_no_stray_mail(@inside, @outside)
   claim privacy.shows_just_public_extras(@inside, @outside)
   claim @inside.knows_its_servers() and names_servers_in_full(@inside)
-  claim names_targets_in_full(@inside)
+  claim names_targets_in_full(@inside) and names_ends_in_full(@inside)
   claim has_zones_above_departments(@inside)
   claim every _, zone in @outside.zones { not zone.servers.is_empty() }
   claim reach.reaches_every_zone(@inside, :inside) and reach.reaches_every_zone(@outside, :outside)
@@ -211,6 +212,7 @@ fn inside_view(listed: Inventory) -> View {
   claim if succeeds { has_just_the_hosts(result, listed.hosts) }
   claim if succeeds { has_just_the_aliases(result, listed.aliases) }
   claim if succeeds { has_just_the_extras(result, listed.extras) }
+  claim if succeeds { names_ends_in_full(result) }
 
   var inside = View.new(zones_by_name(listed.zones)), found = List<Problem>()
   for at, host in listed.hosts {
@@ -269,6 +271,21 @@ spec fn names_targets_in_full(inside: View) -> Bool {
   }
 }
 
+spec fn names_ends_in_full(inside: View) -> Bool {
+  every _, alias in inside.aliases {
+    inside.hosts.has(alias.target) or is_full_end(inside, alias.target)
+  }
+}
+
+spec fn is_full_end(inside: View, end: Name) -> Bool {
+  end.labels.size > 1 and not is_short_name(inside, end) and not is_short_alias(inside, end)
+}
+
+spec fn is_short_alias(inside: View, name: Name) -> Bool {
+  opaque
+  any alias, _ in inside.aliases { is_short_for(inside, name, alias) }
+}
+
 spec fn is_short_name(inside: View, name: Name) -> Bool {
   opaque
   any host, _ in inside.hosts { is_short_for(inside, name, host) }
@@ -315,6 +332,10 @@ fn hosts_by_short_name(inside: View) -> Map<Name, Name> {
 }
 
 fn hosts_and_aliases_by_short_name(inside: View) -> Map<Name, Name> {
+  claim every name: Name {
+    if is_short_name(inside, name) or is_short_alias(inside, name) { result.has(name) }
+  }
+
   var meant = hosts_by_short_name(inside)
   for alias, _ in inside.aliases {
     for short in short_names(inside, alias) { meant[short] = alias }
@@ -360,13 +381,29 @@ fn short_servers_and_targets(inside: View) -> List<Problem> {
 // A short name would pass for a hosted service too. Only the line that has it is refused, and not
 // those that lead there.
 fn short_ends(inside: View, listed: [Alias]) -> List<Problem> {
+  proved require has_just_the_aliases(inside, listed)
+  claim if result.is_empty() { names_ends_in_full(inside) }
+
   hosted = listed.filter(
     alias => not inside.hosts.has(alias.target) and not inside.aliases.has(alias.target)
   )
+
+  // Each chain's end is written on some line, so it's enough to look at the lines.
+  prove every _, held in inside.aliases {
+    inside.hosts.has(held.target) or any alias in hosted { alias.target == held.target }
+  } by {
+    aliases.ends_are_written(listed, held.target)
+    prove not inside.aliases.has(held.target)
+  }
+
   if hosted.is_empty() { return [] }  // A large campus's short names take a while to list.
   meant = hosts_and_aliases_by_short_name(inside)
   var found = List<Problem>()
-  for alias in hosted {
+  for at, alias in hosted {
+    invariant if found.is_empty() {
+      every done in hosted[..at] { is_full_end(inside, done.target) }
+    }
+
     message = short_name_message(inside, meant, "target", alias.target) else continue
     found.push(Problem { line: alias.line, message })
   }
@@ -461,5 +498,25 @@ pub proof fn outside_zones_are_delegated(whole: Campus) {
     every above, _ in whole.inside.zones {
       if name.is_within(above) { whole.outside.zones.has(above) }
     }
+  }
+}
+
+// A hosted service, or any other name that isn't a listed host, is given no address.
+pub proof fn only_hosts_have_addresses(whole: Campus, audience: Audience) {
+  claim every record in records.of_view(whole.seen_from(audience)) {
+    match record.data {
+      :address(_) | :glue(_) => whole.inside.hosts.has(record.name)
+      :pointer(name) => whole.inside.hosts.has(name)
+      else => true
+    }
+  }
+
+  claim every _, reserved in whole.reservations { whole.inside.hosts.has(reserved.host) }
+}
+
+// The outside lacks the private zones, but no alias there leads into one.
+pub proof fn outside_aliases_never_dangle(whole: Campus) {
+  claim every _, alias in whole.outside.aliases {
+    whole.outside.hosts.has(alias.target) or names.closest(whole.inside.zones, alias.target) is none
   }
 }

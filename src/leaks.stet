@@ -133,6 +133,16 @@ proof fn extra_is_safe(whole: Campus, name: Name, said: Content) {
   }
 }
 
+proof fn alias_is_safe(whole: Campus, name: Name, target: Name) {
+  require whole.outside.aliases.get(name) is some(alias) and alias.target == target
+  claim is_safe_name(whole.inside, name) and is_safe_name(whole.inside, target)
+
+  no_host_reveals_a_secret(whole)
+  if names.closest(whole.inside.zones, target) is none {
+    secrets_lie_in_zones(whole.inside, target)
+  }
+}
+
 proof fn is_safe_if_justified(whole: Campus, record: Record) {
   require records.is_justified(whole.outside, record)
   claim is_safe(whole, record)
@@ -140,6 +150,6 @@ proof fn is_safe_if_justified(whole: Campus, record: Record) {
   no_host_reveals_a_secret(whole)
   no_heading_reveals_a_secret(whole)
   if record.data is :extra(said) { extra_is_safe(whole, record.name, said) }
-  prove every name, _ in whole.outside.aliases { is_safe_name(whole.inside, name) }
+  if record.data is :alias(target) { alias_is_safe(whole, record.name, target) }
   prove is_safe(whole, record) by { cases record.data }
 }
