@@ -42,7 +42,11 @@ Each entry is a line, in any order, and `#` starts a comment. Names are written 
 - A zone that lies in another is delegated from it, with NS records and any glue addresses.
 - A server whose name is in one of your zones needs a `host` line. The first server that a view can
   see is the zone's primary there.
-- An alias may name another alias. Its record names the host at the end of the chain.
+- An alias may name another alias. Its record names the end of the chain, which is a host or a hosted
+  service: a name outside your zones. An unlisted name in one of them would dangle, so it's refused.
+- A hosted service's name is refused if it has no dot, or is a host's or an alias's without its
+  zone's, as www.cs is for www.cs.example.edu. A public alias of a hosted service is in both views,
+  even if its chain passes through a private alias.
 - The outside view leaves out whatever is private, any address in a private network, any host that
   then has no address, and the aliases and NS records that lead to a host that's left out.
 - An unrouted address counts as in a private network, unless a listed network holds it. The unrouted
@@ -61,7 +65,7 @@ Each of these lines makes one MX, SRV or TXT record. If there's any, the summary
   an alias's. Of two lines that would make the same record, the later is refused.
 - A service's or a text's NAME may have underscores, and a service's first two labels begin with one.
 - Numbers run from 0 to 65535. TARGET is a host, an alias, or a full name outside your zones. For an
-  alias, the record names the host at the end of its chain.
+  alias, the record names the end of its chain.
 - TEXT is 1 to 4,000 printable ASCII characters. In the quotes, `#` starts no comment, and the only
   escapes are `\"` and `\\`. It's written as strings of 255 characters, with the remainder last.
 - `private` hides just that record. A public line at or below a private name is refused.
@@ -93,19 +97,21 @@ The proofs start from an inventory that has been read and accepted, and are abou
 
 **The views**
 - The inside view has just the zones, hosts and aliases that are listed, as they're marked. Each
-  alias names the host at the end of its own chain. No two hosts share an address.
+  alias names the end of its own chain. No two hosts share an address.
 - The outside view has just the public zones, the public hosts with their addresses that are neither
-  in a private network nor unrouted and unlisted, and the public aliases of those hosts. Its zones
-  lose only the servers that are hosts and are left out.
-- The inside view has one record for each mail, service or text line, with an alias's host in place
+  in a private network nor unrouted and unlisted, and the public aliases of those hosts and of
+  hosted services. Its zones lose only the servers that are hosts and are left out.
+- The inside view has one record for each mail, service or text line, with an alias's end in place
   of the alias. The outside has just the public ones, less those whose target host is left out. A
   name with a public mail line has an MX record outside.
 
 **Each view's records**
 - Every reverse record names a host that has an address record with that reverse name. Every address
   of a host has its address record, and its reverse record if a reverse zone covers it.
-- Every alias has its record. Its target has an address record and isn't an alias, so none loops or
-  dangles. A reverse record in an RFC 2317 block has its redirect, and each redirect leads to one.
+- Only a listed host gets an address record, a reverse record or a fixed address.
+- Every alias has its record. Its target isn't an alias, and has an address record if it's in any of
+  the inventory's zones, so none loops or dangles in them. A hosted service is taken on trust.
+- A reverse record in an RFC 2317 block has its redirect, and each redirect leads to one.
 - Every MX or SRV target in one of the view's zones has an address record there, and isn't an alias.
   No other forward record has an alias's name.
 - Each record is in the most specific zone that contains it, with two exceptions. A delegation is in
@@ -115,11 +121,11 @@ The proofs start from an inventory that has been read and accepted, and are abou
   zone, one after another. That takes for granted the servers that are elsewhere, that the campus's
   resolvers know the top zones, and that registries hold glue within their own top-level domains.
 - A server or a target that isn't a host has a dot in its name, and isn't a host's name without its
-  zone's.
-- No outside record has a host's, an alias's, a zone's or a server's name that's at or below a
-  private name, and neither the zones' servers nor the contact, from which an SOA is written, has
-  one. No outside address, glue, reverse or redirect record is for a private host's address, one in
-  a private network, or an unrouted one that no public network holds.
+  zone's. That goes for an alias's end too, which also isn't an alias's name without its zone's.
+- No outside record has a host's, an alias's, a hosted service's, a zone's or a server's name that's
+  at or below a private name, and neither the zones' servers nor the contact, from which an SOA is
+  written, has one. No outside address, glue, reverse or redirect record is for a private host's
+  address, one in a private network, or an unrouted one that no public network holds.
 - No outside MX, SRV or TXT record has a name or a target at or below a private name. None of the
   words and addresses that were found in an outside text is such a name, or an address of the kinds
   just above. Finding them is only tested.
@@ -142,7 +148,7 @@ The proofs start from an inventory that has been read and accepted, and are abou
 
 **The rest is only tested:**
 - Reading the inventory and the last build's files, and telling those from someone else's.
-- That a valid inventory is accepted, and the wording of errors and warnings.
+- That a valid inventory is accepted, and the lines and wording of errors and warnings.
 - That a line's name is never a reverse name, and a record's numbers are those of its line.
 - That the unrouted ranges are those above.
 - That `build` takes every inventory that `check` accepts.
@@ -160,5 +166,5 @@ the outside files for secrets. It then tries each valid one with random mail, se
 No real name server or DHCP server has loaded the files.
 
 test/large.py builds 100,000 hosts with IPv4 and IPv6 addresses and as many aliases, along with
-1,000 each of mail lines, service lines and texts of 4,000 characters. That takes about 5 seconds
-and 900 MB.
+1,000 each of hosted services, mail lines, service lines and texts of 4,000 characters. That takes
+about 5 seconds and 900 MB.
