@@ -94,13 +94,21 @@ zone's files, which are in `inside/` and `outside/` themselves, and not in `depa
 
 ## What's proved, and what's tested
 The proofs start from an inventory that has been read and accepted, and are about runs that finish.
+A few things are checked on every run instead, and would stop a build before it changed the folder:
+that every record has a zone, that what's public makes a valid outside view, and that nothing in a
+file could be mistaken for its serial.
+
+A *private name* is that of a private zone, host or alias. **A name outside your zones is taken on
+trust,** be it a hosted service's, a server's or a target's. Nothing shows that it exists or that it
+keeps a secret, so `payroll.exmaple.edu` and `payroll.example.edu.cdn.example.net` are published.
 
 **The views**
 - The inside view has just the zones, hosts and aliases that are listed, as they're marked. Each
   alias names the end of its own chain. No two hosts share an address.
-- The outside view has just the public zones, the public hosts with their addresses that are neither
-  in a private network nor unrouted and unlisted, and the public aliases of those hosts and of
-  hosted services. Its zones lose only the servers that are hosts and are left out.
+- The outside view has just the public zones, the public hosts that have an address it may see, and
+  the public aliases of those hosts and of hosted services. It may see any address of theirs but one
+  in a private network, or an unrouted one that no listed network holds. A zone there keeps all its
+  servers but the hosts that are left out.
 - The inside view has one record for each mail, service or text line, with an alias's end in place
   of the alias. The outside has just the public ones, less those whose target host is left out. A
   name with a public mail line has an MX record outside.
@@ -110,25 +118,27 @@ The proofs start from an inventory that has been read and accepted, and are abou
   of a host has its address record, and its reverse record if a reverse zone covers it.
 - Only a listed host gets an address record, a reverse record or a fixed address.
 - Every alias has its record. Its target isn't an alias, and has an address record if it's in any of
-  the inventory's zones, so none loops or dangles in them. A hosted service is taken on trust.
+  your zones, so none loops or dangles in them.
 - A reverse record in an RFC 2317 block has its redirect, and each redirect leads to one.
 - Every MX or SRV target in one of the view's zones has an address record there, and isn't an alias.
   No other forward record has an alias's name.
 - Each record is in the most specific zone that contains it, with two exceptions. A delegation is in
   the zone just above. Glue is only in a zone that names the server and has delegated its name away.
-- A department has a zone above it in each view that has it. That zone has a delegation for each of
-  its servers, and all the addresses of any that lie in its own domain. A resolver can get to every
-  zone, one after another. That takes for granted the servers that are elsewhere, that the campus's
-  resolvers know the top zones, and that registries hold glue within their own top-level domains.
-- A server or a target that isn't a host has a dot in its name, and isn't a host's name without its
-  zone's. That goes for an alias's end too, which also isn't an alias's name without its zone's.
-- No outside record has a host's, an alias's, a hosted service's, a zone's or a server's name that's
-  at or below a private name, and neither the zones' servers nor the contact, from which an SOA is
-  written, has one. No outside address, glue, reverse or redirect record is for a private host's
-  address, one in a private network, or an unrouted one that no public network holds.
-- No outside MX, SRV or TXT record has a name or a target at or below a private name. None of the
-  words and addresses that were found in an outside text is such a name, or an address of the kinds
-  just above. Finding them is only tested.
+- A department has a zone above it in each view that has it. The zone above names each of the
+  department's servers, and has all the addresses of those whose names lie under it.
+- A resolver can get to every zone, provided that the campus's resolvers know your top zones, and
+  that a registry holds glue for any server in its own top-level domain.
+- A server, target or hosted service outside your zones has a dot in its name, and isn't short for a
+  host, as www.cs is for www.cs.example.edu. A hosted service isn't short for an alias either. A
+  server, or a mail or service line's own target, that's short for an alias isn't caught.
+
+**What the outside can't see**
+- No host, alias, zone, server or contact that the outside is told of is at or below a private name.
+  Nor is the name or the target of an outside MX, SRV or TXT record.
+- No outside address, glue, reverse or redirect record is for a private host's address, one in a
+  private network, or an unrouted one that no public network holds.
+- No word that was found in an outside text is at or below a private name, and no address that was
+  found there is of the kinds just above. Finding them is only tested.
 - No outside zone or NS record has the name of a zone for just a private host's address. A larger
   public network's zone is named for its addresses, whoever has them.
 - No public network lies in a private one.
@@ -138,13 +148,13 @@ The proofs start from an inventory that has been read and accepted, and are abou
   and a serial, and those under inside/ likewise. Every zone has a file, made from all its records.
 - A TXT record's strings, unescaped and joined, are exactly the text that was read. Each has 255
   characters, but for a last one of 1 to 255. They're on one line, with only spaces between them.
-- A zone's file that has changed since the last build has a later serial in it, by RFC 1982, even if
-  the zone has changed hands. One that hasn't changed keeps its serial. A zone that comes back gets a
-  later one than is in retired/. This relies on one check at run time, that the banner is the only
-  comment before the serial.
+- A zone's file that has changed has a later serial, by RFC 1982, than the file that it replaces, even
+  if the zone has changed hands. One that hasn't changed keeps its serial. A zone that comes back
+  gets a later one than is in retired/. If you delete a zone's file, its serial may go backwards.
 - The fixed-address list is made from one reservation for each listed device, at an address that the
   inside view gives to its host. The list is refused just when a card is registered twice.
-- `check` writes no file, and `build` only writes by replacing its folder.
+- `check` writes no file, and `build` only writes in the step that replaces its folder. What that
+  step does is only tested.
 
 **The rest is only tested:**
 - Reading the inventory and the last build's files, and telling those from someone else's.
@@ -158,7 +168,8 @@ The proofs start from an inventory that has been read and accepted, and are abou
 - Turning zones, records and reservations into text and file names, but for a TXT record's strings.
 - That the outside files, serials included, are the same to the byte with all that's private deleted.
 - Keeping a zone's serial in retired/ while it's out of a view.
-- Replacing the folder, under simulated crashes, competing builds and files saved there meanwhile.
+- That a build replaces all of the folder or none, under simulated crashes and competing builds, and
+  deletes nobody else's file. One that's saved there as a build finishes can still be lost.
 
 test/model.py builds 2,400 random inventories, 300 or more of them valid. It compares the zones and
 the fixed-address list with a separate model, follows delegations as a resolver would, and searches
