@@ -69,3 +69,75 @@ no warning. Here example.edu is a public zone, and vault.example.edu a private h
 Two refusals may also get in the way of hosted services. An alias can't end at an unlisted name in a
 department's zone, which is NOTES.md's first question. Nor can an alias or its target have an
 underscore, so `s1._domainkey.example.edu` can't point at a mail host's DKIM key.
+
+## 2027-01-08, at ff9c1d9
+A second look at the same code. One new bug, which needs a hand edit, and another way into the last
+review's bug, which is still there. No wrong record was found.
+
+### What was tried
+All of it was with the built program. No real name server or DHCP server was at hand.
+- Every IPv4 and IPv6 prefix length, public and private, with hosts on both sides of the network's
+  ends and of the unrouted ranges' ends. All 648 builds agreed with Python's `ipaddress`.
+- 50,000 random public texts, against the mail ticket's rule. Just the right 8,730 were refused, and
+  the rest read back exactly.
+- 3,000 random edits in a row, built into one folder, with zones that changed hands, left and came
+  back. Each serial was kept or later, and no refused build changed a file. The program from before
+  hosted services (1fce46b) gave the same exit codes and files, and the same output when it built.
+- A disk error, a full disk and a kill at each file system call of a rebuild, by `strace`. In all 2,268
+  runs the folder was wholly old or wholly new, and the next build worked and tidied up.
+- Folders with other owners and groups, umasks, odd paths, odd values of `--serial`, and someone's
+  file or link in the place of the build's working folder. 16,384 reverse zones took under 2 seconds.
+
+### Bug 1: an old serial that's kept in a comment sends the serial backwards
+Someone raises a serial by hand, as after an urgent fix, and keeps the old one in a comment:
+
+    cp example/campus.hosts hosts
+    campus-zones build hosts zones --serial 2027010700
+    sed -i 's/2027010700 ; serial/2027010800 ; was 2027010700 ; serial/' zones/outside/example.edu.zone
+    sed -i '/^host   web/s/public/private/' hosts
+    campus-zones build hosts zones
+
+**The right answer:** a serial later than 2027010800, which is the one that a name server reads there,
+or else a refusal to read it. Rule 7 says so, and README.md calls it proved that a changed file has a
+later serial than the file that it replaces.
+
+**What it did:** it wrote 2027010701, and exited with 0 and no word about the serial. A secondary server
+that has 2027010800 would ignore that, and go on publishing web, which is now private. Commenting out
+the old line, as `; 2027010700 ; serial`, and writing the new one below it does the same. A serial
+that's edited with no such comment is read correctly.
+
+### Bug 2: one build under a strict umask shuts the folder, and later builds leave it shut
+This may be the last review's bug again, but it needs no access list and no unusual mode:
+
+    umask 022; campus-zones build example/campus.hosts zones
+    umask 077; campus-zones build example/campus.hosts zones
+    umask 022; campus-zones build example/campus.hosts zones
+
+**The right answer:** the folder stays 755, since NOTES.md says that its own permissions are kept.
+
+**What it did:** the folder was 700 after the second build, and still 700 after the third, so the name
+server's user could read nothing. Each exited with 0 and no warning. Under umask 022, a folder that's
+770 likewise becomes 750.
+
+### Gaps, for the owner to decide
+The last review lists none of these. The first five were seen with exit code 0 and no warning.
+
+1. **Lines added by hand are deleted without a word,** as NOTES.md allows. A CAA record in a zone's
+   file and a device in dhcpd-hosts.conf were both lost. The inventory has no line for CAA. Should a
+   build say when it overwrites an edit?
+2. **A program that's working in the folder is left with an empty one.** After `cd zones` and a build
+   from elsewhere, inside/example.edu.zone isn't found. The same would be expected of a name server
+   that stays in the folder, or a container that mounts it. Should README.md warn of that?
+3. **The contact can still spell a private host.** With vault.cs.example.edu private,
+   `contact root@vault.cs` publishes `root.vault.cs.`, though a server with that short name is refused.
+   With dns.cs.example.edu private, `dns@cs.example.edu` is refused, but `dns.cs@example.edu` is
+   published as `dns\.cs.example.edu.`. That's another name to DNS, though README.md's "MAILBOX.DOMAIN"
+   reads as if it were refused. Should either be?
+4. **A public /31 can be named for a private host's address.** `zone 192.0.2.20/31 public` publishes
+   the zone `20-31.2.0.192.in-addr.arpa`, even if one private host has both addresses. README.md
+   allows it. Should it be refused, as a /32 is?
+5. **A name's texts can outgrow a DNS message.** 17 texts of 4,000 characters on one name are written,
+   though no answer can hold more than 65,535 bytes. Should they be refused?
+6. **A build that fails may have replaced the folder.** If the summary goes to a full disk, the exit
+   code is 101, which README.md doesn't list. A disk error just after the swap gives 2. A script that
+   reloads the name server only on 0 would leave the new files unserved. Should README.md say so?
