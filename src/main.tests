@@ -426,6 +426,7 @@ test "a mail or text line that's refused is an error on that line" with scenario
         """,
     ),
     (9, `text example.edu public "v=spf1 a:VAULT.example.edu. -all"`),
+    (9, `text example.edu public "myvault.example.edu vault.example.edu.example.net"`),
     (9, `text example.edu public "v=spf1 ip6:2001:DB8:0::5/128 -all"`),
     (
       10,
@@ -538,5 +539,54 @@ test "a hosted service's name is written in full" with scenarios {
   with_tool(() => {
     expect run_with_aliases(command, [first, second])
       == CommandResult { exit_code: 1, stderr: "in:7: error: {message}\n" }
+  })
+}
+
+const hosted_hr = "alias hr.example.edu private hr.example.edu.cdn.example.net"
+
+test "a public line is refused if its chain ends at a name that spells a secret" with scenarios {
+  (lines, message) = each(
+    (
+      "{hosted_hr}\nalias jobs.example.edu public hr.example.edu",
+      "in:7: error: publishing hr.example.edu.cdn.example.net would reveal hr.example.edu",
+    ),
+    (
+      """
+        host vault.example.edu private 192.0.2.20
+        alias smtp.example.edu private in.VAULT.example.edu.mail.example.net.
+        mail example.edu public 10 smtp.example.edu
+        """,
+      "in:8: error: publishing in.vault.example.edu.mail.example.net would reveal vault.example.edu",
+    ),
+  )
+  command = each("check in", "build in out")
+  with_tool(() => {
+    expect run_with_aliases(command, [lines])
+      == CommandResult { exit_code: 1, stderr: "{message}, which is private on line 6\n" }
+  })
+}
+
+test "private lines may spell a secret, and public ones may look like one" with scenarios {
+  with_tool(() => {
+    built = run_with_aliases("build in out", [
+      "zone corp private ns1.example.edu",
+      "host vault.example.edu private 192.0.2.5",
+      hosted_hr,
+      "alias safe.example.edu private vault.example.edu.cdn.example.net",
+      "alias a.example.edu public myvault.example.edu.cdn.example.net",
+      "alias b.example.edu public vault.example.education.example.net",
+      "alias c.example.edu public www.corp.example.net",
+      "mail example.edu private 10 hr.example.edu",
+    ])
+    stdout = counts(
+      "3 zones, 3 hosts, 5 aliases, 1 MX, 0 SRV, 0 TXT",
+      "2 zones, 2 hosts, 3 aliases, 0 MX, 0 SRV, 0 TXT",
+    )
+    expect built == CommandResult { stdout }
+    expect values_in("outside/example.edu", "CNAME") == [
+      "myvault.example.edu.cdn.example.net.",
+      "vault.example.education.example.net.",
+      "www.corp.example.net.",
+    ]
   })
 }
