@@ -30,7 +30,7 @@ pub spec fn is_safe_name(inside: View, name: Name) -> Bool {
 }
 
 spec fn is_safe_reverse_name(whole: Campus, name: Name) -> Bool {
-  any _, host in whole.outside.hosts {
+  is_safe_name(whole.inside, name) and any _, host in whole.outside.hosts {
     any address in host.addresses {
       not is_private_address(whole.inside, address)
         and (name == reverse.name_of(address)
@@ -62,7 +62,7 @@ pub spec fn is_safe(whole: Campus, record: Record) -> Bool {
   }
 }
 
-// No outside record has a name at or below a private one, or the address or the reverse name of a
+// No outside record has a name that spells a private one, or the address or the reverse name of a
 // private host, or one that's in a private network. It only has an unrouted one if a public network
 // holds it.
 pub proof fn no_record_reveals_a_secret(whole: Campus) {

@@ -590,3 +590,21 @@ test "private lines may spell a secret, and public ones may look like one" with 
     ]
   })
 }
+
+test "the contact can't spell a secret, if the outside is told of it" with scenarios {
+  contact = each("dns@vault.lan.example.net", "Vault@lan.example.net", "vault.lan@example.net")
+  lines = """
+    contact {contact}
+    zone lan private ns.example.net
+    host vault.lan private 192.0.2.1
+
+    """
+  name = contact.replace("@", ".").lower_ascii()
+  with_tool(() => {
+    write_file("in", lines)
+    expect run_command("check in").exit_code == 0
+    write_file("in", lines + "zone example.edu public ns.example.net")
+    stderr = "in:1: error: publishing {name} would reveal vault.lan, which is private on line 3\n"
+    expect run_command("check in") == CommandResult { exit_code: 1, stderr }
+  })
+}

@@ -54,6 +54,14 @@ pub spec fn Name.is_below(self, domain: Name) -> Bool {
   domain.labels.is_prefix_of(@labels) and domain.labels.size < @labels.size
 }
 
+// Whether this name has all of the other's labels in a row. A single label, such as corp, is in too
+// many names by chance, so it only counts at the end.
+pub spec fn Name.spells(self, other: Name) -> Bool {
+  other.labels.is_prefix_of(@labels)
+    or (other.labels.size > 1
+      and any start in 0..@labels.size { other.labels.is_prefix_of(@labels[start..]) })
+}
+
 // Returns the most specific of the domains that contains `name`.
 pub fn closest<V>(domains: Map<Name, V>, name: Name) -> Name? {
   claim if result is some(found) { domains.has(found) and name.is_within(found) }

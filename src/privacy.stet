@@ -175,10 +175,14 @@ fn public_names(inside: View) -> List<(Int, Name)> {
   all
 }
 
-// A name spells out every name above it.
-pub spec fn spells_a_secret(inside: View, name: Name) -> Bool {
+spec fn lies_in_a_secret(inside: View, name: Name) -> Bool {
   opaque
   any secret: Name { is_private_name(inside, secret) and name.is_within(secret) }
+}
+
+pub spec fn spells_a_secret(inside: View, name: Name) -> Bool {
+  opaque
+  any secret: Name { is_private_name(inside, secret) and name.spells(secret) }
 }
 
 // Such a zone's name is the host's address, even though the zone has no record of the host.
@@ -194,14 +198,14 @@ pub spec fn is_just_for_private_host(inside: View, zone: Name) -> Bool {
 pub spec fn has_no_exposure(inside: View, contact: Contact) -> Bool {
   (every name, zone in inside.zones {
     if zone.visibility is :public {
-      not spells_a_secret(inside, name) and not spells_a_secret(inside, contact.name())
+      not lies_in_a_secret(inside, name) and not lies_in_a_secret(inside, contact.name())
     }
   })
     and (every name, host in inside.hosts {
-      if host.visibility is :public { not spells_a_secret(inside, name) }
+      if host.visibility is :public { not lies_in_a_secret(inside, name) }
     })
     and every name, alias in inside.aliases {
-      if alias.visibility is :public { not spells_a_secret(inside, name) }
+      if alias.visibility is :public { not lies_in_a_secret(inside, name) }
     }
 }
 
@@ -214,7 +218,7 @@ pub fn exposures(inside: View, contact: Contact) -> List<Problem> {
   if not published.is_empty() { published.push((contact.line, contact.name())) }
   for at, (line, name) in published {
     invariant if found.is_empty() {
-      every done in published[..at] { not spells_a_secret(inside, done.1) }
+      every done in published[..at] { not lies_in_a_secret(inside, done.1) }
     }
 
     message = name_exposure(secrets, name) else continue
@@ -238,14 +242,14 @@ spec fn is_secret_address(inside: View, address: Addr) -> Bool {
 
 pub spec fn mentions_no_secret(inside: View, text: Str) -> Bool {
   opaque
-  (every name in mentions.names_in(text) { not spells_a_secret(inside, name) })
+  (every name in mentions.names_in(text) { not lies_in_a_secret(inside, name) })
     and every address in mentions.addresses_in(text) { not is_secret_address(inside, address) }
 }
 
 pub spec fn has_no_exposing_extra(inside: View) -> Bool {
   every _, extra in inside.extras {
     if extra.visibility is :public {
-      not spells_a_secret(inside, extra.name)
+      not lies_in_a_secret(inside, extra.name)
         and if extra.content is :text(text) { mentions_no_secret(inside, text) }
     }
   }
@@ -272,7 +276,7 @@ fn text_exposures(inside: View, secrets: Secrets, hidden_zones: Secrets, text: S
 
   by_name = mentions.names_in(text).filter_map(name => name_exposure(secrets, name))
   prove if by_name.is_empty() {
-    every name in mentions.names_in(text) { not spells_a_secret(inside, name) }
+    every name in mentions.names_in(text) { not lies_in_a_secret(inside, name) }
   }
 
   addresses = mentions.addresses_in(text)

@@ -18,7 +18,8 @@ Extra = namedtuple("Extra", "keyword name public numbers value")  # The value is
 
 ELSEWHERE = "ns.example.net"
 # Each of the last three is short, if the inventory has a host or an alias that it could stand for.
-HOSTED = [ELSEWHERE, "a.u.edu.cdn.example.net", "xu.edu", "a.cs", "b.ai", "c.lab"]
+HOSTED = [ELSEWHERE, "xu.edu", "a.cs", "b.ai", "c.lab"]
+CDN = ".cdn.example.net"  # It names its services after its customers' own names.
 TYPES = {"mail": "MX", "service": "SRV", "text": "TXT"}
 DOMAINS = ["u.edu", "cs.u.edu", "ai.cs.u.edu", "physics.u.edu", "u.org", "lab.u.org"]
 NETWORKS = {
@@ -49,6 +50,14 @@ def within(name, domain):
 
 def closest(domains, name):
     return max((domain for domain in domains if within(name, domain)), key=len, default=None)
+
+
+def spells(secrets, name):
+    return any(f".{secret}." in f".{name}." if "." in secret else within(name, secret) for secret in secrets)
+
+
+def is_hosted(name):
+    return name in HOSTED or name.endswith(CDN)
 
 
 def zone_names(key):
@@ -94,6 +103,8 @@ def generate(rng):
         targets = names if rng.random() < 0.04 else list(hosts) + list(aliases)
         if rng.random() < 0.15:
             targets = HOSTED if rng.random() < 0.95 else ["hosting"]
+        elif rng.random() < 0.1:
+            targets = [rng.choice(["", "x", "x."]) + own + CDN for own in [name, *hosts]]
         aliases[name] = Alias(rng.random() < 0.8, rng.choice(targets))
     return zones, with_cards(rng, hosts), aliases
 
@@ -182,9 +193,11 @@ def is_valid(contact, zones, hosts, aliases):
     cards = [card for host in hosts.values() for card in host.cards.values()]
     public_networks = {key: ip_network(key) for key, zone in zones.items() if zone.public and "/" in key}
     single = [key for key, network in public_networks.items() if network.num_addresses == len(zone_names(key))]
+    told = [alias.target for alias in outside_of(zones, hosts, aliases)[2].values()]
     return (all(may_end_at(end_of(aliases, name), zones, hosts, aliases) for name in aliases)
             and len(set(cards)) == len(cards)
             and not any(public and closest(secrets, name) for name, public in marks)
+            and not any(spells(secrets, name) for name in told + [contact.replace("@", ".").lower()])
             and not any(networks_of(single, a) for h in hosts.values() if not h.public for a in h.addresses)
             and all(zones[key].public for network in public_networks.values()
                     for key in networks_of(zones, network[0]) if key in networks_of(zones, network[-1]))
@@ -221,13 +234,15 @@ def generate_extras(rng, hosts, aliases):
         return rng.choice(DOMAINS + list(hosts) + list(aliases)[:1])
 
     def target():
+        if rng.random() < 0.1:
+            return name() + CDN
         return rng.choice(list(hosts) + list(aliases) + [ELSEWHERE] if rng.random() < 0.95 else DOMAINS + ["a.cs", "a"])
 
     def piece():
         address = rng.choice(ADDRESSES)
         word = rng.choice([name(), f"ip6:{address}" if ":" in address else address, "7 ; serial",
                            "".join(rng.choices('x"\\#;() ', k=rng.choice([1, 255, 300])))])
-        return rng.choice(["", "", "x", "x..", "a:"]) + rng.choice([word, word.upper()]) + rng.choice(["", ".", "/8"])
+        return rng.choice(["", "", "x", "x..", "a:"]) + rng.choice([word, word.upper()]) + rng.choice(["", ".", "/8", CDN])
 
     extras, owner = [], name()
     for keyword in rng.choices(list(TYPES), k=rng.randint(1, 4)):
@@ -276,12 +291,14 @@ def refusals(extras, zones, hosts, aliases):
                    "astray": public and keyword == "mail" and name not in served}
         if keyword == "text" and public:
             words = [run.strip(".") for run in re.findall(r"[-\w.]+", value.lower())]
-            reasons["word"] = any(closest(secrets, word) for word in words)
+            reasons["word"] = any(spells(secrets, word) for word in words)
             reasons["address"] = hidden & set(words)
             reasons["ip6"] = hidden & set(re.findall(r"ip6:([0-9a-f:]+)", value.lower()))
         elif keyword != "text" and value not in hosts and value not in aliases:
             reasons["no target"] = closest(zones, value)
             reasons["short target"] = "." not in value or any(f"{value}.{zone}" in hosts for zone in zones)
+        if keyword != "text" and public and end_of(aliases, value) not in hosts:
+            reasons["private target"] = spells(secrets, end_of(aliases, value))
         yield from ((line, reason) for reason, applies in reasons.items() if applies)
 
 
@@ -339,7 +356,7 @@ def check_rules(records):
     for _, name, kind, target in records:
         if kind == "CNAME":
             assert resolve(records, name) == [("CNAME", target)]
-            if target not in HOSTED:
+            if not is_hosted(target):
                 kinds = {kind for kind, _ in resolve(records, target)}
                 assert kinds & {"A", "AAAA", "PTR"} and "CNAME" not in kinds
         elif kind in ("MX", "SRV"):
@@ -357,7 +374,7 @@ def check_privacy(files, zones, hosts, aliases):
         words |= {zone} | {word.lower().rstrip(".") for word in text.split()}
         words |= {f"{line.split()[0]}.{zone}" for line in text.splitlines()}
     secrets = secrets_of(zones, hosts, aliases)
-    assert not any(closest(secrets, word) for word in words)
+    assert not any(spells(secrets, word) for word in words)
     for host in hosts.values():
         for address in host.addresses:
             if not host.public or not may_go_outside(zones, address):
@@ -455,7 +472,7 @@ for seed in range(2400):
     rng = random.Random(seed)
     zones, hosts, aliases = inside = generate(rng)
     outside = outside_of(*inside)
-    contact = rng.choice(["dns@example.net", "dns@example.net", "dns@u.edu", "A@u.edu"])
+    contact = rng.choice(["dns@example.net", "dns@example.net", "dns@u.edu", "A@u.edu", "a@u.edu" + CDN])
     text = inventory_text(rng, contact, *inside)
     extras = []
     try:
@@ -465,7 +482,7 @@ for seed in range(2400):
         if run.returncode != 0:
             continue
         built += 1
-        hosted += any(alias.target in HOSTED for alias in aliases.values())
+        hosted += any(is_hosted(alias.target) for alias in aliases.values())
         for folder, view in [("inside", inside), ("outside", outside)]:
             records = read_view(Path("zones", folder), contact)
             assert sorted(records) == sorted(model(*view))
@@ -488,4 +505,4 @@ print(f"{built} of 2400 inventories were valid, and {loops} had zones that wait 
 print(f"{hosted} of the valid ones had an alias of a hosted service")
 assert built >= 300 and loops >= 20 and hosted >= 50
 print(f"With mail, service and text lines: {dict(outcomes)}")
-assert outcomes["built"] >= 300 and len(+outcomes) == 11, "each refusal has to be the only one, some time"
+assert outcomes["built"] >= 300 and len(+outcomes) == 12, "each refusal has to be the only one, some time"
