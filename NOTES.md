@@ -1,8 +1,8 @@
 # Notes
 
 ## Open questions
-- May an alias end at an unlisted name in one of our own zones, such as a department's? It's refused
-  for now. That zone's file would have no address for the name, so the alias would dangle (rule 4).
+- Do the dots in the contact's mailbox part labels? They do for now, so dns.cs@example.edu is refused
+  if cs.example.edu is private. DNS takes `dns\.cs` for one label, but a reader sees the secret.
 - Should a server, or a mail or service line's own target, be refused if it's an alias's name without
   its zone's? It isn't for now, since such inventories have always built.
 
@@ -28,14 +28,16 @@
 12. A TXT record's strings, unescaped and joined, are exactly the inventory's text. No text can add
     a record or disturb a serial.
 13. A name that the inventory doesn't list gets no address record, reverse record or fixed address.
+14. No outside name, or word of an outside text, spells a private name, as README.md defines it.
 
 ## Other rules
 - The one inventory keeps the departments' records. A department's zone is written too, for the
   office to hand over. Reverse records and aliases that name a department's hosts are only right if
   the department serves what is in that file.
 - A public alias of a private host gets a warning, and is left out of the outside view.
-- A hosted service's name is taken on trust, and never looked up. It's published as it's written,
-  even if it starts with a private name, as vault.example.edu.cdn.example.net might.
+- A hosted service's name is never looked up.
+- A host whose name spells a private one is refused on its own line, and not on those that lead to
+  it. Its reverse names count too, as an IPv6 one can spell a private name such as b.a.
 - A name "without its zone's" may lack any zone that it lies in. So www.cs is short for
   www.cs.example.edu even if cs.example.edu is a zone too. A listed name is never taken as short.
 - Lines end in LF or CR LF. A CR within a line is refused, even in a comment.
@@ -49,7 +51,7 @@
 - Two networks can't make the same zone, as a /22 and one of its /24s would.
 - A department, or a network smaller than a /24, needs a zone above it in the inventory.
 - A server that isn't a host is refused if its name has no dot, or is a host's without the zone's,
-  as ns.cs is for ns.cs.example.edu. Any other name outside the zones is published as it's written.
+  as ns.cs is for ns.cs.example.edu. Other names outside the zones are taken on trust.
 - A target can't be `.`, which no server could be, so there's no null MX or SRV record.
 - A public mail or service line may name a private alias of a public host. Only the host is written.
 - Two texts that differ only in case are different records. A text's 4,000 characters, and each

@@ -54,6 +54,10 @@ Each entry is a line, in any order, and `#` starts a comment. Names are written 
   fc00::/7, fe80::/10 and ::1.
 - Nothing public may lie at or below a private name, since it would spell that name out. That
   goes for the contact too, which is published as the name MAILBOX.DOMAIN.
+- Nor may the outside be told any name that *spells* a private one, by having its whole labels in a
+  row, as payroll.example.edu.cdn.example.net does. A private name of one label, such as corp, only
+  counts at the end. The error is on the public line that would publish it, or the contact's. Lines
+  that stay inside may have such names.
 - A public network can't lie in a private one.
 - An IPv4 /32, or an IPv6 /125 to /128, makes a zone for each address. So it can't be public if a
   private host has one of them.
@@ -71,7 +75,7 @@ Each of these lines makes one MX, SRV or TXT record. If there's any, the summary
 - `private` hides just that record. A public line at or below a private name is refused.
 - A public line whose target host is left out of the outside view is left out too, with a warning.
   If that leaves NAME with no MX record outside, its public mail lines are refused.
-- A public text is refused if one of its words is at or below a private name. So it is if a word, or
+- A public text is refused if one of its words spells a private name. So it is if a word, or
   the address after an `ip6:`, is a private host's address or is in a private network, as an
   unlisted unrouted one is. A prefix length changes nothing, so `ip4:10.0.0.0/8` counts as 10.0.0.0.
   The words are the longest runs of letters, digits, `-`, `_` and `.`, in either case, less any dots
@@ -99,8 +103,9 @@ that every record has a zone, that what's public makes a valid outside view, and
 file could be mistaken for its serial.
 
 A *private name* is that of a private zone, host or alias. **A name outside your zones is taken on
-trust,** be it a hosted service's, a server's or a target's. Nothing shows that it exists or that it
-keeps a secret, so `payroll.exmaple.edu` and `payroll.example.edu.cdn.example.net` are published.
+trust** unless it spells a private name, be it a hosted service's, a server's or a target's. Nothing
+shows that it exists. **Misspellings, and addresses within names, stay on trust,** so
+`payroll.exmaple.edu` and `192.0.2.20.dyn.example.net` are published.
 
 **The views**
 - The inside view has just the zones, hosts and aliases that are listed, as they're marked. Each
@@ -133,11 +138,11 @@ keeps a secret, so `payroll.exmaple.edu` and `payroll.example.edu.cdn.example.ne
   server, or a mail or service line's own target, that's short for an alias isn't caught.
 
 **What the outside can't see**
-- No host, alias, zone, server or contact that the outside is told of is at or below a private name.
-  Nor is the name or the target of an outside MX, SRV or TXT record.
+- No outside record's name or target spells a private name, and nor does an outside zone's name,
+  server or contact.
 - No outside address, glue, reverse or redirect record is for a private host's address, one in a
   private network, or an unrouted one that no public network holds.
-- No word that was found in an outside text is at or below a private name, and no address that was
+- No word that was found in an outside text spells a private name, and no address that was
   found there is of the kinds just above. Finding them is only tested.
 - No outside zone or NS record has the name of a zone for just a private host's address. A larger
   public network's zone is named for its addresses, whoever has them.
@@ -171,7 +176,7 @@ keeps a secret, so `payroll.exmaple.edu` and `payroll.example.edu.cdn.example.ne
 - That a build replaces all of the folder or none, under simulated crashes and competing builds, and
   deletes nobody else's file. One that's saved there as a build finishes can still be lost.
 
-test/model.py builds 2,400 random inventories, 300 or more of them valid. It compares the zones and
+test/model.py builds 3,000 random inventories, 300 or more of them valid. It compares the zones and
 the fixed-address list with a separate model, follows delegations as a resolver would, and searches
 the outside files for secrets. It then tries each valid one with random mail, service and text lines.
 No real name server or DHCP server has loaded the files.

@@ -23,11 +23,12 @@ pub table Operator | keyword: Str {
 
 pub data Contact { line: Int, mailbox: Text, domain: Name }
 
-// The domain name that stands for the contact's address in an SOA record.
+// The name that a reader sees in an SOA record. DNS takes the mailbox for one label, but dns\.cs
+// gives away as much as dns.cs does.
 pub fn Contact.name(self) -> Name {
-  claim result.labels == @domain.labels + [@mailbox.lower_ascii()]
+  claim result.labels == @domain.labels + names.split(@mailbox.lower_ascii()).labels
 
-  @domain.child(@mailbox.lower_ascii())
+  Name { labels: @domain.labels + names.split(@mailbox.lower_ascii()).labels }
 }
 
 // It has no bit set past its prefix, so a network has just one spelling.

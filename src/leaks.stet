@@ -84,12 +84,6 @@ pub proof fn no_heading_reveals_a_secret(whole: Campus) {
   prove every name: Name {
     if not spells_a_secret(whole.inside, name) { is_safe_name(whole.inside, name) }
   }
-
-  prove every name: Name {
-    if names.closest(whole.inside.zones, name) is none { not spells_a_secret(whole.inside, name) }
-  } by {
-    secrets_lie_in_zones(whole.inside, name)
-  }
 }
 
 // The outside has no zone for just a private host's address, and no NS record that names one.
@@ -100,11 +94,6 @@ pub proof fn no_zone_reveals_an_address(whole: Campus) {
       not is_just_for_private_host(whole.inside, record.name)
     }
   }
-}
-
-proof fn secrets_lie_in_zones(inside: View, name: Name) {
-  require names.closest(inside.zones, name) is none
-  claim not spells_a_secret(inside, name)
 }
 
 proof fn no_host_reveals_a_secret(whole: Campus) {
@@ -128,9 +117,6 @@ proof fn extra_is_safe(whole: Campus, name: Name, said: Content) {
 
   no_host_reveals_a_secret(whole)
   if said is :text(text) { text_is_safe(whole.inside, text) }
-  if said.target() is some(target) and names.closest(whole.inside.zones, target) is none {
-    secrets_lie_in_zones(whole.inside, target)
-  }
 }
 
 proof fn alias_is_safe(whole: Campus, name: Name, target: Name) {
@@ -138,18 +124,31 @@ proof fn alias_is_safe(whole: Campus, name: Name, target: Name) {
   claim is_safe_name(whole.inside, name) and is_safe_name(whole.inside, target)
 
   no_host_reveals_a_secret(whole)
-  if names.closest(whole.inside.zones, target) is none {
-    secrets_lie_in_zones(whole.inside, target)
+}
+
+proof fn reverse_names_are_safe(whole: Campus, record: Record) {
+  require records.is_justified(whole.outside, record)
+  require records.is_in_its_zone(whole.outside, record)
+  claim if record.data is :pointer(_) | :redirect(_) {
+    not spells_a_secret(whole.inside, record.name)
   }
+
+  claim if record.data is :redirect(target) { not spells_a_secret(whole.inside, target) }
 }
 
 proof fn is_safe_if_justified(whole: Campus, record: Record) {
   require records.is_justified(whole.outside, record)
+  require records.is_in_its_zone(whole.outside, record)
   claim is_safe(whole, record)
 
   no_host_reveals_a_secret(whole)
   no_heading_reveals_a_secret(whole)
   if record.data is :extra(said) { extra_is_safe(whole, record.name, said) }
   if record.data is :alias(target) { alias_is_safe(whole, record.name, target) }
+  reverse_names_are_safe(whole, record)
+  prove every name: Name {
+    if not spells_a_secret(whole.inside, name) { is_safe_name(whole.inside, name) }
+  }
+
   prove is_safe(whole, record) by { cases record.data }
 }

@@ -381,7 +381,7 @@ test "a large count of records has commas, as the other counts do" with scenario
 test "texts are built as quoted strings" with scenarios {
   (first, second) = ("A".repeat(254) + `\"`, "b".repeat(45))
   room = `"Room #4,  \"Old Hall\" \\ 7 ; serial"`
-  harmless = `"myvault.example.edu vault.example.edu.example.net ip4:192.0.2.50 ip6:2001:db8::50"`
+  harmless = `"myvault.example.edu ip4:192.0.2.50 ip6:2001:db8::50"`
   with_tool(() => {
     built = run_with_lines("build in out", [
       "text s1._domainkey.example.edu public \"{first}{second}\"",

@@ -13,9 +13,7 @@ fn words(text: Str) -> List<Text> {
 }
 
 // Every word counts, since even an invalid name such as a..vault.example.edu can spell one out.
-pub fn names_in(text: Str) -> List<Name> {
-  words(text).map(word => Name { labels: word.split('.').map(label => copy label).reversed() })
-}
+pub fn names_in(text: Str) -> List<Name> { words(text).map(word => names.split(word)) }
 
 // Returns the longest IPv6 address that the text starts with.
 fn leading_ip6(text: Str) -> Addr? {

@@ -19,6 +19,11 @@ fn is_label(label: Str, marks: AsciiSet) -> Bool {
     and not label.ends_with("-")
 }
 
+// Splits a text at its dots, whether or not it's a valid name.
+pub fn split(text: Str) -> Name {
+  Name { labels: text.split('.').map(label => copy label).reversed() }
+}
+
 // Reads a full host name.
 pub fn parse(text: Str) -> Name? { parse_with(text, "-") }
 
@@ -30,7 +35,7 @@ pub fn parse_with_underscores(text: Str) -> Name? { parse_with(text, hyphen_or_u
 fn parse_with(text: Str, marks: AsciiSet) -> Name? {
   plain = text.trim_suffix(".").lower_ascii()
   if plain.size > max_name_bytes { return none }
-  labels = plain.split('.').map(label => copy label).reversed()
+  labels = split(plain).labels
   if not labels.all(label => is_label(label, marks)) { return none }
   if labels[0].bytes.all(byte => byte.is_digit()) { return none }
   Name { labels }

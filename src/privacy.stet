@@ -5,6 +5,7 @@ import ./mentions
 import ./names { Name }
 import ./problems { Problem }
 import ./reverse
+import ./spelling { Sought }
 import ./unrouted
 import ./view { View }
 
@@ -141,6 +142,16 @@ fn private_names(inside: View) -> Secrets {
   lines
 }
 
+pub spec fn lists_private_names(inside: View, secrets: Sought) -> Bool {
+  every name: Name { secrets.lines.has(name) == is_private_name(inside, name) }
+}
+
+pub fn sought_secrets(inside: View) -> Sought {
+  claim lists_private_names(inside, result)
+
+  Sought(private_names(inside))
+}
+
 spec fn is_listed(names_by_line: [(Int, Name)], name: Name) -> Bool {
   any entry in names_by_line { entry.1 == name }
 }
@@ -230,7 +241,15 @@ pub fn exposures(inside: View, contact: Contact) -> List<Problem> {
 
 // Says why this name can't be published, if it's at or below a private one.
 fn name_exposure(secrets: Secrets, name: Name) -> Text? {
-  secret = try names.closest(secrets, name)
+  revelation(secrets, name, try names.closest(secrets, name))
+}
+
+// Says why the outside can't be told this name, if it spells a private one.
+pub fn spelling_exposure(secrets: Sought, name: Name) -> Text? {
+  revelation(secrets.lines, name, try secrets.spelled_by(name))
+}
+
+fn revelation(secrets: Secrets, name: Name, secret: Name) -> Text {
   "publishing {name} would reveal {secret}, which is private on line {secrets[secret]}"
 }
 
@@ -242,7 +261,7 @@ spec fn is_secret_address(inside: View, address: Addr) -> Bool {
 
 pub spec fn mentions_no_secret(inside: View, text: Str) -> Bool {
   opaque
-  (every name in mentions.names_in(text) { not lies_in_a_secret(inside, name) })
+  (every name in mentions.names_in(text) { not spells_a_secret(inside, name) })
     and every address in mentions.addresses_in(text) { not is_secret_address(inside, address) }
 }
 
@@ -269,14 +288,14 @@ fn address_exposure(inside: View, hidden_zones: Secrets, address: Addr) -> Text?
 }
 
 // Returns a message for each secret that this text would give away.
-fn text_exposures(inside: View, secrets: Secrets, hidden_zones: Secrets, text: Str) -> List<Text> {
+fn text_exposures(inside: View, secrets: Sought, hidden_zones: Secrets, text: Str) -> List<Text> {
   proved require lists_private_zones(inside, hidden_zones)
-  proved require every name: Name { secrets.has(name) == is_private_name(inside, name) }
+  proved require lists_private_names(inside, secrets)
   claim if result.is_empty() { mentions_no_secret(inside, text) }
 
-  by_name = mentions.names_in(text).filter_map(name => name_exposure(secrets, name))
+  by_name = mentions.names_in(text).filter_map(name => spelling_exposure(secrets, name))
   prove if by_name.is_empty() {
-    every name in mentions.names_in(text) { not lies_in_a_secret(inside, name) }
+    every name in mentions.names_in(text) { not spells_a_secret(inside, name) }
   }
 
   addresses = mentions.addresses_in(text)
@@ -293,12 +312,12 @@ pub fn exposing_extras(inside: View) -> List<Problem> {
   claim if result.is_empty() { has_no_exposing_extra(inside) }
 
   if inside.extras.is_empty() { return [] }  // A large campus's secrets take a while to list.
-  secrets = private_names(inside)
+  secrets = sought_secrets(inside)
   hidden_zones = private_zones(inside)
   var found = List<Problem>()
   for _, extra in inside.extras {
     if extra.visibility is :private { continue }
-    if name_exposure(secrets, extra.name) is some(message) {
+    if name_exposure(secrets.lines, extra.name) is some(message) {
       found.push(Problem { line: extra.line, message })
     }
 

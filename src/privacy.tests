@@ -361,7 +361,7 @@ test "a public text can't have an address that stays inside, even if no host has
 test "a public text may have what's public, or only looks like a secret" {
   expect errors_for_text(
     "public",
-    "myvault.example.edu _vault.example.edu vault.example.edu.example.net vault note.example.edu"
+    "myvault.example.edu _vault.example.edu a.lan.example.net vault note.example.edu"
       + " 192.0.2.1 192.0.2.50 192.0.2.0/24 10.1.0.5 ip6:2001:db8::50 ip6:2001:db8::/32",
   ) == []
 }
@@ -387,7 +387,7 @@ const tellers: List<Text> = [
 const secrets_in_org = """
   zone example.org public ns.example.net
   host vault.example.org private 192.0.2.5
-  alias hr.example.org private hr.example.org.cdn.example.net
+  alias hr.example.org private hr.example.org.hosting.example.net
   zone lab.test private ns.example.net
   zone corp private ns.example.net
   """

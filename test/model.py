@@ -468,7 +468,7 @@ def check_extras(rng, contact, inside, text, extras):
 
 
 built = loops = hosted = 0
-for seed in range(2400):
+for seed in range(3000):
     rng = random.Random(seed)
     zones, hosts, aliases = inside = generate(rng)
     outside = outside_of(*inside)
@@ -501,7 +501,7 @@ for seed in range(2400):
     except Exception:
         print(f"seed {seed}:\n{extra_lines(extras)}{text}")
         raise
-print(f"{built} of 2400 inventories were valid, and {loops} had zones that wait for each other")
+print(f"{built} of 3000 inventories were valid, and {loops} had zones that wait for each other")
 print(f"{hosted} of the valid ones had an alias of a hosted service")
 assert built >= 300 and loops >= 20 and hosted >= 50
 print(f"With mail, service and text lines: {dict(outcomes)}")
