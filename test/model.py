@@ -3,6 +3,7 @@
 
 The files have to match a slow model, and keep the rules in NOTES.md when a resolver walks them.
 """
+import multiprocessing
 import os
 import random
 import re
@@ -467,40 +468,53 @@ def check_extras(rng, contact, inside, text, extras):
     assert run.returncode == 0 and outside_files(without_secrets) == outside_files(files), run.stderr
 
 
-built = loops = hosted = 0
-for seed in range(3000):
-    rng = random.Random(seed)
-    zones, hosts, aliases = inside = generate(rng)
-    outside = outside_of(*inside)
-    contact = rng.choice(["dns@example.net", "dns@example.net", "dns@u.edu", "A@u.edu", "a@u.edu" + CDN])
-    text = inventory_text(rng, contact, *inside)
-    extras = []
-    try:
-        run, files = build(rng, text)
-        assert run.returncode == (0 if is_valid(contact, *inside) else 1), run.stderr
-        loops += b"can't be reached" in run.stderr
-        if run.returncode != 0:
-            continue
-        built += 1
-        hosted += any(is_hosted(alias.target) for alias in aliases.values())
-        for folder, view in [("inside", inside), ("outside", outside)]:
-            records = read_view(Path("zones", folder), contact)
-            assert sorted(records) == sorted(model(*view))
-            check_rules(records)
-        check_privacy(files, *inside)
-        check_fixed_addresses(Path("zones/dhcpd-hosts.conf").read_text(), hosts, zones,
-                              read_view(Path("zones/inside"), contact))
+PARTS = 3  # They run side by side, each in a folder of its own.
 
-        # Deleting all that's private doesn't change a byte outside, so the outside can't depend on it.
-        run, without_secrets = build(rng, inventory_text(rng, contact, *outside))
-        assert run.returncode == 0 and outside_files(without_secrets) == outside_files(files), run.stderr
 
-        for _ in range(3):
-            extras = generate_extras(rng, *inside[1:])
-            check_extras(rng, contact, inside, text, extras)
-    except Exception:
-        print(f"seed {seed}:\n{extra_lines(extras)}{text}")
-        raise
+def try_inventories(part):
+    os.mkdir(f"part{part}")
+    os.chdir(f"part{part}")
+    built = loops = hosted = 0
+    for seed in range(part, 3000, PARTS):
+        rng = random.Random(seed)
+        zones, hosts, aliases = inside = generate(rng)
+        outside = outside_of(*inside)
+        contact = rng.choice(["dns@example.net", "dns@example.net", "dns@u.edu", "A@u.edu", "a@u.edu" + CDN])
+        text = inventory_text(rng, contact, *inside)
+        extras = []
+        try:
+            run, files = build(rng, text)
+            assert run.returncode == (0 if is_valid(contact, *inside) else 1), run.stderr
+            loops += b"can't be reached" in run.stderr
+            if run.returncode != 0:
+                continue
+            built += 1
+            hosted += any(is_hosted(alias.target) for alias in aliases.values())
+            for folder, view in [("inside", inside), ("outside", outside)]:
+                records = read_view(Path("zones", folder), contact)
+                assert sorted(records) == sorted(model(*view))
+                check_rules(records)
+            check_privacy(files, *inside)
+            check_fixed_addresses(Path("zones/dhcpd-hosts.conf").read_text(), hosts, zones,
+                                  read_view(Path("zones/inside"), contact))
+
+            # Deleting all that's private doesn't change a byte outside, so the outside can't depend on it.
+            run, without_secrets = build(rng, inventory_text(rng, contact, *outside))
+            assert run.returncode == 0 and outside_files(without_secrets) == outside_files(files), run.stderr
+
+            for _ in range(3):
+                extras = generate_extras(rng, *inside[1:])
+                check_extras(rng, contact, inside, text, extras)
+        except Exception:
+            print(f"seed {seed}:\n{extra_lines(extras)}{text}")
+            raise
+    return built, loops, hosted, outcomes
+
+
+with multiprocessing.get_context("fork").Pool(PARTS, maxtasksperchild=1) as pool:
+    *counts, parts = zip(*pool.map(try_inventories, range(PARTS), chunksize=1))
+built, loops, hosted = map(sum, counts)
+outcomes = sum(parts, Counter())
 print(f"{built} of 3000 inventories were valid, and {loops} had zones that wait for each other")
 print(f"{hosted} of the valid ones had an alias of a hosted service")
 assert built >= 300 and loops >= 20 and hosted >= 50
