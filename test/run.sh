@@ -49,3 +49,11 @@ status=0
 wait $! || status=$?
 test -f overlapped/notes
 test $status = 2
+
+# A build keeps the folder's own mode, whatever the umask, and what's inside follows the umask.
+"$PROGRAM" build hosts kept
+(umask 077; "$PROGRAM" build hosts kept)
+test "$(stat -c %a kept kept/inside kept/inside/example.edu.zone | xargs)" = "755 700 600"
+chmod 2750 kept
+"$PROGRAM" build hosts kept
+test "$(stat -c %a kept kept/inside kept/inside/example.edu.zone | xargs)" = "2750 755 644"
