@@ -1,4 +1,5 @@
 // These tests run the real main on a simulated machine.
+import file_details
 import server/scenarios {
   CommandResult, check_all_or_nothing, check_concurrent, main_host, read_file, run_command,
   write_file,
@@ -226,6 +227,32 @@ test "a build spares whatever is saved in the folder while it works" with scenar
     if operation == file_operations { expect staged is none }
     if staged is some(count) and count < files_per_build { expect read_file(path) == "mine" }
     expect built.exit_code == 0 or (built.exit_code == 2 and read_file(path) == "mine")
+  })
+}
+
+fn folder_mode() -> Int? {
+  main_host()
+    .run_function(() => (file_details.metadata("out", follow: false) catch _ { none })?.mode)
+}
+
+// So a build that's killed can't leave it changed either.
+test "the folder has its own mode at every moment of a build" with scenarios {
+  set_time_limit(120s)
+  operation = each(1..=file_operations)
+  with_tool(() => {
+    expect run_command("build in out").exit_code == 0
+    main_host()
+      .run_function(() => file_details.chmod("out", 0o2770) catch _ { panic("it was built") })
+    (built, meanwhile) = sim.pause_at_file_operation(
+      operation,
+      1m,
+      () => run_command("build in out"),
+      _ => folder_mode() else 0,
+    )
+
+    if operation == file_operations { expect meanwhile is none }
+    if meanwhile is some(mode) { expect mode == 0o2770 }
+    expect built.exit_code == 0 and folder_mode() == 0o2770
   })
 }
 
