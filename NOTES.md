@@ -29,6 +29,7 @@
     a record or disturb a serial.
 13. A name that the inventory doesn't list gets no address record, reverse record or fixed address.
 14. No outside name, or word of an outside text, spells a private name, as README.md defines it.
+15. A build never changes the folder's own permissions.
 
 ## Other rules
 - The one inventory keeps the departments' records. A department's zone is written too, for the
@@ -82,6 +83,6 @@
 - A build that starts while another has the folder is refused as busy. The folder is checked before
   the inventory is read, and the build gives up if a file there changes while it works. One that's
   saved in the moment between that last look and the swap is lost.
-- Files are created with the usual umask. Only the folder's own permissions are kept, so a `chmod`
-  on inside/ lasts until the next build. To hide the files from local users, restrict the folder.
-  If its group has rights of its own, it has to be the group that a new folder there would get.
+- Only the folder's own permissions are kept, so a `chmod` on inside/ lasts until the next build.
+  What a build writes there is as in a first build, and doesn't take on the folder's default list,
+  or its group if it's set-group-ID.

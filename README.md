@@ -23,6 +23,19 @@ serial number. One that has gets the time in seconds, or its last serial plus on
 later. `--serial N` stands in for the time. If your servers have serials like 2027010700 today, give
 a higher one to the first build.
 
+### The folder's permissions
+A build leaves the folder's own mode, group and access list as they were, and its default list too.
+What's inside follows the umask, so restrict the folder itself to hide the files from local users.
+
+A build can't always keep them. Then it exits with 2 and changes nothing. That's so if:
+- The folder belongs to another user, even if you're root.
+- Its mode gives its group other rights than everyone else, as 750 does, and that group isn't the one
+  that a new folder beside it would get. Give the parent that group and `chmod g+s` it, or build with
+  it as your primary group. With an access list, the group's rights in the mode are the list's mask.
+- You aren't root, and either aren't in the folder's group, or its owner lacks any of `rwx`.
+- Its name has more than 238 bytes.
+- It has an access list that can't be copied, such as one of NFSv4 or macOS.
+
 ## The inventory
 Each entry is a line, in any order, and `#` starts a comment. Names are written in full.
 [example/campus.hosts](example/campus.hosts) has one of everything.
@@ -175,6 +188,8 @@ shows that it exists. **Misspellings, and addresses within names, stay on trust,
 - Keeping a zone's serial in retired/ while it's out of a view.
 - That a build replaces all of the folder or none, under simulated crashes and competing builds, and
   deletes nobody else's file. One that's saved there as a build finishes can still be lost.
+- That the folder keeps its permissions, on Linux. They're also checked on every run, just before
+  the swap. A change that you make to them as a build finishes can still be lost.
 
 test/model.py builds 3,000 random inventories, 300 or more of them valid. It compares the zones and
 the fixed-address list with a separate model, follows delegations as a resolver would, and searches

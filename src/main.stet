@@ -8,6 +8,7 @@ import ./content { Kind }
 import ./files { Foreign, LostSerial, Twice }
 import ./inventory
 import ./output
+import ./permissions { NotKept }
 import ./problems { Problem, Rejected }
 import ./serials
 import ./view { Audience, View }
@@ -104,6 +105,10 @@ fn main() -> u8 {
         "campus-zones: the folder holds {twice.paths[0]} and {twice.paths[1]}, so one is a copy",
       )
       LostSerial(lost) => io.report(2, "campus-zones: can't read the serial in {lost.path}")
+      NotKept(_) => io.report(
+        2,
+        "campus-zones: can't keep the folder's mode, group and access list, so it was left alone",
+      )
       io.Error(e) => io.report(2, "campus-zones: {e}")
       error.Error(e) => io.report(2, "campus-zones: {e}")
     }

@@ -3,6 +3,7 @@ import file_trees
 import io
 import system
 import ./files { Files, Foreign }
+import ./permissions
 
 // All that replacing the folder would delete, apart from folders, by its path in there.
 type Listing = Map<Text, io.Stat>
@@ -50,6 +51,8 @@ pub fn replace<E>(folder: Path, make: fn(Files) -> Files fails E) {
     for path, text in make(read_last_build(folder, listing)) {
       tree.add_file(path, add => add(text))
     }
+
+    permissions.keep(folder)
 
     // People and other programs aren't kept out, and the swap would delete what they've saved.
     if list(folder) != listing { fail io.error(folder, :changed) }

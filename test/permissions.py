@@ -52,14 +52,14 @@ for seed in range(400):
     folder.mkdir(parents=True)
     if rng.random() < 0.7:
         assert build(folder).returncode == 0 or len(name) > 238
-    if rng.random() < 0.2 and len(name) <= 238:  # What a killed build left, restored from a backup
-        (parent / f".partial-tree-of-{name}/.partial-tree-1/inside").mkdir(parents=True)
 
     # A new folder would get its group and its lists from the parent.
     os.chown(parent, -1, rng.choice(GROUPS))
     parent.chmod(rng.choice([0o755, 0o2755]))
     if rng.random() < 0.3:
         add_list(rng, parent, DEFAULT)
+    if rng.random() < 0.2 and len(name) <= 238:  # What a killed build left, restored from a backup
+        (parent / f".partial-tree-of-{name}/.partial-tree-1/inside").mkdir(parents=True)
     os.chown(folder, -1, rng.choice(GROUPS))
     for kind in (ACCESS, DEFAULT):
         if rng.random() < 0.4:
