@@ -635,3 +635,43 @@ test "the contact can't spell a secret, if the outside is told of it" with scena
     expect run_command("check in") == CommandResult { exit_code: 1, stderr }
   })
 }
+
+// Builds, replaces the serial's line in one file, and builds again with a host made private.
+fn build_after_edit(edited: Str) -> CommandResult {
+  write_file("in", web_campus)
+  expect run_command("build in out --serial 2027010700").exit_code == 0
+  path = "out/outside/example.edu.zone"
+  write_file(
+    path,
+    (read_file(path) else panic("it was built")).replace("2027010700 ; serial", edited),
+  )
+  write_file("in", web_campus.replace("web.example.edu public", "web.example.edu private"))
+  run_command("build in out --serial 100")
+}
+
+test "an old serial in a comment doesn't count" with scenarios {
+  edited =
+    each("2027010800 ; was 2027010700 ; serial", "; 2027010700 ; serial\n  2027010800 ; serial")
+  with_tool(() => {
+    stdout = counts("2 zones, 2 hosts, 0 aliases", "2 zones, 1 host, 0 aliases")
+    expect build_after_edit(edited) == CommandResult { stdout }
+    expect serial_of("outside/example.edu") == 2027010801
+    expect values_in("outside/example.edu", "A") == ["192.0.2.1"]
+  })
+}
+
+test "a serial that's in doubt is refused, with what to do about it" with scenarios {
+  edited = each(
+    "2027O108OO ; was 2027010700 ; serial",
+    "; 2027010700 ; serial",
+    "2027010700 ; serial\n  2027010800 ; serial",
+  )
+  with_tool(() => {
+    stderr = "campus-zones: can't read the serial in outside/example.edu.zone. {serial_advice}\n"
+    expect build_after_edit(edited) == CommandResult { exit_code: 2, stderr }
+    expect read_file("out/outside/example.edu.zone") is some(text) and text.contains(edited)
+    expect serial_of("outside/2.0.192.in-addr.arpa") == 2027010700
+  })
+}
+
+const serial_advice = "Restore the file, or delete it and give a later --serial"
