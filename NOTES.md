@@ -18,7 +18,7 @@
 5. A department's servers can be reached from the zone above, in each view that has the department.
 6. No address is given to two hosts, and no device is registered twice.
 7. A build replaces all of the last build's files or none, and never deletes anyone else's.
-   A zone that has changed gets a later serial number.
+   A changed zone's serial is later than the one that a name server would read in the last file.
 8. No address in the unrouted ranges, which README.md gives, is in an outside record, unless a
    listed public network holds it.
 9. An inventory that `check` accepts is never refused by `build` for anything written in it.
@@ -75,6 +75,8 @@
   printed once for its line.
 - A zone that leaves a view has its serial kept in retired/, and gets a later one if it comes back.
   Deleting a zone's file, there or in a view, starts its serial afresh.
+- A serial is certain if its file has just one SOA record, complete with seven fields, and the third
+  is a decimal number below 2^32. A file in retired/ has just that number. No `$INCLUDE` is followed.
 - The SOA timers are fixed: refresh 1 hour, retry 15 minutes, expire 2 weeks, negative 1 hour.
 - A build refuses a folder that holds a link, a file that no build wrote, two files for one zone
   in a view, or a zone whose serial it can't read. Other edits to its own files are

@@ -23,6 +23,10 @@ serial number. One that has gets the time in seconds, or its last serial plus on
 later. `--serial N` stands in for the time. If your servers have serials like 2027010700 today, give
 a higher one to the first build.
 
+You may raise a serial by hand. It's read as a name server would read it, so comments never count.
+If it can't be read for certain, the build exits with 2. Restore that file, or delete it and give a
+later `--serial`.
+
 ### The folder's permissions
 A build leaves the folder's own mode, group and access list as they were, and its default list too.
 What's inside follows the umask, so restrict the folder itself to hide the files from local users.
@@ -112,8 +116,8 @@ zone's files, which are in `inside/` and `outside/` themselves, and not in `depa
 ## What's proved, and what's tested
 The proofs start from an inventory that has been read and accepted, and are about runs that finish.
 A few things are checked on every run instead, and would stop a build before it changed the folder:
-that every record has a zone, that what's public makes a valid outside view, and that nothing in a
-file could be mistaken for its serial.
+that every record has a zone, that what's public makes a valid outside view, and that each zone's
+file reads back with the serial that it was given.
 
 A *private name* is that of a private zone, host or alias. **A name outside your zones is taken on
 trust** unless it spells a private name, be it a hosted service's, a server's or a target's. Nothing
@@ -169,6 +173,7 @@ shows that it exists. **Misspellings, and addresses within names, stay on trust,
 - A zone's file that has changed has a later serial, by RFC 1982, than the file that it replaces, even
   if the zone has changed hands. One that hasn't changed keeps its serial. A zone that comes back
   gets a later one than is in retired/. If you delete a zone's file, its serial may go backwards.
+  That the last serial is read as a name server would read it is only tested.
 - The fixed-address list is made from one reservation for each listed device, at an address that the
   inside view gives to its host. The list is refused just when a card is registered twice.
 - `check` writes no file, and `build` only writes in the step that replaces its folder. What that

@@ -3,6 +3,7 @@ import ./campus { Campus }
 import ./dhcp
 import ./inventory { Operator }
 import ./leaks  // It shows that what `of_campus` writes for the outside has no secret.
+import ./master_file
 import ./serials
 import ./view { Audience }
 import ./zone_file { Draft }
@@ -72,8 +73,8 @@ spec fn is_written_from(text: Str, draft: Draft) -> Bool {
 spec fn is_same_or_later(text: Str, last: Str) -> Bool {
   opaque
   text == last
-    or (zone_file.serial_in(text) is some(serial)
-      and zone_file.serial_in(last) is some(earlier)
+    or (master_file.serial_in(text) is some(serial)
+      and master_file.serial_in(last) is some(earlier)
       and serials.is_later(serial, earlier))
 }
 
@@ -110,7 +111,7 @@ fn zone_text(draft: Draft, audience: Audience, last_build: Files, wanted_serial:
 
   path = last_path(draft.zone, audience, last_build) else return draft.with_serial(wanted_serial)
   last = last_build[path]
-  serial = zone_file.serial_in(last) else fail LostSerial { path }
+  serial = master_file.serial_in(last) else fail LostSerial { path }
   unchanged = draft.with_serial(serial)
   if unchanged == last { return unchanged }
   draft.with_serial(serials.next(serial, wanted_serial))
@@ -170,7 +171,7 @@ fn add_retired(edit all: Files, audience: Audience, last_build: Files) {
     zone = zone_at(audience, listed) else continue
     if paths_of(audience, zone).any(path => all.has(path)) { continue }
     path = last_path(zone, audience, last_build) else panic("the zone has a file")
-    serial = zone_file.serial_in(last_build[path]) else fail LostSerial { path }
+    serial = master_file.serial_in(last_build[path]) else fail LostSerial { path }
     all[retired_path(audience, zone)] = zone_file.retired_text(zone, serial)
   }
 }

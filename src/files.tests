@@ -83,7 +83,7 @@ test "no text adds a record or disturbs a serial" (pieces: List<u8>) {
   path = "outside/example.edu.zone"
   expect built[path].strip_prefix(of_campus(campus_of([]), Files(), 50)[path]) is some(added)
     and added.count("\n") == 1
-  expect zone_file.serial_in(built[path]) == 50
+  expect master_file.serial_in(built[path]) == 50
   expect of_campus(whole, built, 60) == built
 }
 
@@ -176,7 +176,7 @@ test "nor has a file with a bad number, or with no SOA record or two" {
 }
 
 test "a file that's cut short is refused unless it has all of its SOA record" {
-  whole = of_campus(campus_of([`text example.edu public "a"`]), Files(), 2027010700)[zone]
+  whole = of_campus(campus_of(["ttl 60", `text example.edu public "a"`]), Files(), 2027010700)[zone]
   rest = whole.trim_prefix(zone_file.heading("example.edu"))
   for size in 0..rest.size {
     if rest[..size].has(')') {

@@ -104,7 +104,10 @@ fn main() -> u8 {
         2,
         "campus-zones: the folder holds {twice.paths[0]} and {twice.paths[1]}, so one is a copy",
       )
-      LostSerial(lost) => io.report(2, "campus-zones: can't read the serial in {lost.path}")
+      LostSerial(lost) => io.report(
+        2,
+        "campus-zones: can't read the serial in {lost.path}. Restore the file, or delete it and give a later --serial",
+      )
       NotKept(_) => io.report(
         2,
         "campus-zones: can't keep the folder's mode, group and access list, so it was left alone",

@@ -5,6 +5,7 @@ import server/scenarios {
   write_file,
 }
 import sim
+import ./master_file
 import ./zone_file
 
 const small_campus = """
@@ -111,7 +112,7 @@ test "a build never deletes a file that isn't text" with scenarios {
   })
 }
 
-fn serial_of(path: Str) -> u32? { zone_file.serial_in(try read_file("out/{path}.zone")) }
+fn serial_of(path: Str) -> u32? { master_file.serial_in(try read_file("out/{path}.zone")) }
 
 const second_zone = "zone example.org public ns.example.edu\n"
 const second_host = "host a.example.edu public 192.0.2.2\n"
@@ -140,10 +141,12 @@ test "the serial is the time unless one is given" with scenarios {
   })
 }
 
+const serial_advice = "Restore the file, or delete it and give a later --serial"
+
 test "a serial that can't be read isn't guessed" with scenarios {
   with_tool(() => {
     write_file("out/inside/example.edu.zone", zone_file.heading("example.edu"))
-    stderr = "campus-zones: can't read the serial in inside/example.edu.zone\n"
+    stderr = "campus-zones: can't read the serial in inside/example.edu.zone. {serial_advice}\n"
     expect run_command("build in out") == CommandResult { exit_code: 2, stderr }
   })
 }
@@ -673,5 +676,3 @@ test "a serial that's in doubt is refused, with what to do about it" with scenar
     expect serial_of("outside/2.0.192.in-addr.arpa") == 2027010700
   })
 }
-
-const serial_advice = "Restore the file, or delete it and give a later --serial"

@@ -1,5 +1,6 @@
 // Writes records as the master files of RFC 1035.
 import ./inventory { Contact, Operator, Ttl, Zone }
+import ./master_file
 import ./names { Name }
 import ./records { Data, Record }
 import ./view { View }
@@ -13,28 +14,20 @@ pub fn heading(zone: Str) -> Text { "; {banner}\n$ORIGIN {zone}.\n" }
 
 const serial_mark = " ; serial\n"
 
-// The banner is the only comment before the serial, so nothing there can pass for its mark.
-type Preamble = Text where it.find_last(';') == 0
-
 // A zone's file, but for its serial number.
-pub data Draft { zone: Text, operator: Operator, before_serial: Preamble, after_serial: Text }
+pub data Draft { zone: Text, operator: Operator, before_serial: Text, after_serial: Text }
 
 pub fn Draft.with_serial(self, serial: u32) -> Text {
-  claim serial_in(result) == serial
+  claim master_file.serial_in(result) == serial
 
-  "{@before_serial} {serial}{serial_mark}{@after_serial}"
+  text = "{@before_serial} {serial}{serial_mark}{@after_serial}"
+  if master_file.serial_in(text) != serial { panic("nothing in a zone disturbs its serial") }
+  text
 }
 
 // All that's kept of a zone that has left a view.
 pub fn retired_text(zone: Str, serial: u32) -> Text {
   "{heading(zone)}  {serial}{serial_mark}; The zone will count on from this if it comes back.\n"
-}
-
-// Reads the serial number from a file that `with_serial` or `retired_text` made.
-pub fn serial_in(text: Str) -> u32? {
-  (before, some(_)) = text.cut_text(serial_mark) else return none
-  (_, some(digits)) = before.cut_last(' ') else return none
-  u32.of(try digits.to_u64())
 }
 
 fn type_and_value(data: Data) -> (Str, Text) {
