@@ -676,3 +676,23 @@ test "a serial that's in doubt is refused, with what to do about it" with scenar
     expect serial_of("outside/2.0.192.in-addr.arpa") == 2027010700
   })
 }
+
+test "a server or a mail target that's short for an alias is refused" with scenarios {
+  (alias, line, message) = each(
+    (
+      "alias smtp.cs.example.edu public in.mail.example.net",
+      "mail example.edu public 10 smtp.cs",
+      "a target's name is written in full, so write smtp.cs.example.edu for smtp.cs",
+    ),
+    (
+      "alias dns.cs.example.edu public ns1.example.edu",
+      "department cs.example.edu public ns1.example.edu dns.cs",
+      "a server's name is written in full, so write dns.cs.example.edu for dns.cs",
+    ),
+  )
+  command = each("check in", "build in out")
+  with_tool(() => {
+    expect run_with_aliases(command, [alias, line])
+      == CommandResult { exit_code: 1, stderr: "in:7: error: {message}\n" }
+  })
+}
