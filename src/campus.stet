@@ -254,13 +254,11 @@ fn unknown_servers(inside: View) -> List<Problem> {
 }
 
 // Whether each server that isn't a host could be someone else's. It has a domain, and it isn't
-// what's left of a host's name without a zone's.
+// what's left of a host's or an alias's name without a zone's.
 spec fn names_servers_in_full(inside: View) -> Bool {
   opaque
   every _, zone in inside.zones {
-    every server in zone.servers {
-      inside.hosts.has(server) or (server.labels.size > 1 and not is_short_name(inside, server))
-    }
+    every server in zone.servers { inside.hosts.has(server) or is_full_name(inside, server) }
   }
 }
 
@@ -268,19 +266,19 @@ spec fn names_targets_in_full(inside: View) -> Bool {
   opaque
   every _, extra in inside.extras {
     if extra.content.target() is some(target) {
-      inside.hosts.has(target) or (target.labels.size > 1 and not is_short_name(inside, target))
+      inside.hosts.has(target) or is_full_name(inside, target)
     }
   }
 }
 
 spec fn names_ends_in_full(inside: View) -> Bool {
   every _, alias in inside.aliases {
-    inside.hosts.has(alias.target) or is_full_end(inside, alias.target)
+    inside.hosts.has(alias.target) or is_full_name(inside, alias.target)
   }
 }
 
-spec fn is_full_end(inside: View, end: Name) -> Bool {
-  end.labels.size > 1 and not is_short_name(inside, end) and not is_short_alias(inside, end)
+spec fn is_full_name(inside: View, name: Name) -> Bool {
+  name.labels.size > 1 and not is_short_name(inside, name) and not is_short_alias(inside, name)
 }
 
 spec fn is_short_alias(inside: View, name: Name) -> Bool {
@@ -403,7 +401,7 @@ fn short_ends(inside: View, listed: [Alias]) -> List<Problem> {
   var found = List<Problem>()
   for at, alias in hosted {
     invariant if found.is_empty() {
-      every done in hosted[..at] { is_full_end(inside, done.target) }
+      every done in hosted[..at] { is_full_name(inside, done.target) }
     }
 
     message = short_name_message(inside, meant, "target", alias.target) else continue

@@ -181,9 +181,12 @@ def is_reachable(zones, roots):
     return all(servers[zone] and can_reach(servers, zone, roots) for zone in servers)
 
 
+def is_short(name, zones, hosts, aliases):
+    return "." not in name or any(f"{name}.{zone}" in [*hosts, *aliases] for zone in zones)
+
+
 def may_end_at(end, zones, hosts, aliases):
-    is_short = "." not in end or any(f"{end}.{zone}" in [*hosts, *aliases] for zone in zones)
-    return end in hosts or not (closest(zones, end) or is_short)
+    return end in hosts or not (closest(zones, end) or is_short(end, zones, hosts, aliases))
 
 
 def is_valid(contact, zones, hosts, aliases):
@@ -297,7 +300,7 @@ def refusals(extras, zones, hosts, aliases):
             reasons["ip6"] = hidden & set(re.findall(r"ip6:([0-9a-f:]+)", value.lower()))
         elif keyword != "text" and value not in hosts and value not in aliases:
             reasons["no target"] = closest(zones, value)
-            reasons["short target"] = "." not in value or any(f"{value}.{zone}" in hosts for zone in zones)
+            reasons["short target"] = is_short(value, zones, hosts, aliases)
         if keyword != "text" and public and end_of(aliases, value) not in hosts:
             reasons["private target"] = spells(secrets, end_of(aliases, value))
         yield from ((line, reason) for reason, applies in reasons.items() if applies)
