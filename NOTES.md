@@ -3,8 +3,6 @@
 ## Open questions
 - Do the dots in the contact's mailbox part labels? They do for now, so dns.cs@example.edu is refused
   if cs.example.edu is private. DNS takes `dns\.cs` for one label, but a reader sees the secret.
-- Should a server, or a mail or service line's own target, be refused if it's an alias's name without
-  its zone's? It isn't for now, since such inventories have always built.
 
 ## Rules that must always hold
 1. Every reverse record names a host that points back to the same address.
@@ -51,8 +49,6 @@
   contact dns@example.edu is refused if dns.example.edu is private.
 - Two networks can't make the same zone, as a /22 and one of its /24s would.
 - A department, or a network smaller than a /24, needs a zone above it in the inventory.
-- A server that isn't a host is refused if its name has no dot, or is a host's without the zone's,
-  as ns.cs is for ns.cs.example.edu. Other names outside the zones are taken on trust.
 - A target can't be `.`, which no server could be, so there's no null MX or SRV record.
 - A public mail or service line may name a private alias of a public host. Only the host is written.
 - Two texts that differ only in case are different records. A text's 4,000 characters, and each

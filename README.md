@@ -61,9 +61,9 @@ Each entry is a line, in any order, and `#` starts a comment. Names are written 
   see is the zone's primary there.
 - An alias may name another alias. Its record names the end of the chain, which is a host or a hosted
   service: a name outside your zones. An unlisted name in one of them would dangle, so it's refused.
-- A hosted service's name is refused if it has no dot, or is a host's or an alias's without its
-  zone's, as www.cs is for www.cs.example.edu. A public alias of a hosted service is in both views,
-  even if its chain passes through a private alias.
+- An unlisted server, target or hosted service is refused if its name has no dot, or is a host's or
+  an alias's without its zone's, as www.cs is for www.cs.example.edu.
+- A public alias of a hosted service is in both views, even if its chain passes through a private one.
 - The outside view leaves out whatever is private, any address in a private network, any host that
   then has no address, and the aliases and NS records that lead to a host that's left out.
 - An unrouted address counts as in a private network, unless a listed network holds it. The unrouted
@@ -151,8 +151,7 @@ shows that it exists. **Misspellings, and addresses within names, stay on trust,
 - A resolver can get to every zone, provided that the campus's resolvers know your top zones, and
   that a registry holds glue for any server in its own top-level domain.
 - A server, target or hosted service outside your zones has a dot in its name, and isn't short for a
-  host, as www.cs is for www.cs.example.edu. A hosted service isn't short for an alias either. A
-  server, or a mail or service line's own target, that's short for an alias isn't caught.
+  host or an alias, as www.cs is for www.cs.example.edu.
 
 **What the outside can't see**
 - No outside record's name or target spells a private name, and nor does an outside zone's name,

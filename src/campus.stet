@@ -318,25 +318,16 @@ fn short_names(inside: View, full: Name) -> List<Name> {
   found
 }
 
-fn hosts_by_short_name(inside: View) -> Map<Name, Name> {
-  claim every name: Name {
-    if is_short_name(inside, name) { result.has(name) }
-  }
-
-  var hosts = Map<Name, Name>()
-  for host, _ in inside.hosts {
-    for short in short_names(inside, host) { hosts[short] = host }
-  }
-
-  hosts
-}
-
 fn hosts_and_aliases_by_short_name(inside: View) -> Map<Name, Name> {
   claim every name: Name {
     if is_short_name(inside, name) or is_short_alias(inside, name) { result.has(name) }
   }
 
-  var meant = hosts_by_short_name(inside)
+  var meant = Map<Name, Name>()
+  for host, _ in inside.hosts {
+    for short in short_names(inside, host) { meant[short] = host }
+  }
+
   for alias, _ in inside.aliases {
     for short in short_names(inside, alias) { meant[short] = alias }
   }
@@ -347,8 +338,8 @@ fn hosts_and_aliases_by_short_name(inside: View) -> Map<Name, Name> {
 // Says what's wrong with a server's or a target's name, if it isn't written in full.
 fn short_name_message(inside: View, meant: Map<Name, Name>, role: Str, name: Name) -> Text? {
   if inside.hosts.has(name) { return none }
-  if meant.get(name) is some(host) {
-    return "a {role}'s name is written in full, so write {host} for {name}"
+  if meant.get(name) is some(full) {
+    return "a {role}'s name is written in full, so write {full} for {name}"
   }
 
   if name.labels.size <= 1 { "expected a {role}'s full name, but found '{name}'" } else { none }
@@ -360,7 +351,7 @@ fn short_servers_and_targets(inside: View) -> List<Problem> {
     names_servers_in_full(inside) and names_targets_in_full(inside)
   }
 
-  meant = hosts_by_short_name(inside)
+  meant = hosts_and_aliases_by_short_name(inside)
   var found = List<Problem>()
   for _, zone in inside.zones {
     for server in zone.servers {

@@ -134,12 +134,16 @@ test "an alias may name a listed host or alias that looks short" {
   ]) == []
 }
 
-test "a server or a mail line may still name what looks like a short alias" {
+test "no server or target may be short for an alias, be either public or private" {
+  (start, rest, role) = each(
+    ("mail example.edu", "10", "target"),
+    ("service _a._tcp.example.edu", "0 0 1", "target"),
+    ("zone example.org", "ns.example.net", "server"),
+  )
   expect errors_in([
-    "alias mx.net.example.edu public cdn.example.net",
-    "mail example.edu public 10 mx.net",
-    "zone example.org public mx.net",
-  ]) == []
+    "{start} {each("public", "private")} {rest} mx.net",
+    "alias mx.net.example.edu {each("public", "private")} cdn.example.net",
+  ]) == ["in:1: error: a {role}'s name is written in full, so write mx.net.example.edu for mx.net"]
 }
 
 // README.md shows this.
