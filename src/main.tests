@@ -696,3 +696,22 @@ test "a server or a mail target that's short for an alias is refused" with scena
       == CommandResult { exit_code: 1, stderr: "in:7: error: {message}\n" }
   })
 }
+
+test "the line that takes a name's texts past 65,000 is refused" with scenarios {
+  var lines = ""
+  for at, letter in "abcdefghijklmnop".char_list() {
+    visibility = if at % 2 == 0 { "private" } else { "public" }
+    lines.add("text big.example.edu {visibility} \"{"{letter}".repeat(4000)}\"\n")
+  }
+
+  lines.add(
+    "text big.example.edu public \"{"q".repeat(490)}\"\ntext example.edu public \"another name\""
+  )
+  command = each("check in", "build in out")
+  with_tool(() => {
+    expect run_with_aliases(command, [lines]).exit_code == 0
+    stderr = "in:24: error: the texts of big.example.edu can total 65,000, counting each as its characters plus 30, and this one makes 65,031\n"
+    expect run_with_aliases(command, [lines, `text BIG.example.edu. private "z"`])
+      == CommandResult { exit_code: 1, stderr }
+  })
+}
