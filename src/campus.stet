@@ -427,6 +427,14 @@ fn unreachable_zones(source: View, audience: Audience) -> List<Problem> {
   })
 }
 
+spec fn texts_size(listed: [Extra], name: Name) -> Int {
+  listed.sum(extra => if extra.name == name and extra.content is :text(text) {
+    text.size + 30
+  } else {
+    0
+  })
+}
+
 // Such an address may be rented elsewhere, or it may be a slip of the finger.
 fn unmapped_addresses(inside: View) -> List<Problem> {
   var found = List<Problem>()
@@ -455,6 +463,10 @@ pub fn assemble(listed: Inventory) -> Campus {
   claim if succeeds { has_just_the_hosts(result.inside, listed.hosts) }
   claim if succeeds { has_just_the_aliases(result.inside, listed.aliases) }
   claim if succeeds { has_just_the_extras(result.inside, listed.extras) }
+
+  claim if succeeds {
+    every name: Name { texts_size(listed.extras, name) <= 65_000 }
+  }
 
   claim if succeeds { dhcp.registers_each_card_once(listed.hosts) }
   claim if succeeds { dhcp.reserves_just_for(result.reservations, listed.hosts) }
