@@ -51,8 +51,8 @@
 - A department, or a network smaller than a /24, needs a zone above it in the inventory.
 - A target can't be `.`, which no server could be, so there's no null MX or SRV record.
 - A public mail or service line may name a private alias of a public host. Only the host is written.
-- Two texts that differ only in case are different records. A text's 4,000 characters, and each
-  string's 255, are counted without the escaping backslashes.
+- Two texts that differ only in case are different records. A text's 4,000 characters, each string's
+  255 and a name's 65,000 are counted without the escaping backslashes.
 - The address after an `ip6:`, in either case, is the longest IPv6 address that starts there. An
   IPv4-mapped one counts as its IPv4 address. A private network's zone is a private name.
 - A name's MX, SRV and TXT records are sorted, so moving their lines changes no file.

@@ -89,6 +89,8 @@ Each of these lines makes one MX, SRV or TXT record. If there's any, the summary
   alias, the record names the end of its chain.
 - TEXT is 1 to 4,000 printable ASCII characters. In the quotes, `#` starts no comment, and the only
   escapes are `\"` and `\\`. It's written as strings of 255 characters, with the remainder last.
+- A name's texts, public and private together, may total 65,000, where each counts as its characters
+  plus 30. The line that first takes them over is refused. Other records have no such limit.
 - `private` hides just that record. A public line at or below a private name is refused.
 - A public line whose target host is left out of the outside view is left out too, with a warning.
   If that leaves NAME with no MX record outside, its public mail lines are refused.
@@ -134,6 +136,7 @@ shows that it exists. **Misspellings, and addresses within names, stay on trust,
 - The inside view has one record for each mail, service or text line, with an alias's end in place
   of the alias. The outside has just the public ones, less those whose target host is left out. A
   name with a public mail line has an MX record outside.
+- No name's text lines total more than 65,000.
 
 **Each view's records**
 - Every reverse record names a host that has an address record with that reverse name. Every address

@@ -9,6 +9,7 @@ import ./reach
 import ./records
 import ./reverse
 import ./told
+import ./txt
 import ./view { Audience, Refusal, View }
 
 // Only `assemble` makes one, so whatever is written from a Campus can rely on its claims.
@@ -435,6 +436,34 @@ spec fn texts_size(listed: [Extra], name: Name) -> Int {
   })
 }
 
+// One DNS answer has to hold all of a name's texts. Only the line that takes them over is refused.
+fn oversized_texts(listed: [Extra]) -> List<Problem> {
+  claim if result.is_empty() {
+    every name: Name { texts_size(listed, name) <= txt.max_total }
+  }
+
+  var totals = Map<Name, Int>(), found = List<Problem>()
+  for at, extra in listed {
+    invariant every name: Name { (totals.get(name) else 0) == texts_size(listed[..at], name) }
+    invariant if found.is_empty() {
+      every _, total in totals { total <= txt.max_total }
+    }
+
+    :text(text) = extra.content else continue
+    before = totals.get(extra.name) else 0
+    after = before + text.size + txt.overhead
+    totals[extra.name] = after
+    if before <= txt.max_total < after {
+      found.push(Problem {
+        line: extra.line,
+        message: "the texts of {extra.name} can total {txt.max_total.with_commas()}, counting each as its characters plus {txt.overhead}, and this one makes {after.with_commas()}",
+      })
+    }
+  }
+
+  found
+}
+
 // Such an address may be rented elsewhere, or it may be a slip of the finger.
 fn unmapped_addresses(inside: View) -> List<Problem> {
   var found = List<Problem>()
@@ -480,7 +509,7 @@ pub fn assemble(listed: Inventory) -> Campus {
   outside = privacy.outside_view(inside)
   reject_any(privacy.unserved_zones(outside) + privacy.stray_mail(inside, outside))
   reject_any(unreachable_zones(outside, :outside))
-  reject_any(told.spelled_secrets(inside, outside, listed.contact))
+  reject_any(told.spelled_secrets(inside, outside, listed.contact) + oversized_texts(listed.extras))
   warnings = unmapped_addresses(inside) + privacy.withheld(inside, outside)
   Campus { contact: listed.contact, ttl: listed.ttl, inside, outside, reservations, warnings }
 }
