@@ -319,16 +319,25 @@ fn short_names(inside: View, full: Name) -> List<Name> {
   found
 }
 
+fn hosts_by_short_name(inside: View) -> Map<Name, Name> {
+  claim every name: Name {
+    if is_short_name(inside, name) { result.has(name) }
+  }
+
+  var hosts = Map<Name, Name>()
+  for host, _ in inside.hosts {
+    for short in short_names(inside, host) { hosts[short] = host }
+  }
+
+  hosts
+}
+
 fn hosts_and_aliases_by_short_name(inside: View) -> Map<Name, Name> {
   claim every name: Name {
     if is_short_name(inside, name) or is_short_alias(inside, name) { result.has(name) }
   }
 
-  var meant = Map<Name, Name>()
-  for host, _ in inside.hosts {
-    for short in short_names(inside, host) { meant[short] = host }
-  }
-
+  var meant = hosts_by_short_name(inside)
   for alias, _ in inside.aliases {
     for short in short_names(inside, alias) { meant[short] = alias }
   }
