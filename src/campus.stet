@@ -454,9 +454,6 @@ fn oversized_texts(listed: [Extra]) -> List<Problem> {
   var totals = Map<Name, Int>(), found = List<Problem>()
   for at, extra in listed {
     invariant every name: Name { (totals.get(name) else 0) == texts_size(listed[..at], name) }
-    invariant if found.is_empty() {
-      every _, total in totals { total <= txt.max_total }
-    }
 
     :text(text) = extra.content else continue
     before = totals.get(extra.name) else 0

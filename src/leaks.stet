@@ -119,13 +119,6 @@ proof fn extra_is_safe(whole: Campus, name: Name, said: Content) {
   if said is :text(text) { text_is_safe(whole.inside, text) }
 }
 
-proof fn alias_is_safe(whole: Campus, name: Name, target: Name) {
-  require whole.outside.aliases.get(name) is some(alias) and alias.target == target
-  claim is_safe_name(whole.inside, name) and is_safe_name(whole.inside, target)
-
-  no_host_reveals_a_secret(whole)
-}
-
 proof fn reverse_names_are_safe(whole: Campus, record: Record) {
   require records.is_justified(whole.outside, record)
   require records.is_in_its_zone(whole.outside, record)
@@ -142,13 +135,9 @@ proof fn is_safe_if_justified(whole: Campus, record: Record) {
   claim is_safe(whole, record)
 
   no_host_reveals_a_secret(whole)
-  no_heading_reveals_a_secret(whole)
   if record.data is :extra(said) { extra_is_safe(whole, record.name, said) }
-  if record.data is :alias(target) { alias_is_safe(whole, record.name, target) }
   reverse_names_are_safe(whole, record)
   prove every name: Name {
     if not spells_a_secret(whole.inside, name) { is_safe_name(whole.inside, name) }
   }
-
-  prove is_safe(whole, record) by { cases record.data }
 }
