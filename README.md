@@ -73,8 +73,8 @@ Each entry is a line, in any order, and `#` starts a comment. Names are written 
   goes for the contact too, which is published as the name MAILBOX.DOMAIN.
 - Nor may the outside be told any name that *spells* a private one, by having its whole labels in a
   row, as payroll.example.edu.cdn.example.net does. A private name of one label, such as corp, only
-  counts at the end. The error is on the public line that would publish it, or the contact's. Lines
-  that stay inside may have such names.
+  counts at the end. The error is on the public line that would publish it, or the contact's. Private
+  lines may have such names, and so may public ones that the outside view leaves out.
 - A public network can't lie in a private one.
 - An IPv4 /32, or an IPv6 /125 to /128, makes a zone for each address. So it can't be public if a
   private host has one of them.
@@ -158,7 +158,7 @@ shows that it exists. **Misspellings, and addresses within names, stay on trust,
 
 **What the outside can't see**
 - No outside record's name or target spells a private name, and nor does an outside zone's name,
-  server or contact.
+  server or contact. Splitting the contact's address into labels is only tested.
 - No outside address, glue, reverse or redirect record is for a private host's address, one in a
   private network, or an unrouted one that no public network holds.
 - No word that was found in an outside text spells a private name, and no address that was
@@ -203,6 +203,9 @@ the fixed-address list with a separate model, follows delegations as a resolver 
 the outside files for secrets. It then tries each valid one with random mail, service and text lines.
 No real name server or DHCP server has loaded the files.
 
+test/permissions.py builds into 400 folders with random modes, groups and access lists, under several
+umasks. What only a user other than root meets is tried on a simulated disk.
+
 test/large.py builds 100,000 hosts with IPv4 and IPv6 addresses and as many aliases, along with
 1,000 each of hosted services, mail lines, service lines and texts of 4,000 characters. That takes
-about 5 seconds and 900 MB.
+about 6 seconds and 900 MB.
