@@ -1,15 +1,10 @@
-import ./fixtures { campus_of, errors_in, records_in }
+import ./fixtures { campus_of, error_in, errors_in, records_in }
 
 const relay = """
   host mx.example.edu public 192.0.2.25
   alias smtp.example.edu public post.example.edu
   alias post.example.edu private mx.example.edu
   """
-
-// Returns what's wrong with a line that comes before the three above.
-fn error_in(line: Str) -> Text {
-  errors_in([line, relay]).join("\n").trim_prefix("in:1: error: ")
-}
 
 test "mail goes to a host, to the end of an alias's chain or elsewhere, in any order of lines" {
   lines = [
@@ -42,36 +37,38 @@ test "a department's mail record is only in its own zone" {
 }
 
 test "a mail line has a preference from 0 to 65535" {
-  expect error_in("mail example.edu public mx.example.edu")
+  expect error_in("mail example.edu public mx.example.edu", relay)
     == "write this line as: mail NAME public|private PREFERENCE TARGET"
   number = each("65536", "-1", "-0", "+1", "1.0", "ten", "18446744073709551616")
-  expect error_in("mail example.edu public {number} mx.example.edu")
+  expect error_in("mail example.edu public {number} mx.example.edu", relay)
     == "expected a number from 0 to 65535, but found '{number}'"
 }
 
 test "a record's name is in a forward zone, and isn't an alias's" {
   (keyword, rest) = each(("mail", "private 10 mx.example.edu"), ("text", `private "a"`))
-  expect error_in("{keyword} example.org {rest}") == "example.org isn't in any zone"
-  expect error_in("{keyword} 10.in-addr.arpa {rest}\nzone 10.0.0.0/8 public ns.example.net")
+  expect error_in("{keyword} example.org {rest}", relay) == "example.org isn't in any zone"
+  expect error_in("{keyword} 10.in-addr.arpa {rest}\nzone 10.0.0.0/8 public ns.example.net", relay)
     .starts_with("10.in-addr.arpa is a reverse name")
-  expect error_in("{keyword} smtp.example.edu {rest}")
+  expect error_in("{keyword} smtp.example.edu {rest}", relay)
     == "smtp.example.edu is an alias on line 3, so it can have no other record"
 }
 
 test "a target is a host, an alias, or an outside name that a server could have" {
   start = each("mail example.edu private 10", "service _a._tcp.example.edu private 0 0 1")
   for target in ["gone.example.edu", "example.edu"] {
-    expect error_in("{start} {target}") == "the target {target} needs a host or an alias line"
+    expect error_in("{start} {target}", relay)
+      == "the target {target} needs a host or an alias line"
   }
 
   for target in [".", "192.0.2.25", "_mx.example.net"] {
-    expect error_in("{start} {target}")
+    expect error_in("{start} {target}", relay)
       == "expected a name such as www.example.edu, but found '{target}'"
   }
 
-  expect error_in("{start} localhost") == "expected a target's full name, but found 'localhost'"
-  expect error_in("{start} 1.10.in-addr.arpa").contains("is a reverse name")
-  expect error_in("{start} a.cs\nhost a.cs.example.edu private 192.0.2.1")
+  expect error_in("{start} localhost", relay)
+    == "expected a target's full name, but found 'localhost'"
+  expect error_in("{start} 1.10.in-addr.arpa", relay).contains("is a reverse name")
+  expect error_in("{start} a.cs\nhost a.cs.example.edu private 192.0.2.1", relay)
     == "a target's name is written in full, so write a.cs.example.edu for a.cs"
 }
 
@@ -100,10 +97,10 @@ test "a service has its priority, weight, port and target, in any order of lines
 }
 
 test "a service line has three numbers from 0 to 65535" {
-  expect error_in("service _a._tcp.example.edu public 0 389 mx.example.edu")
+  expect error_in("service _a._tcp.example.edu public 0 389 mx.example.edu", relay)
     == "write this line as: service NAME public|private PRIORITY WEIGHT PORT TARGET"
   numbers = each("65536 0 0", "0 65536 0", "0 0 65536")
-  expect error_in("service _a._tcp.example.edu public {numbers} mx.example.edu")
+  expect error_in("service _a._tcp.example.edu public {numbers} mx.example.edu", relay)
     == "expected a number from 0 to 65535, but found '65536'"
 }
 
@@ -115,7 +112,7 @@ test "a service's first two labels begin with an underscore" {
     "a._b._c.example.edu",
     "_a",
   )
-  expect error_in("service {name} public 0 0 1 mx.example.edu")
+  expect error_in("service {name} public 0 0 1 mx.example.edu", relay)
     == "expected a name such as _ldap._tcp.example.edu, but found '{name}'"
 }
 
@@ -126,7 +123,8 @@ test "no other name has an underscore" {
     "alias a_b.example.edu public mx.example.edu",
     "zone a_b.example.edu public mx.example.edu",
   )
-  expect error_in(line) == "expected a name such as www.example.edu, but found 'a_b.example.edu'"
+  expect error_in(line, relay)
+    == "expected a name such as www.example.edu, but found 'a_b.example.edu'"
 }
 
 test "a text is kept exactly, and a comment only starts outside its quotes" {
@@ -150,7 +148,7 @@ test "a name's texts follow its mail, in any order of lines, and their case coun
     == ["in:2: error: example.edu gets the same record from line 1"]
 }
 
-fn error_in_text(rest: Str) -> Text { error_in("text example.edu private {rest}") }
+fn error_in_text(rest: Str) -> Text { error_in("text example.edu private {rest}", relay) }
 
 test "a text is one quoted string of printable ASCII, with just two escapes" {
   for rest in ["", "a", `a "b"`, `# "a"`] {

@@ -16,9 +16,21 @@ pub fn campus_of(lines: [Str]) -> Campus {
   campus.assemble(inventory.parse(lines.join("\n") + ending))
 }
 
-pub fn errors_in(lines: [Str]) -> List<Text> {
-  _ = campus_of(lines) catch rejected { return problems.describe("in", "error", rejected.problems) }
+// Returns the errors in a whole inventory.
+pub fn errors_in_file(input: [u8]) -> List<Text> {
+  _ = campus.assemble(inventory.parse(input)) catch rejected {
+    return problems.describe("in", "error", rejected.problems)
+  }
+
   []
+}
+
+// Returns the errors that `campus_of` would fail with.
+pub fn errors_in(lines: [Str]) -> List<Text> { errors_in_file(lines.join("\n") + ending) }
+
+// Returns just the message for a line that's wrong, which comes before any others.
+pub fn error_in(line: Str, others: Str = "") -> Text {
+  errors_in([line, others]).join("\n").trim_prefix("in:1: error: ")
 }
 
 // Returns the records that follow the SOA in a zone's file, each as "OWNER TYPE VALUE".

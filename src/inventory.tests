@@ -1,14 +1,6 @@
+import ./fixtures { error_in, errors_in_file }
+
 const heading = "contact dns@example.edu\nzone example.edu public ns.example.net\n"
-
-fn errors(input: [u8]) -> List<Text> {
-  _ = parse(input) catch rejected { return problems.describe("in", "error", rejected.problems) }
-  []
-}
-
-// Returns what's wrong with one line that follows a valid heading.
-fn error_in(line: Str) -> Text {
-  errors(heading + line).join("\n").trim_prefix("in:3: error: ")
-}
 
 test "reads each kind of line" {
   parsed = parse(heading + "ttl 60\nhost WWW.example.edu. private 192.0.2.1 2001:DB8:0::1")
@@ -31,7 +23,8 @@ test "a bad line says what was expected" {
     == "write this line as: host NAME public|private ADDRESS[=MAC]..."
   expect error_in("host a.edu public 10.0.0.01") == "expected an IP address, but found '10.0.0.01'"
   expect error_in("zone a.edu public b.edu B.edu") == "a server is listed twice"
-  expect error_in("contact a@b.edu") == "this setting is already given"
+  expect errors_in_file(heading + "contact a@b.edu")
+    == ["in:3: error: this setting is already given"]
   expect error_in("contact a;b@c.edu") == "expected an e-mail address, but found 'a;b@c.edu'"
   expect error_in("ttl {each("-1", "2147483648", "1h")}")
     .starts_with("expected a number of seconds")
@@ -51,13 +44,13 @@ test "an address that no host can have is refused" {
 }
 
 test "every bad line is reported" {
-  expect errors(concat(["ttl\n\n", [0xff]]))
+  expect errors_in_file(concat(["ttl\n\n", [0xff]]))
     == ["in:1: error: write this line as: ttl SECONDS", "in:3: error: the line isn't UTF-8"]
 }
 
 test "an inventory needs a zone and a contact" {
-  expect errors("") == ["in: error: there's no zone line"]
-  expect errors("zone a.edu public b.net") == ["in: error: there's no contact line"]
+  expect errors_in_file("") == ["in: error: there's no zone line"]
+  expect errors_in_file("zone a.edu public b.net") == ["in: error: there's no contact line"]
 }
 
 test "a reverse zone is written as a network, with no host bits" {

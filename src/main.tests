@@ -9,6 +9,7 @@ import sim
 import ./master_file
 import ./zone_file
 
+// The lines that a test adds to this count from 5.
 const small_campus = """
   contact dns@example.edu
   zone example.edu public ns.example.edu
@@ -17,6 +18,7 @@ const small_campus = """
 
   """
 
+// The lines that a test adds to this count from 6.
 const web_campus = """
   contact dns.admin@example.edu
   zone example.edu public ns1.example.edu
@@ -26,6 +28,7 @@ const web_campus = """
 
   """
 
+// The lines that a test adds to this count from 9.
 const mail_campus = """
   contact dns.admin@example.edu
   zone example.edu public ns1.example.edu
@@ -41,20 +44,14 @@ const mail_campus = """
 const second_zone = "zone example.org public ns.example.edu\n"
 const second_host = "host a.example.edu public 192.0.2.2\n"
 
-// Runs a test's commands on a machine whose file `in` holds the inventory above.
+// Runs a test's commands on a machine whose file `in` holds `small_campus`.
 fn with_tool(scene: fn()) {
   scenarios.run(main, autostart: false, files: [("in", small_campus)], scene)
 }
 
-// These lines count from 9.
-fn run_with_lines(command: Str, lines: [Str]) -> CommandResult {
-  write_file("in", mail_campus + lines.join("\n"))
-  run_command(command)
-}
-
-// These lines count from 6.
-fn run_with_aliases(command: Str, lines: [Str]) -> CommandResult {
-  write_file("in", web_campus + lines.join("\n"))
+// Runs a command once the file `in` holds one of the inventories above, and then these lines.
+fn run_on(start: Str, command: Str, lines: [Str]) -> CommandResult {
+  write_file("in", start + lines.join("\n"))
   run_command(command)
 }
 
@@ -82,7 +79,7 @@ test "check counts what a good inventory holds" with scenarios {
 
 test "both views have the three counts, even if the only line is private" with scenarios {
   with_tool(() => {
-    expect run_with_lines("check in", [`text example.edu private "a"`]).stdout == counts(
+    expect run_on(mail_campus, "check in", [`text example.edu private "a"`]).stdout == counts(
       "3 zones, 3 hosts, 1 alias, 0 MX, 0 SRV, 1 TXT",
       "3 zones, 2 hosts, 1 alias, 0 MX, 0 SRV, 0 TXT",
     )
@@ -92,7 +89,7 @@ test "both views have the three counts, even if the only line is private" with s
 test "a large count of records has commas, as the other counts do" with scenarios {
   with_tool(() => {
     lines = List.filled_by(1000, at => "mail example.edu public {at} mx.example.edu").join("\n")
-    expect run_with_lines("check in", [lines]).stdout.count(", 1,000 MX, 0 SRV, 0 TXT\n") == 2
+    expect run_on(mail_campus, "check in", [lines]).stdout.count(", 1,000 MX, 0 SRV, 0 TXT\n") == 2
   })
 }
 
@@ -138,7 +135,7 @@ test "a missing file or a bad command line exits with 2" with scenarios {
 
 test "each view gets its mail, service and text records, and counts them" with scenarios {
   with_tool(() => {
-    built = run_with_lines("build in out", [
+    built = run_on(mail_campus, "build in out", [
       "department cs.example.edu public ns1.example.edu",
       "mail example.edu public 10 smtp.example.edu",
       "mail example.edu public 20 mx.example.net",
@@ -168,7 +165,7 @@ test "texts are built as quoted strings" with scenarios {
   room = `"Room #4,  \"Old Hall\" \\ 7 ; serial"`
   harmless = `"myvault.example.edu ip4:192.0.2.50 ip6:2001:db8::50"`
   with_tool(() => {
-    built = run_with_lines("build in out", [
+    built = run_on(mail_campus, "build in out", [
       "text s1._domainkey.example.edu public \"{first}{second}\"",
       "text mx.example.edu public {room} # a comment",
       "text example.edu public {harmless}",
@@ -204,7 +201,7 @@ test "a mail or text line that's refused is an error on that line" with scenario
   )
   command = each("check in", "build in out")
   with_tool(() => {
-    refusal = run_with_lines(command, [lines])
+    refusal = run_on(mail_campus, command, [lines])
     expect refusal.exit_code == 1 and refusal.stdout == ""
     expect refusal.stderr.starts_with("in:{line}: error: ") and refusal.stderr.count("\n") == 1
   })
@@ -219,7 +216,7 @@ test "moving an alias to a hosted service changes just its own zone" with scenar
   stdout = counts("2 zones, 2 hosts, 2 aliases", "2 zones, 2 hosts, 2 aliases")
   with_tool(() => {
     for (serial, end) in [(u32(100), "web.example.edu"), (200, "www.example.edu.cdn.example.net")] {
-      built = run_with_aliases("build in out --serial {serial}", [
+      built = run_on(web_campus, "build in out --serial {serial}", [
         hosted_lms,
         "alias www.example.edu public {end}",
       ])
@@ -237,7 +234,7 @@ test "moving an alias to a hosted service changes just its own zone" with scenar
 
 test "mail and services go through an alias to a hosted service" with scenarios {
   with_tool(() => {
-    built = run_with_aliases("build in out", [
+    built = run_on(web_campus, "build in out", [
       hosted_smtp,
       "mail example.edu public 10 smtp.example.edu",
       "service _submission._tcp.example.edu public 0 1 587 smtp.example.edu",
@@ -253,7 +250,7 @@ test "mail and services go through an alias to a hosted service" with scenarios 
 
 test "a hosted service and its alias make the same mail record" with scenarios {
   with_tool(() => {
-    refusal = run_with_aliases("check in", [
+    refusal = run_on(web_campus, "check in", [
       hosted_smtp,
       "mail example.edu public 10 smtp.example.edu",
       "mail example.edu public 10 in.mail.example.net",
@@ -280,7 +277,7 @@ test "a hosted service's name is written in full" with scenarios {
   )
   command = each("check in", "build in out")
   with_tool(() => {
-    expect run_with_aliases(command, [first, second])
+    expect run_on(web_campus, command, [first, second])
       == CommandResult { exit_code: 1, stderr: "in:7: error: {message}\n" }
   })
 }
@@ -300,7 +297,7 @@ test "a server or a mail target that's short for an alias is refused" with scena
   )
   command = each("check in", "build in out")
   with_tool(() => {
-    expect run_with_aliases(command, [alias, line])
+    expect run_on(web_campus, command, [alias, line])
       == CommandResult { exit_code: 1, stderr: "in:7: error: {message}\n" }
   })
 }
@@ -346,9 +343,9 @@ test "the line that takes a name's texts past 65,000 is refused" with scenarios 
   )
   command = each("check in", "build in out")
   with_tool(() => {
-    expect run_with_aliases(command, [lines]).exit_code == 0
+    expect run_on(web_campus, command, [lines]).exit_code == 0
     stderr = "in:24: error: the texts of big.example.edu can total 65,000, counting each as its characters plus 30, and this one makes 65,031\n"
-    expect run_with_aliases(command, [lines, `text BIG.example.edu. private "z"`])
+    expect run_on(web_campus, command, [lines, `text BIG.example.edu. private "z"`])
       == CommandResult { exit_code: 1, stderr }
   })
 }
@@ -370,7 +367,7 @@ test "a private host changes nothing outside, not even a serial" with scenarios 
 
 test "records with hidden targets are built for the inside alone, with warnings" with scenarios {
   with_tool(() => {
-    built = run_with_lines("build in out", [
+    built = run_on(mail_campus, "build in out", [
       "alias dir.example.edu private vault.example.edu",
       "service _ldap._tcp.example.edu public 0 0 389 dir.example.edu",
       "mail example.edu public 10 mx.example.edu",
@@ -387,7 +384,7 @@ test "records with hidden targets are built for the inside alone, with warnings"
 
 test "a public alias skips a private one on its way to a hosted service" with scenarios {
   with_tool(() => {
-    built = run_with_aliases("build in out", [
+    built = run_on(web_campus, "build in out", [
       "alias jobs.example.edu public hr.example.edu",
       "alias hr.example.edu private Board.Example.COM.",
     ])
@@ -418,14 +415,14 @@ test "a public line is refused if its chain ends at a name that spells a secret"
   )
   command = each("check in", "build in out")
   with_tool(() => {
-    expect run_with_aliases(command, [lines])
+    expect run_on(web_campus, command, [lines])
       == CommandResult { exit_code: 1, stderr: "{message}, which is private on line 6\n" }
   })
 }
 
 test "private lines may spell a secret, and public ones may look like one" with scenarios {
   with_tool(() => {
-    built = run_with_aliases("build in out", [
+    built = run_on(web_campus, "build in out", [
       "zone corp private ns1.example.edu",
       "host vault.example.edu private 192.0.2.5",
       hosted_hr,

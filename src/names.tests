@@ -1,4 +1,4 @@
-fn name(text: Str) -> Name { parse(text) else panic("not a name") }
+import ./fixtures { name }
 
 test "a name has one spelling" {
   expect name("WWW.Example.EDU.") == name("www.example.edu")
