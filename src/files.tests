@@ -201,3 +201,8 @@ test "a retired zone's serial is the one number outside the comments" (
   expect rebuilt(path, with_gaps(["\n"], choices, decoy)) fails LostSerial { .. }
   expect rebuilt(path, "  {serial}") fails LostSerial { .. }  // It may have been cut short.
 }
+
+test "a file is read by what it holds, and not by where it is" {
+  path = each(zone, "retired/outside/example.edu.last")
+  expect is_next_after(rebuilt(path, each("  7\n", "@ IN SOA a. b. 7 1 2 3 4\n  8\n")), 7)
+}

@@ -18,15 +18,17 @@ const small_campus = """
 
   """
 
-// The lines that a test adds to this count from 6.
-const web_campus = """
+// Its contact's mailbox has a dot. The lines that a test adds to this count from 5.
+const admin_campus = """
   contact dns.admin@example.edu
   zone example.edu public ns1.example.edu
   zone 192.0.2.0/24 public ns1.example.edu
   host ns1.example.edu public 192.0.2.1
-  host web.example.edu public 192.0.2.10
 
   """
+
+// The lines that a test adds to this count from 6.
+const web_campus = admin_campus + "host web.example.edu public 192.0.2.10\n"
 
 // The lines that a test adds to this count from 9.
 const mail_campus = """
@@ -128,6 +130,57 @@ test "a missing file or a bad command line exits with 2" with scenarios {
     expect run_command("check x")
       == CommandResult { exit_code: 2, stderr: "campus-zones: \"x\": no such file or folder\n" }
     expect run_command("check").exit_code == 2
+  })
+}
+
+// ---- Hosts, devices and aliases ----
+
+test "an inventory with CR LF line ends builds both views and the fixed addresses" with scenarios {
+  lines = """
+    zone 198.51.100.0/22 public ns1.example.edu # four zones
+    zone 10.0.0.0/8 private ns1.example.edu
+    host web.example.edu public 198.51.103.255=00-1B-21-0A-0B-0D 10.0.0.10
+    host printer.example.edu private 10.0.5.7=00:1b:21:0a:0b:0c
+
+    """
+  with_tool(() => {
+    write_file("in", (admin_campus + lines).replace("\n", "\r\n"))
+    stdout = "inside: 7 zones, 3 hosts, 0 aliases\noutside: 6 zones, 2 hosts, 0 aliases\ndhcp: 2 fixed addresses\n"
+    expect run_command("build in out --serial 100") == CommandResult { stdout }
+    fixed = read_file("out/dhcpd-hosts.conf") else panic("it was built")
+    expect fixed.lines().filter(line => line.starts_with("host") or line.contains("fixed")) == [
+      `host printer.example.edu-001b210a0b0c {`,
+      "  fixed-address 10.0.5.7;",
+      `host web.example.edu-001b210a0b0d {`,
+      "  fixed-address 198.51.103.255;",
+    ]
+    expect values_in("outside/example.edu", "A") == ["192.0.2.1", "198.51.103.255"]
+    expect values_in("outside/103.51.198.in-addr.arpa", "PTR") == ["web.example.edu."]
+    expect read_file("out/outside/10.in-addr.arpa.zone") is none
+  })
+}
+
+test "a repeated card, or an alias that loops or dangles, is an error on its line" with scenarios {
+  (first, second, message) = each(
+    (
+      "host a.example.edu public 192.0.2.2=00:1b:21:0a:0b:0c",
+      "host b.example.edu private 192.0.2.3=00-1B-21-0A-0B-0C",
+      "in:6: error: 00:1b:21:0a:0b:0c is already registered",
+    ),
+    (
+      "alias a.example.edu public b.example.edu",
+      "alias b.example.edu private a.example.edu",
+      "in:5: error: the alias a.example.edu leads into a loop",
+    ),
+    (
+      "department cs.example.edu public ns1.example.edu",
+      "alias www.example.edu public gone.cs.example.edu",
+      "in:6: error: the alias www.example.edu leads to gone.cs.example.edu",
+    ),
+  )
+  with_tool(() => {
+    refusal = run_on(admin_campus, "check in", [first, second])
+    expect refusal.exit_code == 1 and refusal.stdout == "" and refusal.stderr.starts_with(message)
   })
 }
 
@@ -445,6 +498,18 @@ test "private lines may spell a secret, and public ones may look like one" with 
   })
 }
 
+test "a public alias that stays inside may spell a secret, and gets a warning" with scenarios {
+  with_tool(() => {
+    checked = run_on(admin_campus, "check in", [
+      "host vault.example.edu private 192.0.2.20",
+      "alias vault.example.edu.old.example.edu public vault.example.edu",
+    ])
+    stdout = counts("2 zones, 2 hosts, 1 alias", "2 zones, 1 host, 0 aliases")
+    stderr = "in:6: warning: vault.example.edu.old.example.edu stays inside, as its host vault.example.edu does\n"
+    expect checked == CommandResult { stdout, stderr }
+  })
+}
+
 test "the contact can't spell a secret, if the outside is told of it" with scenarios {
   contact = each("dns@vault.lan.example.net", "Vault@lan.example.net", "vault.lan@example.net")
   lines = """
@@ -460,6 +525,14 @@ test "the contact can't spell a secret, if the outside is told of it" with scena
     write_file("in", lines + "zone example.edu public ns.example.net")
     stderr = "in:1: error: publishing {name} would reveal vault.lan, which is private on line 3\n"
     expect run_command("check in") == CommandResult { exit_code: 1, stderr }
+  })
+}
+
+test "the dots in the contact's mailbox part labels" with scenarios {
+  with_tool(() => {
+    stderr = "in:1: error: publishing dns.admin.example.edu would reveal admin.example.edu, which is private on line 5\n"
+    expect run_on(admin_campus, "check in", ["host admin.example.edu private 192.0.2.20"])
+      == CommandResult { exit_code: 1, stderr }
   })
 }
 
@@ -512,6 +585,26 @@ test "a zone that leaves a view and comes back keeps counting from its serial" w
     write_file("in", small_campus + second_zone + "host vault.example.org private 192.0.2.2")
     expect run_command("build in out --serial 1799356002").exit_code == 0
     expect serial_of("outside/example.org") == 2027010701
+  })
+}
+
+test "a retired serial only counts in its own view" with scenarios {
+  with_tool(() => {
+    write_file(
+      "out/retired/outside/example.org.last",
+      """
+        ; Written by campus-zones. Edit the inventory, and not this file.
+        $ORIGIN example.org.
+          2027010700 ; serial
+        ; The zone will count on from this if it comes back.
+
+        """,
+    )
+    built =
+      run_on(admin_campus, "build in out --serial 100", ["zone example.org public ns1.example.edu"])
+    both = "3 zones, 1 host, 0 aliases"
+    expect built == CommandResult { stdout: counts(both, both) }
+    expect serial_of("outside/example.org") == 2027010701 and serial_of("inside/example.org") == 100
   })
 }
 
@@ -595,6 +688,18 @@ test "a build never deletes someone else's file" with scenarios {
     refusal = run_command("build in out")
     expect refusal.exit_code == 2 and refusal.stderr.contains(path)
     expect read_file("out/{path}") == "mine"
+  })
+}
+
+test "nor does a first build, which then writes nothing" with scenarios {
+  with_tool(() => {
+    write_file("out/notes.txt", "Keep this.\n")
+    stderr =
+      "campus-zones: the folder holds notes.txt, which no build wrote, so it was left alone\n"
+    expect run_on(admin_campus, "build in out --serial 100", [])
+      == CommandResult { exit_code: 2, stderr }
+    expect read_file("out/notes.txt") == "Keep this.\n"
+    expect read_file("out/dhcpd-hosts.conf") is none
   })
 }
 
