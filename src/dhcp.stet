@@ -4,9 +4,9 @@ import ./inventory { Device, Host }
 import ./mac { Mac }
 import ./names { Name }
 import ./problems { Problem, Rejected }
-import ./zone_file
+import ./zone_writer
 
-pub const heading = "# {zone_file.banner}\n"
+pub const heading = "# {zone_writer.banner}\n"
 
 pub data Reservation { host: Name, address: Addr }
 pub type Reservations = Map<Mac, Reservation>

@@ -3,10 +3,10 @@ import ./campus { Campus }
 import ./dhcp
 import ./inventory { Operator }
 import ./leaks  // It shows that what `of_campus` writes for the outside has no secret.
-import ./master_file
 import ./serials
 import ./view { Audience }
-import ./zone_file { Draft }
+import ./zone_reader
+import ./zone_writer { Draft }
 
 // The text of each file, by its path in the output folder.
 pub type Files = Map<Text, Text>
@@ -60,7 +60,8 @@ fn zone_at(audience: Audience, path: Str) -> Str? {
 pub fn is_ours(path: Str, text: Str) -> Bool {
   if path == dhcp_path { return text.starts_with(dhcp.heading) }
   Audience.all.any(
-    audience => zone_at(audience, path) is some(zone) and text.starts_with(zone_file.heading(zone))
+    audience => zone_at(audience, path) is some(zone)
+      and text.starts_with(zone_writer.heading(zone))
   )
 }
 
@@ -73,8 +74,8 @@ spec fn is_written_from(text: Str, draft: Draft) -> Bool {
 spec fn is_same_or_later(text: Str, last: Str) -> Bool {
   opaque
   text == last
-    or (master_file.serial_in(text) is some(serial)
-      and master_file.serial_in(last) is some(earlier)
+    or (zone_reader.serial_in(text) is some(serial)
+      and zone_reader.serial_in(last) is some(earlier)
       and serials.is_later(serial, earlier))
 }
 
@@ -111,7 +112,7 @@ fn zone_text(draft: Draft, audience: Audience, last_build: Files, wanted_serial:
 
   path = last_path(draft.zone, audience, last_build) else return draft.with_serial(wanted_serial)
   last = last_build[path]
-  serial = master_file.serial_in(last) else fail LostSerial { path }
+  serial = zone_reader.serial_in(last) else fail LostSerial { path }
   unchanged = draft.with_serial(serial)
   if unchanged == last { return unchanged }
   draft.with_serial(serials.next(serial, wanted_serial))
@@ -171,8 +172,8 @@ fn add_retired(edit all: Files, audience: Audience, last_build: Files) {
     zone = zone_at(audience, listed) else continue
     if paths_of(audience, zone).any(path => all.has(path)) { continue }
     path = last_path(zone, audience, last_build) else panic("the zone has a file")
-    serial = master_file.serial_in(last_build[path]) else fail LostSerial { path }
-    all[retired_path(audience, zone)] = zone_file.retired_text(zone, serial)
+    serial = zone_reader.serial_in(last_build[path]) else fail LostSerial { path }
+    all[retired_path(audience, zone)] = zone_writer.retired_text(zone, serial)
   }
 }
 
@@ -181,7 +182,7 @@ pub fn of_campus(whole: Campus, last_build: Files, wanted_serial: u32) -> Files 
     holds_just(
       result,
       :inside,
-      zone_file.drafts(whole.inside, whole.contact, whole.ttl),
+      zone_writer.drafts(whole.inside, whole.contact, whole.ttl),
       last_build,
     )
   }
@@ -190,7 +191,7 @@ pub fn of_campus(whole: Campus, last_build: Files, wanted_serial: u32) -> Files 
     holds_just(
       result,
       :outside,
-      zone_file.drafts(whole.outside, whole.contact, whole.ttl),
+      zone_writer.drafts(whole.outside, whole.contact, whole.ttl),
       last_build,
     )
   }
@@ -202,14 +203,14 @@ pub fn of_campus(whole: Campus, last_build: Files, wanted_serial: u32) -> Files 
   add_zones(
     edit all,
     :inside,
-    zone_file.drafts(whole.inside, whole.contact, whole.ttl),
+    zone_writer.drafts(whole.inside, whole.contact, whole.ttl),
     last_build,
     wanted_serial,
   )
   add_zones(
     edit all,
     :outside,
-    zone_file.drafts(whole.outside, whole.contact, whole.ttl),
+    zone_writer.drafts(whole.outside, whole.contact, whole.ttl),
     last_build,
     wanted_serial,
   )

@@ -4,7 +4,7 @@ import ./inventory
 import ./names { Name }
 import ./problems
 import ./view { View }
-import ./zone_file
+import ./zone_writer
 
 // A test's own lines come first, so that they count from 1.
 const ending = "\ncontact dns@example.edu\nzone example.edu public ns.example.net\n"
@@ -35,7 +35,7 @@ pub fn error_in(line: Str, others: Str = "") -> Text {
 
 // Returns the records that follow the SOA in a zone's file, each as "OWNER TYPE VALUE".
 pub fn records_in(source: View, zone: Str) -> List<Text> {
-  drafts = zone_file.drafts(source, campus_of([]).contact, 3600)
+  drafts = zone_writer.drafts(source, campus_of([]).contact, 3600)
   draft = drafts.first_where(draft => draft.zone == zone) else panic("no such zone")
   draft.after_serial.lines()
     .filter(line => line.contains(" IN "))

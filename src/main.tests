@@ -6,8 +6,8 @@ import server/scenarios {
   write_file,
 }
 import sim
-import ./master_file
-import ./zone_file
+import ./zone_reader
+import ./zone_writer
 
 // The lines that a test adds to this count from 5.
 const small_campus = """
@@ -67,7 +67,7 @@ fn values_in(zone: Str, kind: Str) -> List<Text> {
   text.lines().filter_map(line => line.cut_text(" IN {kind} ").1.map(value => copy value.trim()))
 }
 
-fn serial_of(path: Str) -> u32? { master_file.serial_in(try read_file("out/{path}.zone")) }
+fn serial_of(path: Str) -> u32? { zone_reader.serial_in(try read_file("out/{path}.zone")) }
 
 // ---- Summaries, messages and exit codes ----
 
@@ -636,7 +636,7 @@ const serial_advice = "Restore the file, or delete it and give a later --serial"
 
 test "a serial that can't be read isn't guessed" with scenarios {
   with_tool(() => {
-    write_file("out/inside/example.edu.zone", zone_file.heading("example.edu"))
+    write_file("out/inside/example.edu.zone", zone_writer.heading("example.edu"))
     stderr = "campus-zones: can't read the serial in inside/example.edu.zone. {serial_advice}\n"
     expect run_command("build in out") == CommandResult { exit_code: 2, stderr }
   })
@@ -721,7 +721,7 @@ test "a build never deletes a backup of its own files" with scenarios {
 
 test "a build never deletes a file that isn't text" with scenarios {
   with_tool(() => {
-    write_file("out/inside/example.edu.zone", concat([zone_file.heading("example.edu"), [0xff]]))
+    write_file("out/inside/example.edu.zone", concat([zone_writer.heading("example.edu"), [0xff]]))
     refusal = run_command("build in out")
     expect refusal.exit_code == 2 and refusal.stderr.contains("which no build wrote")
   })

@@ -1,9 +1,9 @@
 // Writes records as the master files of RFC 1035.
 import ./inventory { Contact, Operator, Ttl, Zone }
-import ./master_file
 import ./names { Name }
 import ./records { Data, Record }
 import ./view { View }
+import ./zone_reader
 
 pub const banner = "Written by campus-zones. Edit the inventory, and not this file."
 
@@ -18,10 +18,10 @@ const serial_mark = " ; serial\n"
 pub data Draft { zone: Text, operator: Operator, before_serial: Text, after_serial: Text }
 
 pub fn Draft.with_serial(self, serial: u32) -> Text {
-  claim master_file.serial_in(result) == serial
+  claim zone_reader.serial_in(result) == serial
 
   text = "{@before_serial} {serial}{serial_mark}{@after_serial}"
-  if master_file.serial_in(text) != serial { panic("nothing in a zone disturbs its serial") }
+  if zone_reader.serial_in(text) != serial { panic("nothing in a zone disturbs its serial") }
   text
 }
 
