@@ -42,6 +42,16 @@ fn read_entry(text: [u8], edit at: Int) -> Entry {
   Entry { is_indented, words, is_closed: depth == 0 }
 }
 
+// Reads the next entry that isn't blank or a directive, and moves past it.
+fn read_record(text: [u8], edit at: Int) -> Entry? {
+  while at < text.size {
+    entry = read_entry(text, edit at)
+    if entry.words.first() is some(word) and not word.starts_with("$") { return entry }
+  }
+
+  none
+}
+
 // Returns what follows the record's type, if that's SOA. A TTL and a class may come before it.
 fn Entry.authority_fields(self) -> [[u8]]? {
   for at in (if @is_indented { 0 } else { 1 })..@words.size {
@@ -56,23 +66,34 @@ fn Entry.authority_fields(self) -> [[u8]]? {
   none
 }
 
-// Returns the serial of the file's one SOA record, or the lone number that's kept of a retired
-// zone. Returns none if there's any doubt of it.
-pub fn serial_in(text: Str) -> u32? {
-  var at = 0, records = 0, serial: [u8]? = none, lone: [u8]? = none
-  while at < text.size {
-    entry = read_entry(text, edit at)
-    if entry.words.is_empty() or entry.words[0].starts_with("$") { continue }
-    records += 1
-    if entry.words[..] is [word] and not text.bytes.ends_with(word) { lone = word }
-    fields = entry.authority_fields() else continue
+// Returns the third field of the file's one SOA record.
+fn zone_serial(text: [u8]) -> [u8]? {
+  var at = 0, serial: [u8]? = none
+  while read_record(text, edit at) is some(record) {
+    fields = record.authority_fields() else continue
 
     // If a line were missing or doubled, a timer or an old serial could be the third field.
     [_, _, third, _, _, _, _] = fields else return none
-    if serial is not none or not entry.is_closed { return none }
+    if serial is not none or not record.is_closed { return none }
     serial = third
   }
 
-  digits = try if records == 1 { serial else lone } else { serial }
-  u32.of(try digits.to_u64())
+  serial
+}
+
+// Returns the one word that's kept of a retired zone, if the file has no other record.
+fn retired_serial(text: [u8]) -> [u8]? {
+  var at = 0
+  record = try read_record(text, edit at)
+  [word] = record.words[..] else return none
+  if read_record(text, edit at) is not none { return none }
+
+  // A build writes more after the serial. If the file ends with it, digits may have been cut off.
+  if text.ends_with(word) { none } else { word }
+}
+
+// Returns the serial in a zone's file or a retired zone's, or none if there's any doubt of it.
+pub fn serial_in(text: Str) -> u32? {
+  word = try (zone_serial(text) else retired_serial(text))
+  u32.of(try word.to_u64())
 }

@@ -12,7 +12,7 @@ const name_column_width = 23
 // It ends with its line, so that the heading of example.edu doesn't start with that of example.
 pub fn heading(zone: Str) -> Text { "; {banner}\n$ORIGIN {zone}.\n" }
 
-const serial_mark = " ; serial\n"
+fn serial_line(serial: u32) -> Text { "  {serial} ; serial\n" }
 
 // A zone's file, but for its serial number.
 pub data Draft { zone: Text, operator: Operator, before_serial: Text, after_serial: Text }
@@ -20,14 +20,14 @@ pub data Draft { zone: Text, operator: Operator, before_serial: Text, after_seri
 pub fn Draft.with_serial(self, serial: u32) -> Text {
   claim zone_reader.serial_in(result) == serial
 
-  text = "{@before_serial} {serial}{serial_mark}{@after_serial}"
+  text = "{@before_serial}{serial_line(serial)}{@after_serial}"
   if zone_reader.serial_in(text) != serial { panic("nothing in a zone disturbs its serial") }
   text
 }
 
 // All that's kept of a zone that has left a view.
 pub fn retired_text(zone: Str, serial: u32) -> Text {
-  "{heading(zone)}  {serial}{serial_mark}; The zone will count on from this if it comes back.\n"
+  "{heading(zone)}{serial_line(serial)}; The zone will count on from this if it comes back.\n"
 }
 
 fn type_and_value(data: Data) -> (Str, Text) {
@@ -82,7 +82,7 @@ fn draft(zone: Zone, listed: [Record], contact: Contact, ttl: Ttl) -> Draft {
   Draft {
     zone: "{zone.name}",
     operator: zone.operator,
-    before_serial: heading("{zone.name}") + start_of_authority + " ",
+    before_serial: heading("{zone.name}") + start_of_authority,
     after_serial: timers + record_lines(listed),
   }
 }
