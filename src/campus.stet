@@ -3,12 +3,12 @@ import ./aliases { End }
 import ./dhcp { Reservations }
 import ./inventory { Alias, Contact, Extra, Host, Inventory, Ttl, Zone }
 import ./names { Name }
+import ./outside_names
 import ./privacy
 import ./problems { Problem, Rejected }
 import ./reach
 import ./records
 import ./reverse
-import ./told
 import ./txt
 import ./view { Audience, Refusal, View }
 
@@ -24,7 +24,7 @@ pub type Campus {
   claim privacy.shows_only_public(@inside, @outside)
   claim privacy.shows_all_public(@inside, @outside)
   claim privacy.has_no_exposure(@inside, @contact)
-  claim told.tells_no_secret(@inside, @outside, @contact)
+  claim outside_names.tells_no_secret(@inside, @outside, @contact)
   claim privacy.has_no_exposed_address(@inside) and privacy.has_no_exposed_network(@inside)
   claim privacy.has_no_exposing_extra(@inside) and privacy.has_no_stray_mail(@inside, @outside)
   claim privacy.shows_just_public_extras(@inside, @outside)
@@ -515,7 +515,9 @@ pub fn assemble(listed: Inventory) -> Campus {
   outside = privacy.outside_view(inside)
   reject_any(privacy.unserved_zones(outside) + privacy.stray_mail(inside, outside))
   reject_any(unreachable_zones(outside, :outside))
-  reject_any(told.spelled_secrets(inside, outside, listed.contact) + oversized_texts(listed.extras))
+  reject_any(
+    outside_names.spelled_secrets(inside, outside, listed.contact) + oversized_texts(listed.extras)
+  )
   warnings = unmapped_addresses(inside) + privacy.withheld(inside, outside)
   Campus { contact: listed.contact, ttl: listed.ttl, inside, outside, reservations, warnings }
 }

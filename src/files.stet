@@ -2,7 +2,7 @@
 import ./campus { Campus }
 import ./dhcp
 import ./inventory { Operator }
-import ./leaks  // It shows that what `of_campus` writes for the outside has no secret.
+import ./privacy_proofs  // They show that `of_campus` writes no secret for the outside.
 import ./serials
 import ./view { Audience }
 import ./zone_reader

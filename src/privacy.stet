@@ -1,11 +1,11 @@
 // Decides what the outside world may see.
 import addr { Addr, Net }
 import ./inventory { Alias, Contact, Extra, Host, Network, Zone }
-import ./mentions
 import ./names { Name }
 import ./problems { Problem }
 import ./reverse
 import ./spelling { Sought }
+import ./text_words
 import ./unrouted
 import ./view { View }
 
@@ -261,8 +261,8 @@ spec fn is_secret_address(inside: View, address: Addr) -> Bool {
 
 pub spec fn mentions_no_secret(inside: View, text: Str) -> Bool {
   opaque
-  (every name in mentions.names_in(text) { not spells_a_secret(inside, name) })
-    and every address in mentions.addresses_in(text) { not is_secret_address(inside, address) }
+  (every name in text_words.names_in(text) { not spells_a_secret(inside, name) })
+    and every address in text_words.addresses_in(text) { not is_secret_address(inside, address) }
 }
 
 pub spec fn has_no_exposing_extra(inside: View) -> Bool {
@@ -293,12 +293,12 @@ fn text_exposures(inside: View, secrets: Sought, hidden_zones: Secrets, text: St
   proved require lists_private_names(inside, secrets)
   claim if result.is_empty() { mentions_no_secret(inside, text) }
 
-  by_name = mentions.names_in(text).filter_map(name => spelling_exposure(secrets, name))
+  by_name = text_words.names_in(text).filter_map(name => spelling_exposure(secrets, name))
   prove if by_name.is_empty() {
-    every name in mentions.names_in(text) { not spells_a_secret(inside, name) }
+    every name in text_words.names_in(text) { not spells_a_secret(inside, name) }
   }
 
-  addresses = mentions.addresses_in(text)
+  addresses = text_words.addresses_in(text)
   by_address = addresses.filter_map(address => address_exposure(inside, hidden_zones, address))
   prove if by_address.is_empty() {
     every address in addresses { not is_secret_address(inside, address) }

@@ -2,13 +2,13 @@
 import addr { Addr }
 import ./campus { Campus }
 import ./content { Content }
-import ./mentions
 import ./names { Name }
 import ./privacy {
   is_in_private_network, is_just_for_private_host, is_private_host, spells_a_secret,
 }
 import ./records { Record }
 import ./reverse
+import ./text_words
 import ./unrouted
 import ./view { View }
 
@@ -39,11 +39,11 @@ spec fn is_safe_reverse_name(whole: Campus, name: Name) -> Bool {
   }
 }
 
-// This only covers the spellings that `mentions` finds.
+// This only covers the spellings that `text_words` finds.
 spec fn is_safe_text(inside: View, text: Str) -> Bool {
   opaque
-  (every name in mentions.names_in(text) { is_safe_name(inside, name) })
-    and every address in mentions.addresses_in(text) { not is_private_address(inside, address) }
+  (every name in text_words.names_in(text) { is_safe_name(inside, name) })
+    and every address in text_words.addresses_in(text) { not is_private_address(inside, address) }
 }
 
 pub spec fn is_safe(whole: Campus, record: Record) -> Bool {
