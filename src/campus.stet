@@ -4,6 +4,7 @@ import ./dhcp { Reservations }
 import ./inventory { Alias, Contact, Extra, Host, Inventory, Ttl, Zone }
 import ./names { Name }
 import ./outside_names
+import ./outside_view
 import ./privacy
 import ./problems { Problem, Rejected }
 import ./reach
@@ -21,13 +22,13 @@ pub type Campus {
   pub readonly reservations: Reservations,
   pub readonly warnings: List<Problem>,
 }
-  claim privacy.shows_only_public(@inside, @outside)
-  claim privacy.shows_all_public(@inside, @outside)
+  claim outside_view.shows_only_public(@inside, @outside)
+  claim outside_view.shows_all_public(@inside, @outside)
   claim privacy.has_no_exposure(@inside, @contact)
   claim outside_names.tells_no_secret(@inside, @outside, @contact)
   claim privacy.has_no_exposed_address(@inside) and privacy.has_no_exposed_network(@inside)
   claim privacy.has_no_exposing_extra(@inside) and privacy.has_no_stray_mail(@inside, @outside)
-  claim privacy.shows_just_public_extras(@inside, @outside)
+  claim outside_view.shows_just_public_extras(@inside, @outside)
   claim @inside.knows_its_servers() and names_servers_in_full(@inside)
   claim names_targets_in_full(@inside) and names_ends_in_full(@inside)
   claim has_zones_above_departments(@inside)
@@ -512,7 +513,7 @@ pub fn assemble(listed: Inventory) -> Campus {
   reject_any(unreachable_zones(inside, :inside))
   reject_any(privacy.exposures(inside, listed.contact) + privacy.exposing_extras(inside))
   reject_any(privacy.exposed_addresses(inside) + privacy.exposed_networks(inside))
-  outside = privacy.outside_view(inside)
+  outside = outside_view.of_inside(inside)
   reject_any(privacy.unserved_zones(outside) + privacy.stray_mail(inside, outside))
   reject_any(unreachable_zones(outside, :outside))
   reject_any(
