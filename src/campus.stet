@@ -2,6 +2,7 @@
 import ./aliases { End }
 import ./dhcp { Reservations }
 import ./inventory { Alias, Contact, Extra, Host, Inventory, Ttl, Zone }
+import ./mail
 import ./names { Name }
 import ./outside_names
 import ./outside_view
@@ -9,9 +10,10 @@ import ./privacy
 import ./problems { Problem, Rejected }
 import ./reach
 import ./records
-import ./reverse
+import ./servers
 import ./txt
 import ./view { Audience, Refusal, View }
+import ./warnings
 
 // Only `assemble` makes one, so whatever is written from a Campus can rely on its claims.
 pub type Campus {
@@ -27,11 +29,11 @@ pub type Campus {
   claim privacy.has_no_exposure(@inside, @contact)
   claim outside_names.tells_no_secret(@inside, @outside, @contact)
   claim privacy.has_no_exposed_address(@inside) and privacy.has_no_exposed_network(@inside)
-  claim privacy.has_no_exposing_extra(@inside) and privacy.has_no_stray_mail(@inside, @outside)
+  claim privacy.has_no_exposing_extra(@inside) and mail.has_no_stray_mail(@inside, @outside)
   claim outside_view.shows_just_public_extras(@inside, @outside)
   claim @inside.knows_its_servers() and names_servers_in_full(@inside)
   claim names_targets_in_full(@inside) and names_ends_in_full(@inside)
-  claim has_zones_above_departments(@inside)
+  claim servers.has_zones_above_departments(@inside)
   claim every _, zone in @outside.zones { not zone.servers.is_empty() }
   claim reach.reaches_every_zone(@inside, :inside) and reach.reaches_every_zone(@outside, :outside)
 
@@ -236,25 +238,6 @@ fn inside_view(listed: Inventory) -> View {
   inside
 }
 
-// A server elsewhere is taken on trust. One in our own zones would be unreachable with no address.
-fn unknown_servers(inside: View) -> List<Problem> {
-  claim if result.is_empty() { inside.knows_its_servers() }
-
-  var found = List<Problem>()
-  for _, zone in inside.zones {
-    for server in zone.servers {
-      if inside.aliases.get(server) is some(alias) {
-        message = "a server can't be an alias, so write {alias.target} for {server}"
-        found.push(Problem { line: zone.line, message })
-      } else if names.closest(inside.zones, server) is not none and not inside.hosts.has(server) {
-        found.push(Problem { line: zone.line, message: "the server {server} needs a host line" })
-      }
-    }
-  }
-
-  found
-}
-
 // Whether each server that isn't a host could be someone else's. It has a domain, and it isn't
 // what's left of a host's or an alias's name without a zone's.
 spec fn names_servers_in_full(inside: View) -> Bool {
@@ -413,31 +396,6 @@ fn short_ends(inside: View, listed: [Alias]) -> List<Problem> {
   found
 }
 
-spec fn has_zones_above_departments(source: View) -> Bool {
-  every _, zone in source.zones {
-    if zone.operator is :department { source.zone_above(zone) is not none }
-  }
-}
-
-fn stranded_zones(inside: View) -> List<Problem> {
-  claim if result.is_empty() { has_zones_above_departments(inside) }
-
-  inside.zones.filter_map((name, zone) => {
-    needs_parent = zone.operator is :department or reverse.is_block(name)
-    if not needs_parent or inside.zone_above(zone) is not none { return none }
-    Problem { line: zone.line, message: "there's no zone above {name} to delegate it from" }
-  })
-}
-
-fn unreachable_zones(source: View, audience: Audience) -> List<Problem> {
-  claim if result.is_empty() { reach.reaches_every_zone(source, audience) }
-
-  reach.unreachable_zones(source, audience).map(zone => Problem {
-    line: zone.line,
-    message: "{zone.name} can't be reached from {audience.name}, as the search for its servers leads into a loop",
-  })
-}
-
 spec fn texts_size(listed: [Extra], name: Name) -> Int {
   listed.sum(extra => if extra.name == name and extra.content is :text(text) {
     text.size + 30
@@ -471,23 +429,6 @@ fn oversized_texts(listed: [Extra]) -> List<Problem> {
   found
 }
 
-// Such an address may be rented elsewhere, or it may be a slip of the finger.
-fn unmapped_addresses(inside: View) -> List<Problem> {
-  var found = List<Problem>()
-  for _, host in inside.hosts {
-    for address in host.addresses {
-      if inside.reverse_zone(address) is none {
-        found.push(Problem {
-          line: host.line,
-          message: "{address} isn't in any reverse zone, so it gets no reverse record",
-        })
-      }
-    }
-  }
-
-  found
-}
-
 // Fails with the problems that keep the inventory from being used.
 pub fn assemble(listed: Inventory) -> Campus {
   claim if succeeds {
@@ -509,18 +450,28 @@ pub fn assemble(listed: Inventory) -> Campus {
 
   inside = inside_view(listed)
   reservations = dhcp.reservations(listed.hosts)
-  reject_any(unknown_servers(inside) + short_servers_and_targets(inside) + stranded_zones(inside))
-  reject_any(unreachable_zones(inside, :inside))
+  reject_any(
+    servers.unknown_servers(inside)
+      + short_servers_and_targets(inside)
+      + servers.stranded_zones(inside)
+  )
+  reject_any(servers.unreachable_zones(inside, :inside))
   reject_any(privacy.exposures(inside, listed.contact) + privacy.exposing_extras(inside))
   reject_any(privacy.exposed_addresses(inside) + privacy.exposed_networks(inside))
   outside = outside_view.of_inside(inside)
-  reject_any(privacy.unserved_zones(outside) + privacy.stray_mail(inside, outside))
-  reject_any(unreachable_zones(outside, :outside))
+  reject_any(servers.unserved_zones(outside) + mail.stray_mail(inside, outside))
+  reject_any(servers.unreachable_zones(outside, :outside))
   reject_any(
     outside_names.spelled_secrets(inside, outside, listed.contact) + oversized_texts(listed.extras)
   )
-  warnings = unmapped_addresses(inside) + privacy.withheld(inside, outside)
-  Campus { contact: listed.contact, ttl: listed.ttl, inside, outside, reservations, warnings }
+  Campus {
+    contact: listed.contact,
+    ttl: listed.ttl,
+    inside,
+    outside,
+    reservations,
+    warnings: warnings.unmapped_addresses(inside) + warnings.withheld(inside, outside),
+  }
 }
 
 // Hiding what's private cuts no zone off: it's delegated from the same zone outside as inside, and

@@ -1,4 +1,4 @@
-import ./fixtures { campus_of, errors_in, records_in }
+import ./fixtures { errors_in }
 
 test "a host has to be in a zone" {
   expect errors_in(["host example.edu public 192.0.2.1"]) == []
@@ -20,17 +20,6 @@ test "an address has one host, however it's spelled" {
   ]) == ["in:2: error: 2001:db8::1 already belongs to a.example.edu"]
   expect errors_in(["host a.example.edu public 192.0.2.1 192.0.2.1"])
     == ["in:1: error: an address is listed twice"]
-}
-
-test "a server in one of our zones has to be a host" {
-  zone = "zone example.org public ns.example.edu"
-  expect errors_in([zone]) == ["in:1: error: the server ns.example.edu needs a host line"]
-  expect errors_in([zone, "host ns.example.edu public 192.0.2.1"]) == []
-}
-
-test "a department needs a zone above it" {
-  expect errors_in(["department example.org public ns.example.net"])
-    == ["in:1: error: there's no zone above example.org to delegate it from"]
 }
 
 const web_host = "host web.example.edu public 192.0.2.1"
@@ -76,11 +65,6 @@ test "an alias has its name to itself" {
     == ["in:2: error: example.edu is a zone's own name, so it can be a host but not an alias"]
   expect errors_in([web_host, alias, "zone example.org public www.example.edu"])
     == ["in:3: error: a server can't be an alias, so write web.example.edu for www.example.edu"]
-}
-
-test "a block needs a zone above it, whoever runs it" {
-  expect errors_in(["zone 192.0.2.0/25 public ns.example.net"])
-    == ["in:1: error: there's no zone above 0-25.2.0.192.in-addr.arpa to delegate it from"]
 }
 
 test "a server's name is written in full" {
@@ -144,25 +128,6 @@ test "no server or target may be short for an alias, be either public or private
     "{start} {each("public", "private")} {rest} mx.net",
     "alias mx.net.example.edu {each("public", "private")} cdn.example.net",
   ]) == ["in:1: error: a {role}'s name is written in full, so write mx.net.example.edu for mx.net"]
-}
-
-// README.md shows this.
-test "a department runs one /24 of a /22 as a zone, which the registry delegates" {
-  lines: List<Str> = [
-    "zone 198.51.100.0/23 public ns1.example.edu",
-    "zone 198.51.102.0/24 public ns1.example.edu",
-    "department cs.example.edu public ns.cs.example.edu",
-    "host ns1.example.edu public 198.51.100.1",
-    "host ns.cs.example.edu public 198.51.103.1",
-  ]
-  theirs = "198.51.103.0/24 public ns.cs.example.edu"
-  zone = "103.51.198.in-addr.arpa"
-  expect records_in(campus_of([lines.join("\n"), "zone {theirs}"]).outside, zone)
-    == ["@ NS ns.cs.example.edu.", "1 PTR ns.cs.example.edu."]
-  expect errors_in([lines.join("\n"), "department {theirs}"])
-    == ["in:6: error: there's no zone above {zone} to delegate it from"]
-  expect errors_in(["zone 198.51.100.0/22 public ns1.example.edu", "zone {theirs}"])
-    == ["in:2: error: {zone} is also on line 1"]
 }
 
 // Mistakes for each stage in turn. A comment marks each line that the stage refuses.

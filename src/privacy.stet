@@ -372,73 +372,3 @@ spec fn is_private_alias(inside: View, name: Name) -> Bool {
 spec fn is_private_name(inside: View, name: Name) -> Bool {
   is_private_zone(inside, name) or is_private_host(inside, name) or is_private_alias(inside, name)
 }
-
-pub fn unserved_zones(outside: View) -> List<Problem> {
-  claim if result.is_empty() {
-    every _, zone in outside.zones { not zone.servers.is_empty() }
-  }
-
-  outside.zones.filter_map((name, zone) => {
-    if not zone.servers.is_empty() { return none }
-    Problem {
-      line: zone.line,
-      message: "{name} is public, but the outside can't see any of its servers",
-    }
-  })
-}
-
-spec fn has_mail(source: View, name: Name) -> Bool {
-  any _, extra in source.extras { extra.name == name and extra.content is :mail(_, _) }
-}
-
-pub spec fn has_no_stray_mail(inside: View, outside: View) -> Bool {
-  opaque
-  every _, extra in inside.extras {
-    if extra.visibility is :public and extra.content is :mail(_, _) {
-      has_mail(outside, extra.name)
-    }
-  }
-}
-
-// Returns a problem for each public mail line whose name has no MX record outside. A sender would
-// then try the name's own address, or give up.
-pub fn stray_mail(inside: View, outside: View) -> List<Problem> {
-  claim if result.is_empty() { has_no_stray_mail(inside, outside) }
-
-  var served = Set<Name>()
-  for _, extra in outside.extras {
-    invariant every name in served { has_mail(outside, name) }
-
-    if extra.content is :mail(_, _) { served.add(extra.name) }
-  }
-
-  inside.extras.filter_map((_, extra) => {
-    :mail(_, target) = extra.content else return none
-    if extra.visibility is :private or served.has(extra.name) { return none }
-    Problem {
-      line: extra.line,
-      message: "mail for {extra.name} would go astray, as the outside can't see {target} or any other target",
-    }
-  })
-}
-
-// Returns a warning for each host, alias or record that's marked public, but had to stay inside.
-pub fn withheld(inside: View, outside: View) -> List<Problem> {
-  hosts = inside.hosts.filter_map((name, host) => {
-    if host.visibility is :private or outside.hosts.has(name) { return none }
-    Problem { line: host.line, message: "{name} stays inside, as all its addresses are private" }
-  })
-
-  aliases = inside.aliases.filter_map((name, alias) => {
-    if alias.visibility is :private or outside.aliases.has(name) { return none }
-    Problem { line: alias.line, message: "{name} stays inside, as its host {alias.target} does" }
-  })
-
-  extras = inside.extras.filter_map((key, extra) => {
-    if extra.visibility is :private or outside.extras.has(key) { return none }
-    target = extra.content.target() else panic("only its target keeps a public record inside")
-    Problem { line: extra.line, message: "this record stays inside, as its target {target} does" }
-  })
-
-  hosts + aliases + extras
-}
