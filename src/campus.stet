@@ -1,12 +1,12 @@
 // Checks an inventory's lines against each other, and makes the views from them.
 import ./aliases { End }
 import ./dhcp { Reservations }
+import ./exposures
 import ./inventory { Alias, Contact, Extra, Host, Inventory, Ttl, Zone }
 import ./mail
 import ./names { Name }
 import ./outside_names
 import ./outside_view
-import ./privacy
 import ./problems { Problem, Rejected }
 import ./reach
 import ./records
@@ -26,10 +26,10 @@ pub type Campus {
 }
   claim outside_view.shows_only_public(@inside, @outside)
   claim outside_view.shows_all_public(@inside, @outside)
-  claim privacy.has_no_exposure(@inside, @contact)
+  claim exposures.has_no_exposure(@inside, @contact)
   claim outside_names.tells_no_secret(@inside, @outside, @contact)
-  claim privacy.has_no_exposed_address(@inside) and privacy.has_no_exposed_network(@inside)
-  claim privacy.has_no_exposing_extra(@inside) and mail.has_no_stray_mail(@inside, @outside)
+  claim exposures.has_no_exposed_address(@inside) and exposures.has_no_exposed_network(@inside)
+  claim exposures.has_no_exposing_extra(@inside) and mail.has_no_stray_mail(@inside, @outside)
   claim outside_view.shows_just_public_extras(@inside, @outside)
   claim @inside.knows_its_servers() and names_servers_in_full(@inside)
   claim names_targets_in_full(@inside) and names_ends_in_full(@inside)
@@ -456,8 +456,8 @@ pub fn assemble(listed: Inventory) -> Campus {
       + servers.stranded_zones(inside)
   )
   reject_any(servers.unreachable_zones(inside, :inside))
-  reject_any(privacy.exposures(inside, listed.contact) + privacy.exposing_extras(inside))
-  reject_any(privacy.exposed_addresses(inside) + privacy.exposed_networks(inside))
+  reject_any(exposures.exposed_names(inside, listed.contact) + exposures.exposing_extras(inside))
+  reject_any(exposures.exposed_addresses(inside) + exposures.exposed_networks(inside))
   outside = outside_view.of_inside(inside)
   reject_any(servers.unserved_zones(outside) + mail.stray_mail(inside, outside))
   reject_any(servers.unreachable_zones(outside, :outside))

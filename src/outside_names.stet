@@ -1,12 +1,12 @@
 // Searches each name that the outside is told for a private one. The words of its texts are left to
-// `privacy.exposing_extras`. A host's name is only reported on its own line, and not on those that
-// lead to it.
+// `exposures.exposing_extras`. A host's name is only reported on its own line, and not on those
+// that lead to it.
 import addr { Addr }
 import ./inventory { Contact }
 import ./names { Name }
-import ./privacy { lists_private_names, spells_a_secret }
 import ./problems { Problem }
 import ./reverse
+import ./secrets { sought_secrets, spelling_exposure, lists_private_names, spells_a_secret }
 import ./spelling { Sought }
 import ./view { View }
 
@@ -18,9 +18,7 @@ fn report(edit found: List<Problem>, secrets: Sought, line: Int, name: Name) {
     }
   }
 
-  if privacy.spelling_exposure(secrets, name) is some(message) {
-    found.push(Problem { line, message })
-  }
+  if spelling_exposure(secrets, name) is some(message) { found.push(Problem { line, message }) }
 }
 
 // An IPv6 address's labels can spell a name such as b.a.
@@ -135,7 +133,7 @@ pub spec fn tells_no_secret(inside: View, outside: View, contact: Contact) -> Bo
 pub fn spelled_secrets(inside: View, outside: View, contact: Contact) -> List<Problem> {
   claim if result.is_empty() { tells_no_secret(inside, outside, contact) }
 
-  secrets = privacy.sought_secrets(inside)
+  secrets = sought_secrets(inside)
   var found = List<Problem>()
   if not outside.zones.is_empty() { report(edit found, secrets, contact.line, contact.name()) }
   found

@@ -2,7 +2,7 @@
 import addr { Addr }
 import ./inventory { Alias, Extra, Host, Zone }
 import ./names { Name }
-import ./privacy { Secrets, is_address_shown, is_inside_only, lists_private_zones, private_zones }
+import ./secrets { Secrets, is_address_shown, is_inside_only, lists_private_zones, private_zones }
 import ./view { View }
 
 // Whether the outside is meant to see this host.
@@ -224,8 +224,8 @@ fn add_shown_extras(edit outside: View, inside: View) {
   }
 }
 
-// The inside view has to be free of `exposures` and `exposing_extras`, or a public name could be
-// left with no zone.
+// The inside view has to be free of what `exposures` refuses, or a public name could be left
+// with no zone.
 pub fn of_inside(inside: View) -> View {
   claim shows_only_public(inside, result)
   claim shows_all_public(inside, result)

@@ -2,12 +2,11 @@
 import addr { Addr }
 import ./campus { Campus }
 import ./content { Content }
+import ./exposures { is_just_for_private_host }
 import ./names { Name }
-import ./privacy {
-  is_in_private_network, is_just_for_private_host, is_private_host, spells_a_secret,
-}
 import ./records { Record }
 import ./reverse
+import ./secrets { is_in_private_network, is_private_host, spells_a_secret }
 import ./text_words
 import ./unrouted
 import ./view { View }
@@ -106,7 +105,7 @@ proof fn no_host_reveals_a_secret(whole: Campus) {
 }
 
 proof fn text_is_safe(inside: View, text: Str) {
-  claim if privacy.mentions_no_secret(inside, text) { is_safe_text(inside, text) }
+  claim if exposures.mentions_no_secret(inside, text) { is_safe_text(inside, text) }
 }
 
 proof fn extra_is_safe(whole: Campus, name: Name, said: Content) {
