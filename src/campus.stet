@@ -10,6 +10,7 @@ import ./outside_view
 import ./problems { Problem, Rejected }
 import ./reach
 import ./records
+import ./secrets { Secrets }
 import ./servers
 import ./txt
 import ./view { Audience, Refusal, View }
@@ -456,13 +457,18 @@ pub fn assemble(listed: Inventory) -> Campus {
       + servers.stranded_zones(inside)
   )
   reject_any(servers.unreachable_zones(inside, :inside))
-  reject_any(exposures.exposed_names(inside, listed.contact) + exposures.exposing_extras(inside))
+  secrets = Secrets(inside)
+  reject_any(
+    exposures.exposed_names(inside, secrets, listed.contact)
+      + exposures.exposing_extras(inside, secrets)
+  )
   reject_any(exposures.exposed_addresses(inside) + exposures.exposed_networks(inside))
-  outside = outside_view.of_inside(inside)
+  outside = outside_view.of_inside(inside, secrets)
   reject_any(servers.unserved_zones(outside) + mail.stray_mail(inside, outside))
   reject_any(servers.unreachable_zones(outside, :outside))
   reject_any(
-    outside_names.spelled_secrets(inside, outside, listed.contact) + oversized_texts(listed.extras)
+    outside_names.spelled_secrets(secrets, outside, listed.contact, proof_only(inside))
+      + oversized_texts(listed.extras)
   )
   Campus {
     contact: listed.contact,

@@ -1,15 +1,16 @@
-// Refuses the public lines that clash with what's private.
+// Refuses the public lines that clash with what's private, before the outside view is made.
+//
+// `outside_names` later searches that view for private names, but it can't take the place of
+// `exposed_names` and `exposing_extras`:
+// - The view can't be made if a public name lies in a private zone, as it may be left with no zone.
+// - A public line can't lie at or below a private name even if the view leaves the line out.
+// - Only `exposing_extras` searches the words and addresses in a text.
 import addr { Addr, Net }
 import ./inventory { Contact, Network }
 import ./names { Name }
 import ./problems { Problem }
 import ./reverse
-import ./secrets {
-  Secrets, is_address_shown, is_inside_only, lies_in_a_secret, lists_private_names,
-  lists_private_zones, name_exposure, private_names, private_zones, sought_secrets,
-  spelling_exposure, spells_a_secret,
-}
-import ./spelling { Sought }
+import ./secrets { Secrets, is_address_shown, is_inside_only, lies_in_a_secret, spells_a_secret }
 import ./text_words
 import ./view { View }
 
@@ -72,10 +73,10 @@ pub spec fn has_no_exposure(inside: View, contact: Contact) -> Bool {
 }
 
 // Returns a problem for each public name that lies at or below a private one.
-pub fn exposed_names(inside: View, contact: Contact) -> List<Problem> {
+pub fn exposed_names(inside: View, secrets: Secrets, contact: Contact) -> List<Problem> {
+  proved require secrets.are_of(inside)
   claim if result.is_empty() { has_no_exposure(inside, contact) }
 
-  secrets = private_names(inside)
   var published = public_names(inside), found = List<Problem>()
   if not published.is_empty() { published.push((contact.line, contact.name())) }
   for at, (line, name) in published {
@@ -83,7 +84,7 @@ pub fn exposed_names(inside: View, contact: Contact) -> List<Problem> {
       every done in published[..at] { not lies_in_a_secret(inside, done.1) }
     }
 
-    message = name_exposure(secrets, name) else continue
+    message = secrets.name_exposure(name) else continue
     found.push(Problem { line, message })
   }
 
@@ -112,31 +113,30 @@ pub spec fn has_no_exposing_extra(inside: View) -> Bool {
 }
 
 // Says why this address can't be published, if it's a private host's or has to stay inside.
-fn address_exposure(inside: View, hidden_zones: Secrets, address: Addr) -> Text? {
-  proved require lists_private_zones(inside, hidden_zones)
+fn address_exposure(inside: View, secrets: Secrets, address: Addr) -> Text? {
+  proved require secrets.are_of(inside)
   claim if result is none { not is_secret_address(inside, address) }
 
   if inside.holder(address) is some(host) and host.visibility is :private {
     return "publishing {address} would reveal the address of {host.name}, which is private on line {host.line}"
   }
 
-  if is_address_shown(inside, hidden_zones, address) { return none }
+  if is_address_shown(inside, secrets, address) { return none }
   "{address} can't be published, as it's unrouted or in a private network"
 }
 
 // Returns a message for each secret that this text would give away.
-fn text_exposures(inside: View, secrets: Sought, hidden_zones: Secrets, text: Str) -> List<Text> {
-  proved require lists_private_zones(inside, hidden_zones)
-  proved require lists_private_names(inside, secrets)
+fn text_exposures(inside: View, secrets: Secrets, text: Str) -> List<Text> {
+  proved require secrets.are_of(inside)
   claim if result.is_empty() { mentions_no_secret(inside, text) }
 
-  by_name = text_words.names_in(text).filter_map(name => spelling_exposure(secrets, name))
+  by_name = text_words.names_in(text).filter_map(name => secrets.spelling_exposure(name))
   prove if by_name.is_empty() {
     every name in text_words.names_in(text) { not spells_a_secret(inside, name) }
   }
 
   addresses = text_words.addresses_in(text)
-  by_address = addresses.filter_map(address => address_exposure(inside, hidden_zones, address))
+  by_address = addresses.filter_map(address => address_exposure(inside, secrets, address))
   prove if by_address.is_empty() {
     every address in addresses { not is_secret_address(inside, address) }
   }
@@ -145,21 +145,19 @@ fn text_exposures(inside: View, secrets: Sought, hidden_zones: Secrets, text: St
 }
 
 // Returns a problem for each secret that a public mail, service or text line would give away.
-pub fn exposing_extras(inside: View) -> List<Problem> {
+pub fn exposing_extras(inside: View, secrets: Secrets) -> List<Problem> {
+  proved require secrets.are_of(inside)
   claim if result.is_empty() { has_no_exposing_extra(inside) }
 
-  if inside.extras.is_empty() { return [] }  // A large campus's secrets take a while to list.
-  secrets = sought_secrets(inside)
-  hidden_zones = private_zones(inside)
   var found = List<Problem>()
   for _, extra in inside.extras {
     if extra.visibility is :private { continue }
-    if name_exposure(secrets.lines, extra.name) is some(message) {
+    if secrets.name_exposure(extra.name) is some(message) {
       found.push(Problem { line: extra.line, message })
     }
 
     :text(text) = extra.content else continue
-    messages = text_exposures(inside, secrets, hidden_zones, text)
+    messages = text_exposures(inside, secrets, text)
     found.append(messages.map(message => Problem { line: extra.line, message }))
   }
 

@@ -6,19 +6,16 @@ import ./inventory { Contact }
 import ./names { Name }
 import ./problems { Problem }
 import ./reverse
-import ./secrets { sought_secrets, spelling_exposure, lists_private_names, spells_a_secret }
-import ./spelling { Sought }
+import ./secrets { Secrets, spells_a_secret }
 import ./view { View }
 
-fn report(edit found: List<Problem>, secrets: Sought, line: Int, name: Name) {
+fn report(edit found: List<Problem>, secrets: Secrets, line: Int, name: Name) {
   claim if found.is_empty() { (old found).is_empty() }
   claim every inside: View {
-    if found.is_empty() and lists_private_names(inside, secrets) {
-      not spells_a_secret(inside, name)
-    }
+    if found.is_empty() and secrets.are_of(inside) { not spells_a_secret(inside, name) }
   }
 
-  if spelling_exposure(secrets, name) is some(message) { found.push(Problem { line, message }) }
+  if secrets.spelling_exposure(name) is some(message) { found.push(Problem { line, message }) }
 }
 
 // An IPv6 address's labels can spell a name such as b.a.
@@ -37,8 +34,8 @@ spec fn has_harmless_hosts(inside: View, outside: View) -> Bool {
   }
 }
 
-fn in_hosts(secrets: Sought, outside: View, inside: ProofOnly<View>) -> List<Problem> {
-  proved require lists_private_names(inside, secrets)
+fn in_hosts(secrets: Secrets, outside: View, inside: ProofOnly<View>) -> List<Problem> {
+  proved require secrets.are_of(inside)
   claim if result.is_empty() { has_harmless_hosts(inside, outside) }
 
   var found = List<Problem>()
@@ -63,8 +60,8 @@ spec fn has_harmless_zones(inside: View, outside: View) -> Bool {
   }
 }
 
-fn in_zones(secrets: Sought, outside: View, inside: ProofOnly<View>) -> List<Problem> {
-  proved require lists_private_names(inside, secrets)
+fn in_zones(secrets: Secrets, outside: View, inside: ProofOnly<View>) -> List<Problem> {
+  proved require secrets.are_of(inside)
   claim if result.is_empty() { has_harmless_zones(inside, outside) }
 
   var found = List<Problem>()
@@ -85,8 +82,8 @@ spec fn has_harmless_aliases(inside: View, outside: View) -> Bool {
   }
 }
 
-fn in_aliases(secrets: Sought, outside: View, inside: ProofOnly<View>) -> List<Problem> {
-  proved require lists_private_names(inside, secrets)
+fn in_aliases(secrets: Secrets, outside: View, inside: ProofOnly<View>) -> List<Problem> {
+  proved require secrets.are_of(inside)
   claim if result.is_empty() { has_harmless_aliases(inside, outside) }
 
   var found = List<Problem>()
@@ -107,8 +104,8 @@ spec fn has_harmless_extras(inside: View, outside: View) -> Bool {
   }
 }
 
-fn in_extras(secrets: Sought, outside: View, inside: ProofOnly<View>) -> List<Problem> {
-  proved require lists_private_names(inside, secrets)
+fn in_extras(secrets: Secrets, outside: View, inside: ProofOnly<View>) -> List<Problem> {
+  proved require secrets.are_of(inside)
   claim if result.is_empty() { has_harmless_extras(inside, outside) }
 
   var found = List<Problem>()
@@ -130,15 +127,20 @@ pub spec fn tells_no_secret(inside: View, outside: View, contact: Contact) -> Bo
 }
 
 // Returns a problem for each line that would tell the outside a name that spells a private one.
-pub fn spelled_secrets(inside: View, outside: View, contact: Contact) -> List<Problem> {
+pub fn spelled_secrets(
+  secrets: Secrets,
+  outside: View,
+  contact: Contact,
+  inside: ProofOnly<View>,
+) -> List<Problem> {
+  proved require secrets.are_of(inside)
   claim if result.is_empty() { tells_no_secret(inside, outside, contact) }
 
-  secrets = sought_secrets(inside)
   var found = List<Problem>()
   if not outside.zones.is_empty() { report(edit found, secrets, contact.line, contact.name()) }
   found
-    + in_hosts(secrets, outside, proof_only(inside))
-    + in_zones(secrets, outside, proof_only(inside))
-    + in_aliases(secrets, outside, proof_only(inside))
-    + in_extras(secrets, outside, proof_only(inside))
+    + in_hosts(secrets, outside, inside)
+    + in_zones(secrets, outside, inside)
+    + in_aliases(secrets, outside, inside)
+    + in_extras(secrets, outside, inside)
 }

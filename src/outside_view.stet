@@ -2,7 +2,7 @@
 import addr { Addr }
 import ./inventory { Alias, Extra, Host, Zone }
 import ./names { Name }
-import ./secrets { Secrets, is_address_shown, is_inside_only, lists_private_zones, private_zones }
+import ./secrets { Secrets, is_address_shown, is_inside_only }
 import ./view { View }
 
 // Whether the outside is meant to see this host.
@@ -30,8 +30,8 @@ spec fn may_serve_outside(inside: View, server: Name) -> Bool {
   not inside.hosts.has(server) or is_host_shown(inside, server)
 }
 
-fn shown_host(inside: View, hidden_zones: Secrets, name: Name) -> Host? {
-  proved require lists_private_zones(inside, hidden_zones) and inside.hosts.has(name)
+fn shown_host(inside: View, secrets: Secrets, name: Name) -> Host? {
+  proved require secrets.are_of(inside) and inside.hosts.has(name)
   claim (result is not none) == is_host_shown(inside, name)
   claim if result is some(shown) { shown.name == name and has_shown_addresses(inside, shown) }
 
@@ -39,21 +39,21 @@ fn shown_host(inside: View, hidden_zones: Secrets, name: Name) -> Host? {
   if host.visibility is :private { return none }
   var addresses = List<Addr>()
   for address in host.addresses {
-    if is_address_shown(inside, hidden_zones, address) { addresses.push(address) }
+    if is_address_shown(inside, secrets, address) { addresses.push(address) }
   }
 
   if addresses.is_empty() { none } else { Host { ..host, addresses, devices: [] } }
 }
 
-fn is_server_shown(inside: View, hidden_zones: Secrets, server: Name) -> Bool {
-  proved require lists_private_zones(inside, hidden_zones)
+fn is_server_shown(inside: View, secrets: Secrets, server: Name) -> Bool {
+  proved require secrets.are_of(inside)
   claim result == may_serve_outside(inside, server)
 
-  not inside.hosts.has(server) or shown_host(inside, hidden_zones, server) is not none
+  not inside.hosts.has(server) or shown_host(inside, secrets, server) is not none
 }
 
-fn shown_zone(inside: View, hidden_zones: Secrets, zone: Zone) -> Zone? {
-  proved require lists_private_zones(inside, hidden_zones)
+fn shown_zone(inside: View, secrets: Secrets, zone: Zone) -> Zone? {
+  proved require secrets.are_of(inside)
   claim (result is not none) == (zone.visibility is :public)
   claim if result is some(shown) {
     shown.name == zone.name and every server: Name {
@@ -62,10 +62,7 @@ fn shown_zone(inside: View, hidden_zones: Secrets, zone: Zone) -> Zone? {
   }
 
   if zone.visibility is :private { return none }
-  Zone {
-    ..zone,
-    servers: zone.servers.filter(server => is_server_shown(inside, hidden_zones, server)),
-  }
+  Zone { ..zone, servers: zone.servers.filter(server => is_server_shown(inside, secrets, server)) }
 }
 
 pub spec fn hosts_are_public(inside: View, outside: View) -> Bool {
@@ -121,8 +118,8 @@ pub spec fn shows_all_public(inside: View, outside: View) -> Bool {
     }
 }
 
-fn shown_zones(inside: View, hidden_zones: Secrets) -> Map<Name, Zone> {
-  proved require lists_private_zones(inside, hidden_zones)
+fn shown_zones(inside: View, secrets: Secrets) -> Map<Name, Zone> {
+  proved require secrets.are_of(inside)
   claim every name, zone in result { zone.name == name and is_public_part(inside, zone) }
   claim every name, zone in inside.zones {
     if zone.visibility is :public { result.has(name) }
@@ -130,14 +127,14 @@ fn shown_zones(inside: View, hidden_zones: Secrets) -> Map<Name, Zone> {
 
   var zones = Map<Name, Zone>()
   for name, zone in inside.zones {
-    if shown_zone(inside, hidden_zones, zone) is some(shown) { zones[name] = shown }
+    if shown_zone(inside, secrets, zone) is some(shown) { zones[name] = shown }
   }
 
   zones
 }
 
-fn add_shown_hosts(edit outside: View, inside: View, hidden_zones: Secrets) {
-  proved require lists_private_zones(inside, hidden_zones) and outside.hosts.is_empty()
+fn add_shown_hosts(edit outside: View, inside: View, secrets: Secrets) {
+  proved require secrets.are_of(inside) and outside.hosts.is_empty()
   claim identical(outside.zones, old outside.zones)
     and identical(outside.aliases, old outside.aliases)
   claim hosts_are_public(inside, outside)
@@ -151,7 +148,7 @@ fn add_shown_hosts(edit outside: View, inside: View, hidden_zones: Secrets) {
       if not _rest.has(name) and is_host_shown(inside, name) { outside.hosts.has(name) }
     }
 
-    shown = shown_host(inside, hidden_zones, listed) else continue
+    shown = shown_host(inside, secrets, listed) else continue
     outside.add_host(shown) catch _ { panic("a public host fits outside as it did inside") }
     prove every name, host in outside.hosts {
       if name == listed { identical(host, shown) }
@@ -226,14 +223,14 @@ fn add_shown_extras(edit outside: View, inside: View) {
 
 // The inside view has to be free of what `exposures` refuses, or a public name could be left
 // with no zone.
-pub fn of_inside(inside: View) -> View {
+pub fn of_inside(inside: View, secrets: Secrets) -> View {
+  proved require secrets.are_of(inside)
   claim shows_only_public(inside, result)
   claim shows_all_public(inside, result)
   claim shows_just_public_extras(inside, result)
 
-  hidden_zones = private_zones(inside)
-  var outside = View.new(shown_zones(inside, hidden_zones))
-  add_shown_hosts(edit outside, inside, hidden_zones)
+  var outside = View.new(shown_zones(inside, secrets))
+  add_shown_hosts(edit outside, inside, secrets)
   add_shown_aliases(edit outside, inside)
   add_shown_extras(edit outside, inside)
   outside
