@@ -1,6 +1,6 @@
-// Searches each name that the outside is told for a private one. The words of its texts are left to
-// `exposures.exposing_extras`. A host's name is only reported on its own line, and not on those
-// that lead to it.
+// Searches each name in the finished outside view, and the contact's, for a private name that it
+// spells. `exposures` only looks at how a line's own name ends, so it lets through a target such as
+// payroll.example.edu.cdn.example.net.
 import addr { Addr }
 import ./inventory { Contact }
 import ./names { Name }
@@ -52,67 +52,65 @@ fn in_hosts(secrets: Secrets, outside: View, inside: ProofOnly<View>) -> List<Pr
   found
 }
 
-spec fn has_harmless_zones(inside: View, outside: View) -> Bool {
-  every name, zone in outside.zones {
-    not spells_a_secret(inside, name) and every server in zone.servers {
-      outside.hosts.has(server) or not spells_a_secret(inside, server)
-    }
+// An entry is a zone, an alias or an extra record. Its targets are the servers or other names that
+// it leads to. One that's a host is left to `in_hosts`, so that it's only refused on its own line.
+spec fn is_harmless_entry(inside: View, outside: View, name: Name, targets: [Name]) -> Bool {
+  not spells_a_secret(inside, name) and every target in targets {
+    outside.hosts.has(target) or not spells_a_secret(inside, target)
   }
 }
 
-fn in_zones(secrets: Secrets, outside: View, inside: ProofOnly<View>) -> List<Problem> {
+fn report_entry(
+  edit found: List<Problem>,
+  secrets: Secrets,
+  outside: View,
+  line: Int,
+  name: Name,
+  targets: [Name],
+) {
+  claim if found.is_empty() { (old found).is_empty() }
+  claim every inside: View {
+    if found.is_empty() and secrets.are_of(inside) {
+      is_harmless_entry(inside, outside, name, targets)
+    }
+  }
+
+  report(edit found, secrets, line, name)
+  for target in targets {
+    if not outside.hosts.has(target) { report(edit found, secrets, line, target) }
+  }
+}
+
+spec fn has_harmless_entries(inside: View, outside: View) -> Bool {
+  (every name, zone in outside.zones { is_harmless_entry(inside, outside, name, zone.servers) })
+    and (every name, alias in outside.aliases {
+      is_harmless_entry(inside, outside, name, [alias.target])
+    })
+    and every _, extra in outside.extras {
+      if extra.content.target() is some(target) {
+        is_harmless_entry(inside, outside, extra.name, [target])
+      } else {
+        is_harmless_entry(inside, outside, extra.name, [])
+      }
+    }
+}
+
+fn in_entries(secrets: Secrets, outside: View, inside: ProofOnly<View>) -> List<Problem> {
   proved require secrets.are_of(inside)
-  claim if result.is_empty() { has_harmless_zones(inside, outside) }
+  claim if result.is_empty() { has_harmless_entries(inside, outside) }
 
   var found = List<Problem>()
   for name, zone in outside.zones {
-    report(edit found, secrets, zone.line, name)
-    for server in zone.servers {
-      if not outside.hosts.has(server) { report(edit found, secrets, zone.line, server) }
-    }
+    report_entry(edit found, secrets, outside, zone.line, name, zone.servers)
   }
 
-  found
-}
-
-spec fn has_harmless_aliases(inside: View, outside: View) -> Bool {
-  every name, alias in outside.aliases {
-    not spells_a_secret(inside, name)
-      and (outside.hosts.has(alias.target) or not spells_a_secret(inside, alias.target))
-  }
-}
-
-fn in_aliases(secrets: Secrets, outside: View, inside: ProofOnly<View>) -> List<Problem> {
-  proved require secrets.are_of(inside)
-  claim if result.is_empty() { has_harmless_aliases(inside, outside) }
-
-  var found = List<Problem>()
   for name, alias in outside.aliases {
-    report(edit found, secrets, alias.line, name)
-    if not outside.hosts.has(alias.target) { report(edit found, secrets, alias.line, alias.target) }
+    report_entry(edit found, secrets, outside, alias.line, name, [alias.target])
   }
 
-  found
-}
-
-spec fn has_harmless_extras(inside: View, outside: View) -> Bool {
-  every _, extra in outside.extras {
-    not spells_a_secret(inside, extra.name)
-      and if extra.content.target() is some(target) {
-        outside.hosts.has(target) or not spells_a_secret(inside, target)
-      }
-  }
-}
-
-fn in_extras(secrets: Secrets, outside: View, inside: ProofOnly<View>) -> List<Problem> {
-  proved require secrets.are_of(inside)
-  claim if result.is_empty() { has_harmless_extras(inside, outside) }
-
-  var found = List<Problem>()
   for _, extra in outside.extras {
-    report(edit found, secrets, extra.line, extra.name)
-    target = extra.content.target() else continue
-    if not outside.hosts.has(target) { report(edit found, secrets, extra.line, target) }
+    targets: List<Name> = if extra.content.target() is some(target) { [target] } else { [] }
+    report_entry(edit found, secrets, outside, extra.line, extra.name, targets)
   }
 
   found
@@ -120,9 +118,7 @@ fn in_extras(secrets: Secrets, outside: View, inside: ProofOnly<View>) -> List<P
 
 pub spec fn tells_no_secret(inside: View, outside: View, contact: Contact) -> Bool {
   has_harmless_hosts(inside, outside)
-    and has_harmless_zones(inside, outside)
-    and has_harmless_aliases(inside, outside)
-    and has_harmless_extras(inside, outside)
+    and has_harmless_entries(inside, outside)
     and (outside.zones.is_empty() or not spells_a_secret(inside, contact.name()))
 }
 
@@ -138,9 +134,5 @@ pub fn spelled_secrets(
 
   var found = List<Problem>()
   if not outside.zones.is_empty() { report(edit found, secrets, contact.line, contact.name()) }
-  found
-    + in_hosts(secrets, outside, inside)
-    + in_zones(secrets, outside, inside)
-    + in_aliases(secrets, outside, inside)
-    + in_extras(secrets, outside, inside)
+  found + in_hosts(secrets, outside, inside) + in_entries(secrets, outside, inside)
 }
