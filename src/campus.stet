@@ -12,7 +12,7 @@ import ./reach
 import ./records
 import ./secrets { Secrets }
 import ./servers
-import ./txt
+import ./text_limit
 import ./view { Audience, Refusal, View }
 import ./warnings
 
@@ -397,39 +397,6 @@ fn short_ends(inside: View, listed: [Alias]) -> List<Problem> {
   found
 }
 
-spec fn texts_size(listed: [Extra], name: Name) -> Int {
-  listed.sum(extra => if extra.name == name and extra.content is :text(text) {
-    text.size + 30
-  } else {
-    0
-  })
-}
-
-// One DNS answer has to hold all of a name's texts. Only the line that takes them over is refused.
-fn oversized_texts(listed: [Extra]) -> List<Problem> {
-  claim if result.is_empty() {
-    every name: Name { texts_size(listed, name) <= txt.max_total }
-  }
-
-  var totals = Map<Name, Int>(), found = List<Problem>()
-  for at, extra in listed {
-    invariant every name: Name { (totals.get(name) else 0) == texts_size(listed[..at], name) }
-
-    :text(text) = extra.content else continue
-    before = totals.get(extra.name) else 0
-    after = before + text.size + txt.overhead
-    totals[extra.name] = after
-    if before <= txt.max_total < after {
-      found.push(Problem {
-        line: extra.line,
-        message: "the texts of {extra.name} can total {txt.max_total.with_commas()}, counting each as its characters plus {txt.overhead}, and this one makes {after.with_commas()}",
-      })
-    }
-  }
-
-  found
-}
-
 // Fails with the problems that keep the inventory from being used.
 pub fn assemble(listed: Inventory) -> Campus {
   claim if succeeds {
@@ -443,7 +410,7 @@ pub fn assemble(listed: Inventory) -> Campus {
   claim if succeeds { has_just_the_extras(result.inside, listed.extras) }
 
   claim if succeeds {
-    every name: Name { texts_size(listed.extras, name) <= 65_000 }
+    every name: Name { text_limit.texts_size(listed.extras, name) <= 65_000 }
   }
 
   claim if succeeds { dhcp.registers_each_card_once(listed.hosts) }
@@ -468,7 +435,7 @@ pub fn assemble(listed: Inventory) -> Campus {
   reject_any(servers.unreachable_zones(outside, :outside))
   reject_any(
     outside_names.spelled_secrets(secrets, outside, listed.contact, proof_only(inside))
-      + oversized_texts(listed.extras)
+      + text_limit.oversized_texts(listed.extras)
   )
   Campus {
     contact: listed.contact,

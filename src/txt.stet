@@ -3,10 +3,6 @@
 pub const max_size = 4000
 const string_size = 255
 
-// The most that one name's texts may come to, where each counts as its size and the overhead.
-pub const max_total = 65_000
-pub const overhead = 30
-
 pub fn is_printable(byte: u8) -> Bool { byte is ' '..='~' }
 
 pub type Txt = Text where 1 <= it.size <= max_size and it.bytes.all(byte => is_printable(byte))
