@@ -12,6 +12,7 @@ import ./reach
 import ./records
 import ./secrets { Secrets }
 import ./servers
+import ./short_names
 import ./text_limit
 import ./view { Audience, Refusal, View }
 import ./warnings
@@ -32,8 +33,8 @@ pub type Campus {
   claim exposures.has_no_exposed_address(@inside) and exposures.has_no_exposed_network(@inside)
   claim exposures.has_no_exposing_extra(@inside) and mail.has_no_stray_mail(@inside, @outside)
   claim outside_view.shows_just_public_extras(@inside, @outside)
-  claim @inside.knows_its_servers() and names_servers_in_full(@inside)
-  claim names_targets_in_full(@inside) and names_ends_in_full(@inside)
+  claim @inside.knows_its_servers() and short_names.names_servers_in_full(@inside)
+  claim short_names.names_targets_in_full(@inside) and short_names.names_ends_in_full(@inside)
   claim servers.has_zones_above_departments(@inside)
   claim every _, zone in @outside.zones { not zone.servers.is_empty() }
   claim reach.reaches_every_zone(@inside, :inside) and reach.reaches_every_zone(@outside, :outside)
@@ -219,7 +220,7 @@ fn inside_view(listed: Inventory) -> View {
   claim if succeeds { has_just_the_hosts(result, listed.hosts) }
   claim if succeeds { has_just_the_aliases(result, listed.aliases) }
   claim if succeeds { has_just_the_extras(result, listed.extras) }
-  claim if succeeds { names_ends_in_full(result) }
+  claim if succeeds { short_names.names_ends_in_full(result) }
 
   var inside = View.new(zones_by_name(listed.zones)), found = List<Problem>()
   for at, host in listed.hosts {
@@ -234,167 +235,15 @@ fn inside_view(listed: Inventory) -> View {
 
   reject_any(found)
   add_aliases(edit inside, listed.aliases)
-  reject_any(short_ends(inside, listed.aliases))
+  prove every _, held in inside.aliases {
+    any alias in listed.aliases { alias.target == held.target }
+  } by {
+    aliases.ends_are_written(listed.aliases, held.target)
+  }
+
+  reject_any(short_names.short_ends(inside, listed.aliases))
   add_extras(edit inside, listed.extras)
   inside
-}
-
-// Whether each server that isn't a host could be someone else's. It has a domain, and it isn't
-// what's left of a host's or an alias's name without a zone's.
-spec fn names_servers_in_full(inside: View) -> Bool {
-  opaque
-  every _, zone in inside.zones {
-    every server in zone.servers { inside.hosts.has(server) or is_full_name(inside, server) }
-  }
-}
-
-spec fn names_targets_in_full(inside: View) -> Bool {
-  opaque
-  every _, extra in inside.extras {
-    if extra.content.target() is some(target) {
-      inside.hosts.has(target) or is_full_name(inside, target)
-    }
-  }
-}
-
-spec fn names_ends_in_full(inside: View) -> Bool {
-  every _, alias in inside.aliases {
-    inside.hosts.has(alias.target) or is_full_name(inside, alias.target)
-  }
-}
-
-spec fn is_full_name(inside: View, name: Name) -> Bool {
-  name.labels.size > 1 and not is_short_name(inside, name) and not is_short_alias(inside, name)
-}
-
-spec fn is_short_alias(inside: View, name: Name) -> Bool {
-  opaque
-  any alias, _ in inside.aliases { is_short_for(inside, name, alias) }
-}
-
-spec fn is_short_name(inside: View, name: Name) -> Bool {
-  opaque
-  any host, _ in inside.hosts { is_short_for(inside, name, host) }
-}
-
-spec fn is_short_for(inside: View, name: Name, full: Name) -> Bool {
-  opaque
-  any domain, _ in inside.zones { full.labels == domain.labels + name.labels }
-}
-
-// Returns what's left of a name without that of each zone that it lies in.
-fn short_names(inside: View, full: Name) -> List<Name> {
-  claim every name: Name {
-    if is_short_for(inside, name, full) { result.has(name) }
-  }
-
-  var found = List<Name>()
-  for size in 0..full.labels.size + 1 {
-    invariant every domain, _ in inside.zones {
-      if domain.labels.size < size and domain.labels.is_prefix_of(full.labels) {
-        found.has(Name { labels: full.labels[domain.labels.size..] })
-      }
-    }
-
-    if inside.zones.has(Name { labels: copy full.labels[..size] }) {
-      found.push(Name { labels: copy full.labels[size..] })
-    }
-  }
-
-  found
-}
-
-fn hosts_by_short_name(inside: View) -> Map<Name, Name> {
-  claim every name: Name {
-    if is_short_name(inside, name) { result.has(name) }
-  }
-
-  var hosts = Map<Name, Name>()
-  for host, _ in inside.hosts {
-    for short in short_names(inside, host) { hosts[short] = host }
-  }
-
-  hosts
-}
-
-fn hosts_and_aliases_by_short_name(inside: View) -> Map<Name, Name> {
-  claim every name: Name {
-    if is_short_name(inside, name) or is_short_alias(inside, name) { result.has(name) }
-  }
-
-  var meant = hosts_by_short_name(inside)
-  for alias, _ in inside.aliases {
-    for short in short_names(inside, alias) { meant[short] = alias }
-  }
-
-  meant
-}
-
-// Says what's wrong with a server's or a target's name, if it isn't written in full.
-fn short_name_message(inside: View, meant: Map<Name, Name>, role: Str, name: Name) -> Text? {
-  if inside.hosts.has(name) { return none }
-  if meant.get(name) is some(full) {
-    return "a {role}'s name is written in full, so write {full} for {name}"
-  }
-
-  if name.labels.size <= 1 { "expected a {role}'s full name, but found '{name}'" } else { none }
-}
-
-// A short name is in none of the zones, so it would pass for a server elsewhere, and be published.
-fn short_servers_and_targets(inside: View) -> List<Problem> {
-  claim if result.is_empty() {
-    names_servers_in_full(inside) and names_targets_in_full(inside)
-  }
-
-  meant = hosts_and_aliases_by_short_name(inside)
-  var found = List<Problem>()
-  for _, zone in inside.zones {
-    for server in zone.servers {
-      message = short_name_message(inside, meant, "server", server) else continue
-      found.push(Problem { line: zone.line, message })
-    }
-  }
-
-  for _, extra in inside.extras {
-    target = extra.content.target() else continue
-    message = short_name_message(inside, meant, "target", target) else continue
-    found.push(Problem { line: extra.line, message })
-  }
-
-  found
-}
-
-// A short name would pass for a hosted service too. Only the line that has it is refused, and not
-// those that lead there.
-fn short_ends(inside: View, listed: [Alias]) -> List<Problem> {
-  proved require has_just_the_aliases(inside, listed)
-  claim if result.is_empty() { names_ends_in_full(inside) }
-
-  hosted = listed.filter(
-    alias => not inside.hosts.has(alias.target) and not inside.aliases.has(alias.target)
-  )
-
-  // Each chain's end is written on some line, so it's enough to look at the lines.
-  prove every _, held in inside.aliases {
-    inside.hosts.has(held.target) or any alias in hosted { alias.target == held.target }
-  } by {
-    aliases.ends_are_written(listed, held.target)
-    prove not inside.aliases.has(held.target)
-  }
-
-  if hosted.is_empty() { return [] }  // A large campus's short names take a while to list.
-  meant = hosts_and_aliases_by_short_name(inside)
-  var found = List<Problem>()
-  for at, alias in hosted {
-    invariant if found.is_empty() {
-      every done in hosted[..at] { is_full_name(inside, done.target) }
-    }
-
-    message = short_name_message(inside, meant, "target", alias.target) else continue
-    found.push(Problem { line: alias.line, message })
-  }
-
-  found
 }
 
 // Fails with the problems that keep the inventory from being used.
@@ -420,7 +269,7 @@ pub fn assemble(listed: Inventory) -> Campus {
   reservations = dhcp.reservations(listed.hosts)
   reject_any(
     servers.unknown_servers(inside)
-      + short_servers_and_targets(inside)
+      + short_names.short_servers_and_targets(inside)
       + servers.stranded_zones(inside)
   )
   reject_any(servers.unreachable_zones(inside, :inside))
