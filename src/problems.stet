@@ -6,6 +6,11 @@ pub data Problem { line: Int?, message: Text }
 // The failure of an inventory that can't be used.
 pub data Rejected { problems: List<Problem> }
 
+// Each stage ends with this, so that one mistake isn't reported again by all that depends on it.
+pub fn reject_any(take found: List<Problem>) {
+  if not found.is_empty() { fail Rejected { problems: found } }
+}
+
 // Returns a line for each problem, in the order of the file and in the form that editors jump to.
 // Each of a network's zones may have the same problem, so repeats are dropped.
 pub fn describe(file: Str, severity: Str, problems: [Problem]) -> List<Text> {
