@@ -2,7 +2,7 @@
 import re
 
 from .campus import (ADDRESSES, CDN, DOMAINS, ELSEWHERE, HOSTED, NETWORKS, TOP_ZONES, TYPES,
-                     Alias, Extra, Host, Zone, within)
+                     Alias, Extra, Host, Zone, closest)
 
 
 def generate(rng):
@@ -16,8 +16,8 @@ def generate(rng):
         if key in TOP_ZONES or rng.random() < 0.6:
             keyword = "zone" if key in TOP_ZONES else rng.choice(["zone", "department"])
             servers = rng.sample(list(hosts) + [ELSEWHERE], rng.randint(3, 4))
-            # With a single server, in the other's domain, two zones may wait for each other.
-            others = [name for name in hosts if not within(name, key[-5:])]
+            # With a single server, in the other's top zone, two zones may wait for each other.
+            others = [name for name in hosts if closest(TOP_ZONES, name) != closest(TOP_ZONES, key)]
             if key in DOMAINS and others and rng.random() < (0.15 if key in TOP_ZONES else 0.5):
                 servers = [max(others, key=len)]
             zones[key] = Zone(keyword, rng.random() < 0.92, servers)
@@ -30,6 +30,10 @@ def generate(rng):
             targets = [rng.choice(["", "x", "x."]) + own + CDN for own in [name, *hosts]]
         aliases[name] = Alias(rng.random() < 0.8, rng.choice(targets))
     return zones, with_cards(rng, hosts), aliases
+
+
+def generate_contact(rng):
+    return rng.choice(["dns@example.net", "dns@example.net", "dns@u.edu", "A@u.edu", "a@u.edu" + CDN])
 
 
 def with_cards(rng, hosts):

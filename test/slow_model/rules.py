@@ -22,9 +22,13 @@ def end_of(aliases, name):
     return name
 
 
-def secrets_of(zones, hosts, aliases):
+def names_marked(zones, hosts, aliases, public):
     return [name for entries in (zones, hosts, aliases) for key, entry in entries.items()
-            if not entry.public for name in zone_names(key)]
+            if entry.public == public for name in zone_names(key)]
+
+
+def secrets_of(zones, hosts, aliases):
+    return names_marked(zones, hosts, aliases, public=False)
 
 
 def outside_of(zones, hosts, aliases):
@@ -70,27 +74,57 @@ def may_end_at(end, zones, hosts, aliases):
     return end in hosts or not (closest(zones, end) or is_short(end, zones, hosts, aliases))
 
 
-def is_valid(contact, zones, hosts, aliases):
-    marks = [(name, entry.public) for entries in (zones, hosts, aliases)
-             for key, entry in entries.items() for name in zone_names(key)]
-    secrets = [name for name, public in marks if not public]
-    marks.append((contact.replace("@", ".").lower(), True))
+def has_bad_chain(zones, hosts, aliases):
+    """Whether an alias loops, dangles or ends at a short name."""
+    return not all(may_end_at(end_of(aliases, name), zones, hosts, aliases) for name in aliases)
+
+
+def repeats_a_card(hosts):
     cards = [card for host in hosts.values() for card in host.cards.values()]
-    public_networks = {key: ip_network(key) for key, zone in zones.items() if zone.public and "/" in key}
-    single = [key for key, network in public_networks.items() if network.num_addresses == len(zone_names(key))]
-    told = [alias.target for alias in outside_of(zones, hosts, aliases)[2].values()]
-    return (all(may_end_at(end_of(aliases, name), zones, hosts, aliases) for name in aliases)
-            and len(set(cards)) == len(cards)
-            and not any(public and closest(secrets, name) for name, public in marks)
-            and not any(spells(secrets, name) for name in told + [contact.replace("@", ".").lower()])
-            and not any(networks_of(single, a) for h in hosts.values() if not h.public for a in h.addresses)
-            and all(zones[key].public for network in public_networks.values()
-                    for key in networks_of(zones, network[0]) if key in networks_of(zones, network[-1]))
+    return len(set(cards)) < len(cards)
+
+
+def has_public_name_in_secret(contact_name, *inside):
+    secrets = secrets_of(*inside)
+    return any(closest(secrets, name) for name in names_marked(*inside, public=True) + [contact_name])
+
+
+def tells_a_secret(contact_name, outside_aliases, secrets):
+    told = [alias.target for alias in outside_aliases.values()] + [contact_name]
+    return any(spells(secrets, name) for name in told)
+
+
+def public_networks(zones):
+    return {key: ip_network(key) for key, zone in zones.items() if zone.public and "/" in key}
+
+
+def has_zone_just_for_private_host(zones, hosts):
+    single = [key for key, network in public_networks(zones).items()
+              if network.num_addresses == len(zone_names(key))]
+    return any(networks_of(single, address)
+               for host in hosts.values() if not host.public for address in host.addresses)
+
+
+def has_public_network_in_private_one(zones):
+    return any(not zones[key].public for network in public_networks(zones).values()
+               for key in networks_of(zones, network[0]) if key in networks_of(zones, network[-1]))
+
+
+def is_valid(contact, zones, hosts, aliases):
+    """Whether an inventory that has no mail, service or text line should be accepted."""
+    contact_name = contact.replace("@", ".").lower()
+    outside_zones, _, outside_aliases = outside_of(zones, hosts, aliases)
+    return (not has_bad_chain(zones, hosts, aliases)
+            and not repeats_a_card(hosts)
+            and not has_public_name_in_secret(contact_name, zones, hosts, aliases)
+            and not tells_a_secret(contact_name, outside_aliases, secrets_of(zones, hosts, aliases))
+            and not has_zone_just_for_private_host(zones, hosts)
+            and not has_public_network_in_private_one(zones)
             and is_reachable(zones, INSIDE_ROOTS)
-            and is_reachable(outside_of(zones, hosts, aliases)[0], OUTSIDE_ROOTS))
+            and is_reachable(outside_zones, OUTSIDE_ROOTS))
 
 
-def model(zones, hosts, aliases):
+def records_of(zones, hosts, aliases):
     """Returns a view's records, each as (zone, name, type, value)."""
     servers = servers_of(zones)
     owned = [(name, "NS", server) for name in servers for server in servers[name]]
@@ -122,6 +156,11 @@ def extra_record(extra, zones, _hosts, aliases):
 def shown_extras(extras, zones, hosts, aliases):
     hidden = hosts.keys() - outside_of(zones, hosts, aliases)[1].keys()
     return [e for e in extras if e.public and (e.keyword == "text" or end_of(aliases, e.value) not in hidden)]
+
+
+# Each reason that `refusals` can give
+REASONS = ["alias", "repeat", "private name", "astray", "word", "address", "ip6",
+           "no target", "short target", "private target"]
 
 
 def refusals(extras, zones, hosts, aliases):
