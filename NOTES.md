@@ -29,8 +29,7 @@ README.md explains the terms. There's no open question about the spec.
 **Reading the inventory**
 - Lines end in LF or CR LF. A CR within a line is refused, even in a comment.
 - Names are ASCII letters, digits and hyphens, and a service's or a text's own name may have
-  underscores. Case and a final dot don't matter. A zone's or a department's name can have 250
-  characters, not counting that dot, and any other name 253.
+  underscores. Case and a final dot don't matter.
 - Errors are reported a stage at a time, so mending some may show others. Each error or warning is
   printed once for its line.
 
